@@ -1,0 +1,49 @@
+# Notes
+
+## Open questions
+The brief is silent on these. Each says what the app does until the owner decides otherwise.
+
+- **May a manager take down someone else's note?** No. "Nobody can edit another person's note" is read to cover deleting it too, so there's no moderation.
+- **Which note counts, if someone changes teams and thanks the same colleague again that month?** The first. Otherwise one friend could stand for several teams.
+- **May a finished month's ranking change?** No. So a note can be deleted only in the month that it was written in, though its author can always reword it.
+
+## Rules that always hold
+Who may see and do what:
+
+- A visitor can only join, sign in or reset a password.
+- Someone who has joined sees nothing of the office until a manager puts them on a team.
+- Everyone on a team reads the wall, the rankings and the diagram, and can thank anyone else on a team.
+- Only a manager sets up teams, sorts people into them, corrects names, sets the office's time zone, sees email addresses, and sees who has gone longest without thanks. A manager needs no team to read, but needs one to thank or be thanked.
+- An admin is a manager who also gives out roles.
+
+Notes:
+
+- Nobody thanks themselves.
+- Nobody writes a note in another person's name.
+- Nobody edits or deletes another person's note, not even an admin.
+- A note is credited to the teams that both people were on when it was written, and stays so.
+- Only a note's words can change. Its people, teams, date and month can't.
+- No note is added to a finished month, or deleted from one.
+
+Rankings:
+
+- People are ranked by how many other teams thanked them that month, and then by how many different people did.
+- Repeated thanks from one colleague count once a month, in the ranking and in the diagram.
+- One colleague never brings someone more than one team.
+
+Teams:
+
+- A team is never erased, so old notes can always name it.
+- Nobody is on a team that's closed.
+
+## Other rules
+- A team is "other" if it wasn't the thanked person's team when the note was written. Teammates count as people, but not as a team.
+- People who tie share a place, as in 1, 1, 3. Someone who wasn't thanked that month isn't listed.
+- If the note that counted is deleted, its author's next note to that person that month counts instead.
+- In the diagram, help runs from the thanked person's team to the author's. Help within a team isn't drawn.
+- Months follow the office's time zone, which is UTC until a manager sets it. Changing it moves no note to another month, and reopens no finished month.
+- Time without thanks runs from a person's last note, or from when they were let in if that's later. Changing teams doesn't restart it.
+- A note has 1 to 500 characters.
+- No two open teams have the same name, whatever its case. A team that's renamed shows its new name on old notes too.
+- Only an empty team can be closed.
+- Disabling someone takes them off their team, so they can't be thanked. Their notes and past places stay. If they're enabled again, they wait for a team.
