@@ -6,10 +6,29 @@ part of state
 // check.
 pub check Viewer { pub readonly id: Text }
 
+// Anyone can make an account, so having one isn't enough.
+pub fn State.viewer(self, user: User) -> Viewer {
+  claim succeeds == (user.role >= Role.manager.rank() or @seats.get(user.id) is not none)
+
+  if user.role < Role.manager.rank() and not @seats.has(user.id) {
+    fail calls.forbidden("A manager needs to put you on a team first.").with_code("no_team")
+  }
+
+  Viewer { id: user.id }
+}
+
 pub fn as_manager(manager: Staff) -> Viewer { Viewer { id: manager.id } }
 
 // ## Teams
 
 pub fn State.open_teams(self, _viewer: Viewer) -> List<(Text, Team)> {
   @teams.all().to_list().filter(((_, team)) => not team.is_closed)
+}
+
+pub fn State.team(self, _viewer: Viewer, id: Str) -> Team {
+  @teams.get(id) else fail calls.not_found("There's no such team.")
+}
+
+pub fn State.team_id_of(self, _viewer: Viewer, person_id: Str) -> Text? {
+  @seats.get(person_id)?.team_id
 }

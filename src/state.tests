@@ -2,10 +2,18 @@
 // would notice if a rule were weakened or removed.
 
 const sales = Team { name: "Sales", color: :teal }
+const closed_team = Team { name: "Closed", color: :slate, is_closed: true }
+
+fn seat_on(team_id: Str) -> Seat { Seat { team_id, since: Moment.epoch() } }
 
 fn sample_state() -> State {
   var sample = State {}
   sample.teams.insert("sales", sales)
+  sample.teams.insert("design", Team { name: "Design", color: :pink })
+  sample.teams.insert("empty", Team { name: "Empty", color: :blue })
+  sample.teams.insert("closed", closed_team)
+  sample.seats.insert("ann", seat_on("sales"))
+  sample.seats.insert("bo", seat_on("design"))
   sample
 }
 
@@ -34,4 +42,17 @@ test "only a manager changes the teams" {
 
 test "a team is never erased" {
   expect not is_allowed("boss", db => db.teams.remove("sales"))
+}
+
+test "only a manager changes who is on a team" {
+  person = each("ann", "stranger")
+  expect is_allowed("boss", db => db.seats.put(person, seat_on("design")))
+  expect not is_allowed(person, db => db.seats.put(person, seat_on("design")))
+  expect not is_allowed(person, db => db.seats.remove("bo"))
+}
+
+test "nobody is on a closed team" {
+  expect is_allowed("boss", db => db.teams.put("empty", closed_team))
+  expect not is_allowed("boss", db => db.teams.put("sales", closed_team))
+  expect not is_allowed("boss", db => db.seats.put("ann", seat_on(each("closed", "unknown"))))
 }

@@ -1,17 +1,27 @@
-// Setting up the office's teams, which only a manager does.
-import calls
+// The office's teams, which a manager sets up and sorts people into.
+import calls { Edit, Seen }
 import unicode
 import extra/text_order
-import server/backend { Staff, Tx }
+import server/backend { Staff, Tx, User }
 import ./rows { Color, Team, TeamName }
 import ./state { State, Viewer, as_manager }
 
 pub data TeamDetails { name: TeamName, color: Color }
 pub data TeamTag { key id: Text, name: TeamName, color: Color }
 
-export query list(manager: Staff, db: State) -> List<TeamTag> {
-  var tags = db.open_teams(as_manager(manager))
-    .map(((id, team)) => TeamTag { id, name: team.name, color: team.color })
+pub fn tag_of(db: State, viewer: Viewer, id: Str) -> TeamTag {
+  team = db.team(viewer, id)
+  TeamTag { id, name: team.name, color: team.color }
+}
+
+// The team that someone is on today.
+pub fn team_of(db: State, viewer: Viewer, person_id: Str) -> TeamTag? {
+  tag_of(db, viewer, try db.team_id_of(viewer, person_id))
+}
+
+export query list(user: User, db: State) -> List<TeamTag> {
+  viewer = db.viewer(user)
+  var tags = db.open_teams(viewer).map(((id, _)) => tag_of(db, viewer, id))
   text_order.sort_by(edit tags, tag => tag.name)
   tags
 }
@@ -21,6 +31,44 @@ export mutation add(manager: Staff, edit db: State, edit tx: Tx, details: TeamDe
   check_name_is_free(db, as_manager(manager), id, details.name)
   db.add_team(id, Team { name: details.name, color: details.color })
   id
+}
+
+export mutation change(
+  manager: Staff,
+  edit db: State,
+  id: Text,
+  details: Edit<TeamDetails>,
+) -> TeamDetails {
+  viewer = as_manager(manager)
+  saved = db.team(viewer, id)
+  changed = details.over(TeamDetails { name: saved.name, color: saved.color })
+  check_name_is_free(db, viewer, id, changed.name)
+  db.relabel_team(id, changed.name, changed.color)
+  changed
+}
+
+export mutation close(manager: Staff, edit db: State, seen: Seen<TeamTag>) {
+  seen.check_unchanged(tag_of(db, as_manager(manager), seen.value.id))
+  db.close_team(seen.value.id)
+}
+
+// Either team may be none. `from` is where the manager saw the person, so that a screen that's out
+// of date can't undo another manager's move.
+export mutation move(
+  manager: Staff,
+  edit db: State,
+  edit tx: Tx,
+  id: Text,
+  from: Text?,
+  to: Text?,
+) {
+  member = tx.members.get(id) else fail calls.not_found("There's no such person.")
+  if member.disabled { fail calls.invalid("That account has been disabled.") }
+  if db.team_id_of(as_manager(manager), id) != from {
+    fail calls.invalid("Someone else has just moved them. Check where they are now.")
+  }
+
+  if to is some(team_id) { db.seat(id, team_id, tx.now) } else { db.unseat(id) }
 }
 
 fn check_name_is_free(db: State, viewer: Viewer, team_id: Str, name: Str) {

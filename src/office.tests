@@ -1,0 +1,29 @@
+// The small office that most scenes take place in.
+import server/scenarios { TestClient }
+import ./account { signed_in }
+import ./people { invited }
+import ./rows { Color }
+import ./teams { TeamDetails }
+
+// The admin, and the ids of three teams.
+pub data Office { admin: TestClient, design: Text, sales: Text, support: Text }
+pub data Worker { id: Text, client: TestClient }
+
+pub fn Office.new() -> Office {
+  admin = signed_in("admin")
+  Office {
+    design: add_team(admin, "Design", :pink),
+    sales: add_team(admin, "Sales", :amber),
+    support: add_team(admin, "Support", :teal),
+    admin,
+  }
+}
+
+pub fn add_team(manager: TestClient, name: Str, color: Color = :blue) -> Text {
+  manager.send(Server.teams.add(TeamDetails { name, color }))
+}
+
+pub fn hire(name: Str, team_id: Str) -> Worker {
+  (client, id) = invited(name, team_id: Text(team_id))
+  Worker { id, client }
+}
