@@ -4,6 +4,7 @@
 //
 // Nothing here sets a password or an address, since whoever can do that can sign in as anyone, and
 // read what's private to them. People choose their own passwords, by a link that's mailed to them.
+import extra/text_order
 import server/backend { After, Staff, Tx }
 import server/members
 import server/password_reset
@@ -40,7 +41,7 @@ pub data Person {
 
 export query list(staff: Staff) -> List<Person> {
   viewer = as_manager(staff)
-  database.members().list().items.map(member => Person {
+  var everyone = database.members().list().items.map(member => Person {
     id: member.id,
     name: account.name_of(database.state(), member.id),
     email: member.name,
@@ -51,6 +52,9 @@ export query list(staff: Staff) -> List<Person> {
     may_change: member.role < staff.role
       or (member.role == staff.role and staff.role >= Role.admin.rank() and member.id != staff.id),
   })
+
+  text_order.sort_by(edit everyone, person => person.name)
+  everyone
 }
 
 // Adds a member, and mails them a link. Until they've used it, inviting them again sends a new one.

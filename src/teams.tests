@@ -1,6 +1,6 @@
 import tasks
-import test_tabs { css }
-import server/scenarios
+import test_tabs { BrowserTab, css }
+import server/scenarios { becomes_true }
 import ./account { joined, signed_in }
 import ./main { play }
 import ./office { Office, add_team, hire }
@@ -20,6 +20,49 @@ test "a manager adds teams, but not two with the same name" with test_tabs {
     expect tab.is_visible("There's already a team called Sales.")
     tab.click("Cancel")
     expect tab.texts(css(".team h2")) == ["design", "Sales"]
+  })
+}
+
+fn members_of(tab: BrowserTab, list: Str) -> List<Text> {
+  tab.texts(css("ul[aria-label='{list}'] b"))
+}
+
+test "a manager drags a newcomer onto a team, and the wall opens for them" with test_tabs {
+  play(() => {
+    office = Office()
+    _ = hire("Bo", office.sales)
+    newcomer = joined("ann").open_tab("/")
+    expect newcomer.is_visible("You're nearly in") and newcomer.is_visible("Your menu")
+
+    board = office.admin.open_tab("/teams")
+    expect members_of(board, "Not on a team") == ["Admin", "ann"]
+    board.drag(css("b", text: "ann"), css("b", text: "Bo"))
+    expect members_of(board, "Sales") == ["ann", "Bo"]
+    expect board.texts(css(".heading small")) == ["0 people", "2 people", "0 people"]
+    expect becomes_true(15s, () => newcomer.is_visible("The wall"))
+  })
+}
+
+test "a manager renames one team, and closes an empty one" with test_tabs {
+  play(() => {
+    office = Office()
+    _ = hire("Bo", office.sales)
+    tab = office.admin.open_tab("/teams")
+    tab.click("Edit Sales")
+    expect not tab.is_visible("Close team")
+    tab.type("Team name", "design")
+    tab.click("Save")
+    expect tab.is_visible("There's already a team called Design.")
+    tab.type("Team name", "Accounts")
+    tab.click("green")
+    tab.click("Save")
+    expect tab.texts(css(".team.green h2")) == ["Accounts"]
+
+    tab.click("Edit Design")
+    tab.click("Close team")
+    tab.click("Close it")
+    expect tab.texts(css(".team h2")) == ["Accounts", "Support"]
+    expect members_of(tab, "Accounts") == ["Bo"]
   })
 }
 

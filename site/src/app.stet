@@ -19,6 +19,11 @@ view ErrorPage(error: CallError) at else in Layout {
   // If a session has just ended, the layout is already offering a sign-in.
   if error.kind is :signed_out and not Server.session_ended {
     <main class="flow narrow"><SignInForm/></main>
+  } else if error.code == "no_team" {
+    <main class="flow narrow">
+      <h1>"You're nearly in"</h1>
+      <p>"{error.message} This page will open the wall as soon as they have."</p>
+    </main>
   } else {
     <main class="flow narrow">
       <h1>{error.message}</h1>

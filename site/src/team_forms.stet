@@ -1,8 +1,9 @@
 // The dialogs in which a manager names a team and picks its color.
+import calls
 import editing { Draft }
 import widgets/dialog
 import ../../src/rows { Color }
-import ../../src/teams { TeamDetails }
+import ../../src/teams { TeamDetails, TeamTag }
 import ./layout { Field }
 
 // This suggests whichever color is least `taken`.
@@ -24,6 +25,46 @@ pub view NewTeamDialog(taken: List<Color>, on.close) {
       <footer>
         <button type="button" on.click={on.close()}>"Cancel"</button>
         <button class="primary">"Add team"</button>
+      </footer>
+    </form>
+  </dialog.Dialog>
+}
+
+pub view TeamEditor(team: TeamTag, is_empty: Bool, on.close) {
+  var draft = Draft.of(TeamDetails { name: team.name, color: team.color })
+  live decision = calls.deciding_on(team)
+
+  action close_team() {
+    skip if running
+
+    detail = "Nobody can join it again. Its notes stay credited to it."
+    if await dialog.confirm(
+      "Close {team.name}?",
+      detail,
+      accept: "Close it",
+      is_destructive: true,
+    ) {
+      await Server.teams.close(@decision.seen)
+    }
+  }
+
+  <dialog.Dialog aria-label="Edit a team" on.close={on.close()}>
+    <form
+      edits={edit @draft}
+      key={team.id}
+      on.submit={
+        await Server.teams.change(team.id, form)
+        await on.close()
+      }
+    >
+      <h2>"Edit a team"</h2>
+      <TeamFields details={edit @draft}/>
+      <footer>
+        if is_empty {
+          <button type="button" class="ghost danger" on.click={close_team()}>"Close team"</button>
+        }
+        <button type="button" on.click={on.close()}>"Cancel"</button>
+        <button class="primary">"Save"</button>
       </footer>
     </form>
   </dialog.Dialog>
