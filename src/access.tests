@@ -1,3 +1,4 @@
+import calls { Edit }
 import server/access_test { Customer }
 import server/scenarios { anonymous }
 import server/two_worlds
@@ -5,6 +6,8 @@ import ./account { joined, signed_in }
 import ./main { play }
 import ./office { add_team, hire }
 import ./people { invited }
+import ./time_zone
+import ./teams
 
 // This fails if a user can see or change what's another's, or use what's only for staff. It finds
 // each export by itself, so keep it when you replace the example. If the app is meant to share
@@ -52,10 +55,16 @@ fn set_up_users(name: Str) -> Customer {
     (invited("clerk-{name}", :manager), invited("left-{name}", :manager))
   team_id = add_team(admin, name)
   user = hire(name, team_id)
+  _ = admin.send(Server.time_zone.change(Edit.of("UTC", "UTC")))
+  admin.send(Server.teams.move(user.id, team_id, team_id))
   Customer {
     people: [user.client],
     staff: [copy admin, copy clerk],  // They may see every user's data.
-    staff_only: ["/_calls/people/*", "/_calls/teams/* except /_calls/teams/list"],
+    staff_only: [
+      "/_calls/people/*",
+      "/_calls/teams/* except /_calls/teams/list",
+      "/_calls/time_zone/*",
+    ],
     refused: [
       (signed_out, "/_calls/account/me"),
       (stranger, only_for_the_office),

@@ -7,10 +7,13 @@ import server/backend { Staff, User }
 import server/members
 import server/saved_state
 import server/store
+import ./calendar { Calendar }
 import ./roles { Role }
 import ./rows { Color, Seat, SeatIndexes, Team, TeamName, UserName }
 
 pub type State {
+  pub calendar: Calendar = Calendar {},
+
   // By user id. Show these to others, and not email addresses.
   pub names: store.Table<Text, UserName> = store.Table(),
   teams: store.Table<Text, Team> = store.Table(),
@@ -42,7 +45,7 @@ pub State is saved_state.Stored {
   // This runs after every change, and nothing is saved if a rule is broken. Each `proved require`
   // has `stet prove` show that no mutation can break that rule.
   fn rules(before: State, after: State, edit tx: saved_state.Tx) {
-    State { names, teams, seats } = after
+    State { calendar: _, names, teams, seats } = after
     is_manager = tx.role >= Role.manager.rank()
 
     only_own_name = names.all_changes(before.names, (member_id, _, _) => member_id == tx.user_id)
@@ -53,6 +56,10 @@ pub State is saved_state.Stored {
     kept_by_manager =
       tx.keeps_rule("only a manager changes the teams or who is on them", by_manager)
     proved require kept_by_manager
+
+    same_calendar = after.calendar == before.calendar
+    kept_calendar = tx.keeps_rule("only a manager sets the time zone", same_calendar or is_manager)
+    proved require kept_calendar
 
     none_erased = teams.all_changes(before.teams, (_, _, team) => team is not none)
     kept_none_erased = tx.keeps_rule("a team is never erased", none_erased)

@@ -56,3 +56,8 @@ test "nobody is on a closed team" {
   expect not is_allowed("boss", db => db.teams.put("sales", closed_team))
   expect not is_allowed("boss", db => db.seats.put("ann", seat_on(each("closed", "unknown"))))
 }
+
+test "only a manager sets the time zone" {
+  expect is_allowed("boss", db => { db.calendar.zone = "Asia/Tokyo" })
+  expect not is_allowed("ann", db => { db.calendar.zone = "Asia/Tokyo" })
+}

@@ -4,12 +4,15 @@ import icons { Icon }
 import extra/sortable
 import ../../src/people { Person }
 import ../../src/teams { TeamTag }
+import ../../src/time_zone
 import ./layout { Shell }
 import ./team_forms { NewTeamDialog, TeamEditor }
+import ./time_zone_form { TimeZoneForm }
 
 view TeamsScreen() at "/teams" in Shell {
   live open_teams = await Server.teams.list()
   live everyone = await Server.people.list()
+  live zones = await Server.time_zone.choice()
   var is_adding = false
 
   <title>"Teams"</title>
@@ -34,6 +37,7 @@ view TeamsScreen() at "/teams" in Shell {
         everyone={@everyone.filter(person => not person.is_disabled)}
       />
     }
+    <TimeZoneForm zones={@zones}/>
     if @is_adding {
       <NewTeamDialog taken={@open_teams.map(team => team.color)} on.close={@is_adding = false}/>
     }

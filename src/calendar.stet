@@ -1,0 +1,19 @@
+// Which month it is in the office.
+import time { YearMonth }
+import tzdata
+
+// `earliest` is the month that it was when the zone was last changed. Without it, a move westward
+// on the first of a month would reopen the month before.
+pub data Calendar { zone: Text = "UTC", earliest: YearMonth = YearMonth { year: 1970, month: 1 } }
+
+pub fn Calendar.month_at(self, now: Moment) -> YearMonth {
+  zone = tzdata.load(@zone) else panic("only a known zone is saved")
+  month = zone.to_local(now).date.year_month()
+  if @earliest.months_until(month) < 0 { @earliest } else { month }
+}
+
+// Returns none if there's no such zone.
+pub fn Calendar.moved_to(self, zone: Str, now: Moment) -> Calendar? {
+  if tzdata.load(zone) is none { return none }
+  Calendar { zone, earliest: @month_at(now) }
+}

@@ -1,0 +1,17 @@
+fn moment(text: Str) -> Moment { time.parse(text) else panic("not a time") }
+
+test "a month ends at the office's own midnight" {
+  tokyo = Calendar { zone: "Asia/Tokyo" }
+  expect "{tokyo.month_at(moment("2027-12-31T14:59:59Z"))}" == "2027-12"
+  expect "{tokyo.month_at(moment("2027-12-31T15:00:00Z"))}" == "2028-01"
+}
+
+test "moving west doesn't reopen a month that has finished" {
+  now = moment("2027-04-01T02:00:00Z")
+  moved = Calendar {}.moved_to("America/Denver", now) else panic("that's a zone")
+  expect "{moved.month_at(now)}" == "2027-04"
+  expect "{moved.month_at(moment("2027-05-01T02:00:00Z"))}" == "2027-04"
+  expect "{moved.month_at(moment("2027-05-01T06:00:00Z"))}" == "2027-05"
+}
+
+expect Calendar {}.moved_to("Mars/Olympus", Moment.epoch()) is none
