@@ -1,4 +1,5 @@
 // The rows that the server saves. A form shows the message that follows each `where`.
+import time { YearMonth }
 import unicode
 import server/store
 
@@ -22,4 +23,34 @@ pub data SeatIndexes { team: store.Index<Text> }
 
 pub SeatIndexes is store.Indexes<Text, Seat> {
   fn add_keys(edit self, _person_id: Text, seat: Seat) { @team.add(seat.team_id) }
+}
+
+pub type NoteText = Text
+  where not unicode.trim(it).is_empty() and it.char_count() <= 500,
+    "Say what they did for you, in up to 500 characters."
+
+// Who thanked whom, and the teams that they were on at the time.
+pub data Credit { author_id: Text, author_team: Text, recipient_id: Text, recipient_team: Text }
+
+// The month is saved, and not worked out later, so that a change of time zone can't move a note.
+pub data Note {
+  credit: Credit,
+  written_at: Moment,
+  month: YearMonth,
+  text: NoteText,
+  is_edited: Bool = false,
+}
+
+pub data NoteIndexes {
+  month: store.Index<time.Date>,
+  author: store.Index<Text>,
+  recipient: store.Index<Text>,
+}
+
+pub NoteIndexes is store.Indexes<Text, Note> {
+  fn add_keys(edit self, _id: Text, note: Note) {
+    @month.add(note.month.first_day())
+    @author.add(note.credit.author_id)
+    @recipient.add(note.credit.recipient_id)
+  }
 }

@@ -1,6 +1,7 @@
 // What the server saves, and the rules that every change has to follow. access.stet says who may
 // see and do what.
 part access
+part note_rules
 
 import calls
 import server/backend { Staff, User }
@@ -9,7 +10,9 @@ import server/saved_state
 import server/store
 import ./calendar { Calendar }
 import ./roles { Role }
-import ./rows { Color, Seat, SeatIndexes, Team, TeamName, UserName }
+import ./rows {
+  Color, Credit, Note, NoteIndexes, NoteText, Seat, SeatIndexes, Team, TeamName, UserName,
+}
 
 pub type State {
   pub calendar: Calendar = Calendar {},
@@ -20,6 +23,9 @@ pub type State {
 
   // By user id. Someone who is waiting for a team, or has left, has no seat.
   seats: store.Table<Text, Seat, store.InMemory, SeatIndexes> = store.Table(),
+
+  // By id, which puts them in the order that they were written.
+  notes: store.Table<Text, Note, store.InMemory, NoteIndexes> = store.Table(),
 }
 
 pub State is store.Tables
@@ -45,7 +51,32 @@ pub State is saved_state.Stored {
   // This runs after every change, and nothing is saved if a rule is broken. Each `proved require`
   // has `stet prove` show that no mutation can break that rule.
   fn rules(before: State, after: State, edit tx: saved_state.Tx) {
-    State { calendar: _, names, teams, seats } = after
+    State { calendar: _, names, teams, seats, notes } = after
+
+    nobody_self = notes.all_new_values(
+      before.notes,
+      note => note.credit,
+      credit => credit.author_id != credit.recipient_id,
+    )
+    kept_nobody_self = tx.keeps_rule("nobody thanks themselves", nobody_self)
+    proved require kept_nobody_self
+
+    own_notes = are_own_notes(before, after, tx.user_id)
+    kept_own_notes = tx.keeps_rule("only its author writes, edits or deletes a note", own_notes)
+    proved require kept_own_notes
+
+    truthful = are_new_notes_truthful(before, after, tx.now)
+    kept_truthful = tx.keeps_rule("a new note has the time and both people's teams", truthful)
+    proved require kept_truthful
+
+    only_words = have_only_words_changed(before, after)
+    kept_only_words = tx.keeps_rule("only a note's words can change", only_words)
+    proved require kept_only_words
+
+    this_month = are_other_months_untouched(before, after, tx.now)
+    kept_this_month = tx.keeps_rule("only this month gains or loses a note", this_month)
+    proved require kept_this_month
+
     is_manager = tx.role >= Role.manager.rank()
 
     only_own_name = names.all_changes(before.names, (member_id, _, _) => member_id == tx.user_id)
@@ -111,3 +142,27 @@ pub fn State.seat(edit self, person_id: Str, team_id: Str, now: Moment) {
 }
 
 pub fn State.unseat(edit self, person_id: Str) { @seats.remove(person_id) }
+
+// The rules would all hold if every note were refused, so this claims exactly when one is accepted.
+fn State.credit_for(self, author_id: Str, recipient_id: Str) -> Credit {
+  claim succeeds
+    == (author_id != recipient_id and @seats.has(author_id) and @seats.has(recipient_id))
+
+  author =
+    @seats.get(author_id) else fail calls.forbidden("You need to be on a team to thank someone.")
+  if recipient_id == author_id {
+    fail calls.invalid("You can't thank yourself.", field: "recipient_id")
+  }
+
+  recipient = @seats.get(recipient_id) else fail calls.invalid(
+    "They aren't on a team, so they can't be thanked.",
+    field: "recipient_id",
+  )
+  Credit { author_id, author_team: author.team_id, recipient_id, recipient_team: recipient.team_id }
+}
+
+pub fn State.write_note(edit self, edit tx: saved_state.Tx, recipient_id: Str, text: NoteText) {
+  credit = @credit_for(tx.user_id, recipient_id)
+  note = Note { credit, written_at: tx.now, month: @calendar.month_at(tx.now), text }
+  @notes.insert(tx.new_id(), note)
+}

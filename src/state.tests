@@ -1,10 +1,26 @@
 // These tests break each rule in `State.rules` on purpose. The mutations never do, so nothing else
 // would notice if a rule were weakened or removed.
+import time { YearMonth }
 
 const sales = Team { name: "Sales", color: :teal }
 const closed_team = Team { name: "Closed", color: :slate, is_closed: true }
 
 fn seat_on(team_id: Str) -> Seat { Seat { team_id, since: Moment.epoch() } }
+
+// These tests take place at the start of 1970.
+const ann_to_bo = Note {
+  credit: Credit {
+    author_id: "ann",
+    author_team: "sales",
+    recipient_id: "bo",
+    recipient_team: "design",
+  },
+  written_at: Moment.epoch(),
+  month: YearMonth { year: 1970, month: 1 },
+  text: "Thanks",
+}
+
+const last_month = YearMonth { year: 1969, month: 12 }
 
 fn sample_state() -> State {
   var sample = State {}
@@ -14,6 +30,8 @@ fn sample_state() -> State {
   sample.teams.insert("closed", closed_team)
   sample.seats.insert("ann", seat_on("sales"))
   sample.seats.insert("bo", seat_on("design"))
+  sample.notes.insert("recent", ann_to_bo)
+  sample.notes.insert("old", Note { ..ann_to_bo, month: last_month })
   sample
 }
 
@@ -60,4 +78,33 @@ test "nobody is on a closed team" {
 test "only a manager sets the time zone" {
   expect is_allowed("boss", db => { db.calendar.zone = "Asia/Tokyo" })
   expect not is_allowed("ann", db => { db.calendar.zone = "Asia/Tokyo" })
+}
+
+test "nobody thanks themselves" {
+  credit = Credit { ..ann_to_bo.credit, recipient_id: "ann", recipient_team: "sales" }
+  expect not is_allowed("ann", db => db.notes.put("new", Note { ..ann_to_bo, credit }))
+}
+
+test "only its author writes, edits or deletes a note" {
+  user = each("ann", "bo", "boss")
+  reworded = Note { ..ann_to_bo, text: "Many thanks" }
+  expect is_allowed(user, db => db.notes.put(each("new", "recent"), reworded)) == (user == "ann")
+  expect is_allowed(user, db => db.notes.remove("recent")) == (user == "ann")
+}
+
+test "a note's teams, time and month can't be made up, or changed afterward" {
+  false_note = each(
+    Note { ..ann_to_bo, credit: Credit { ..ann_to_bo.credit, author_team: "empty" } },
+    Note { ..ann_to_bo, credit: Credit { ..ann_to_bo.credit, recipient_team: "empty" } },
+    Note { ..ann_to_bo, credit: Credit { ..ann_to_bo.credit, recipient_id: "stranger" } },
+    Note { ..ann_to_bo, written_at: Moment.epoch() + 1h },
+    Note { ..ann_to_bo, month: last_month },
+  )
+  expect not is_allowed("ann", db => db.notes.put(each("new", "recent"), false_note))
+}
+
+test "a finished month's note can be reworded, but not deleted" {
+  reworded = Note { ..ann_to_bo, month: last_month, text: "Many thanks" }
+  expect is_allowed("ann", db => db.notes.put("old", reworded))
+  expect not is_allowed("ann", db => db.notes.remove("old"))
 }
