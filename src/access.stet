@@ -32,3 +32,25 @@ pub fn State.team(self, _viewer: Viewer, id: Str) -> Team {
 pub fn State.team_id_of(self, _viewer: Viewer, person_id: Str) -> Text? {
   @seats.get(person_id)?.team_id
 }
+
+// ## Notes
+// Every viewer may read every note, but only its author may change it.
+
+pub fn State.all_notes(self, _viewer: Viewer) -> store.Iter<Text, Note> {
+  from self
+  claim not result.has_started
+
+  @notes.all()
+}
+
+pub fn Viewer.wrote(self, note: Note) -> Bool { note.credit.author_id == @id }
+
+// It takes a Viewer so that an outsider can't tell which notes exist.
+pub fn State.own_note(self, _viewer: Viewer, tx: saved_state.Tx, id: Str) -> Note {
+  note = @notes.get(id) else fail calls.not_found("That note has been deleted.")
+  if note.credit.author_id != tx.user_id {
+    fail calls.forbidden("Only the person who wrote a note can change it.")
+  }
+
+  note
+}

@@ -4,10 +4,11 @@ import server/scenarios { anonymous }
 import server/two_worlds
 import ./account { joined, signed_in }
 import ./main { play }
-import ./office { add_team, hire }
+import ./office { Office, add_team, hire }
 import ./people { invited }
 import ./time_zone
 import ./teams
+import ./notes { deleting }
 
 // This fails if a user can see or change what's another's, or use what's only for staff. It finds
 // each export by itself, so keep it when you replace the example. If the app is meant to share
@@ -18,6 +19,8 @@ test "each route keeps users apart" with scenarios {
     :shared("/_calls/account/join"),
     :shared("/_calls/reset/*"),
     :shared("/_calls/teams/list"),
+    :shared("/_calls/wall/*"),
+    :shared("/_calls/notes/write"),
   ])
 }
 
@@ -33,6 +36,19 @@ test "only a manager can tell what a colleague's email address is" with scenario
       outsiders: [bo, anonymous()],
       () => admin.post_call(Server.people.invite("Ann", "ann@example.com", :colleague)),
       () => admin.post_call(Server.people.invite("Ann", "amy@example.com", :colleague)),
+    )
+  })
+}
+
+test "nobody outside the office can tell that a note was written" with scenarios {
+  set_time_limit(5m)
+  two_worlds.run(play, worlds => {
+    (office, stranger) = (Office(), joined("mal"))
+    (ann, bo) = (hire("Ann", office.sales), hire("Bo", office.design))
+    _ = worlds.secretly(
+      owner: ann.client,
+      outsiders: [stranger, anonymous()],
+      () => ann.client.post_call(Server.notes.write(bo.id, "Thanks")),
     )
   })
 }
@@ -57,6 +73,9 @@ fn set_up_users(name: Str) -> Customer {
   user = hire(name, team_id)
   _ = admin.send(Server.time_zone.change(Edit.of("UTC", "UTC")))
   admin.send(Server.teams.move(user.id, team_id, team_id))
+  friend = hire("friend-{name}", team_id)
+  for _ in 0..2 { user.thank(friend) }
+  user.client.send(deleting(user.wall()[0]))
   Customer {
     people: [user.client],
     staff: [copy admin, copy clerk],  // They may see every user's data.

@@ -2,8 +2,10 @@
 import server/scenarios { TestClient }
 import ./account { signed_in }
 import ./people { invited }
-import ./rows { Color }
+import ./rows { Color, NoteText }
 import ./teams { TeamDetails }
+import ./wall { Card, Filter }
+import ./notes
 
 // The admin, and the ids of three teams.
 pub data Office { admin: TestClient, design: Text, sales: Text, support: Text }
@@ -27,3 +29,9 @@ pub fn hire(name: Str, team_id: Str) -> Worker {
   (client, id) = invited(name, team_id: Text(team_id))
   Worker { id, client }
 }
+
+pub fn Worker.thank(self, other: Worker, text: NoteText = "Thanks for your help.") {
+  @client.send(Server.notes.write(other.id, text))
+}
+
+pub fn Worker.wall(self) -> List<Card> { @client.send(Server.wall.page(Filter {})).cards }

@@ -166,3 +166,9 @@ pub fn State.write_note(edit self, edit tx: saved_state.Tx, recipient_id: Str, t
   note = Note { credit, written_at: tx.now, month: @calendar.month_at(tx.now), text }
   @notes.insert(tx.new_id(), note)
 }
+
+pub fn State.reword_note(edit self, id: Str, text: NoteText) {
+  if @notes.get(id) is some(note) { @notes.put(id, Note { ..note, text, is_edited: true }) }
+}
+
+pub fn State.remove_note(edit self, id: Str) { @notes.remove(id) }

@@ -1,0 +1,77 @@
+// Reading the notes.
+import text_search
+import time { YearMonth }
+import server/backend { Now, User }
+import ./account
+import ./rows { Note, NoteText }
+import ./state { State, Viewer }
+import ./teams { TeamTag }
+
+// One of a note's two people, with the team that they were on when it was written.
+pub data Party { id: Text, name: Text, team: TeamTag }
+
+pub data Card {
+  key id: Text,
+  text: NoteText,
+  author: Party,
+  recipient: Party,
+  written_at: Moment,
+  is_edited: Bool,
+  may_edit: Bool,
+  may_delete: Bool,
+}
+
+// A note has to match each part that isn't blank. Either of its teams can match `team_id`.
+pub data Filter {
+  author_id: Text = "",
+  recipient_id: Text = "",
+  team_id: Text = "",
+  search: Text = "",
+}
+
+// `next` is what to pass as `before` for the following page, if there is one.
+pub data WallPage { cards: List<Card>, next: Text? }
+
+const page_size = 24
+
+// Gives the newest notes first.
+export query page(user: User, db: State, now: Now, filter: Filter, before: Text = "") -> WallPage {
+  (viewer, this_month) = (db.viewer(user), db.calendar.month_at(now))
+  found = db.all_notes(viewer).reversed().page<Card>(before, page_size, (id, note) => {
+    if filter.accepts(db, note) { card_for(db, viewer, this_month, id, note) } else { none }
+  })
+
+  WallPage { cards: found.items, next: found.next }
+}
+
+fn Filter.accepts(self, db: State, note: Note) -> Bool {
+  credit = note.credit
+  (@author_id.is_empty() or @author_id == credit.author_id)
+    and (@recipient_id.is_empty() or @recipient_id == credit.recipient_id)
+    and (@team_id.is_empty() or @team_id == credit.author_team or @team_id == credit.recipient_team)
+    and (@search.is_blank() or text_search.contains(searched_text(db, note), @search.trim()))
+}
+
+fn searched_text(db: State, note: Note) -> Text {
+  author = account.name_of(db, note.credit.author_id)
+  recipient = account.name_of(db, note.credit.recipient_id)
+  "{author}\n{recipient}\n{note.text}"
+}
+
+fn card_for(db: State, viewer: Viewer, this_month: YearMonth, id: Str, note: Note) -> Card {
+  credit = note.credit
+  Card {
+    id,
+    text: note.text,
+    author: party(db, viewer, credit.author_id, credit.author_team),
+    recipient: party(db, viewer, credit.recipient_id, credit.recipient_team),
+    written_at: note.written_at,
+    is_edited: note.is_edited,
+    may_edit: viewer.wrote(note),
+    may_delete: viewer.wrote(note) and note.month == this_month,
+  }
+}
+
+pub fn party(db: State, viewer: Viewer, id: Str, team_id: Str) -> Party {
+  Party { id, name: account.name_of(db, id), team: teams.tag_of(db, viewer, team_id) }
+}
