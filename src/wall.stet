@@ -21,9 +21,10 @@ pub data Card {
   may_delete: Bool,
 }
 
-// A note has to match each part that isn't blank. Either of its teams can match `team_id`.
+// A note has to match each part that's set. Either of its teams can match `team_id`.
 pub data Filter {
-  author_id: Text = "",
+  is_from_me: Bool = false,
+  is_to_me: Bool = false,
   recipient_id: Text = "",
   team_id: Text = "",
   search: Text = "",
@@ -38,15 +39,16 @@ const page_size = 24
 export query page(user: User, db: State, now: Now, filter: Filter, before: Text = "") -> WallPage {
   (viewer, this_month) = (db.viewer(user), db.calendar.month_at(now))
   found = db.all_notes(viewer).reversed().page<Card>(before, page_size, (id, note) => {
-    if filter.accepts(db, note) { card_for(db, viewer, this_month, id, note) } else { none }
+    if filter.accepts(db, viewer, note) { card_for(db, viewer, this_month, id, note) } else { none }
   })
 
   WallPage { cards: found.items, next: found.next }
 }
 
-fn Filter.accepts(self, db: State, note: Note) -> Bool {
+fn Filter.accepts(self, db: State, viewer: Viewer, note: Note) -> Bool {
   credit = note.credit
-  (@author_id.is_empty() or @author_id == credit.author_id)
+  (not @is_from_me or viewer.id == credit.author_id)
+    and (not @is_to_me or viewer.id == credit.recipient_id)
     and (@recipient_id.is_empty() or @recipient_id == credit.recipient_id)
     and (@team_id.is_empty() or @team_id == credit.author_team or @team_id == credit.recipient_team)
     and (@search.is_blank() or text_search.contains(searched_text(db, note), @search.trim()))

@@ -1,0 +1,88 @@
+import test_tabs { BrowserTab, css }
+import server/scenarios { becomes_true }
+import ./main { play }
+import ./office { Office, hire }
+
+with scenarios
+
+pub fn words_on(tab: BrowserTab) -> List<Text> { tab.texts(css(".note .words")) }
+
+test "the wall shows who thanked whom, newest first, as notes arrive" with test_tabs {
+  play(() => {
+    office = Office()
+    (ann, bo) = (hire("Ann", office.sales), hire("Bo", office.design))
+    tab = office.admin.open_tab("/")
+    expect tab.is_visible("The wall is empty. Who made your week easier?")
+    ann.thank(bo, "The slides")
+    bo.thank(ann, "The intro")
+    expect becomes_true(15s, () => words_on(tab) == ["The intro", "The slides"])
+    expect tab.texts(css(".note h3")) == ["Ann", "Bo"]
+    expect tab.texts(css(".note .team-badge")) == ["Sales", "Design"]
+    expect tab.texts(css(".note .from")) == ["From Bo in Design", "From Ann in Sales"]
+    expect tab.count(css(".note button")) == 0
+  })
+}
+
+test "the wall is narrowed by person, by team and by words" with test_tabs {
+  play(() => {
+    office = Office()
+    (ann, bo, cy) =
+      (hire("Ann", office.sales), hire("Bo", office.design), hire("Cy", office.support))
+    ann.thank(bo, "Slides")
+    bo.thank(cy, "Café tips")
+    cy.thank(ann, "Refund")
+    tab = ann.client.open_tab("/")
+    tab.click("To you")
+    expect words_on(tab) == ["Refund"]
+    tab.click("From you")
+    expect words_on(tab) == ["Slides"]
+    tab.click("Everyone")
+    tab.type("Team", "Support")
+    expect words_on(tab) == ["Refund", "Café tips"]
+    for search in ["cafe", "bo"] {
+      tab.type("Search", search)
+      expect becomes_true(2s, () => words_on(tab) == ["Café tips"])
+    }
+
+    tab.type("Search", "slides")
+    expect becomes_true(2s, () => tab.is_visible("No notes match."))
+  })
+}
+
+test "older notes go on where a page ends, and a new filter starts from the newest" with test_tabs {
+  play(() => {
+    office = Office()
+    (ann, bo) = (hire("Ann", office.sales), hire("Bo", office.design))
+    bo.thank(ann, "First")
+    for number in 1..=26 { ann.thank(bo, "{number}") }
+    bo.thank(ann, "Last")
+    tab = ann.client.open_tab("/?whose=from_me")
+    expect words_on(tab).size == 24 and words_on(tab)[23] == "3"
+    tab.click("Older notes")
+    expect words_on(tab) == ["2", "1"] and not tab.is_visible("Older notes")
+    tab.click("To you")
+    expect words_on(tab) == ["Last", "First"]
+  })
+}
+
+test "an author rewords a note, but not to a blank, and then deletes it" with test_tabs {
+  play(() => {
+    office = Office()
+    ann = hire("Ann", office.sales)
+    ann.thank(hire("Bo", office.design))
+    tab = ann.client.open_tab("/")
+    tab.click("Change your note to Bo")
+    tab.click("Edit")
+    tab.type("Your note", " ")
+    tab.click("Save")
+    expect tab.is_visible("Say what they did for you, in up to 500 characters.")
+    tab.type("Your note", "The slides")
+    tab.click("Save")
+    expect words_on(tab) == ["The slides"] and tab.has_text(css(".when"), "edited")
+
+    tab.click("Change your note to Bo")
+    tab.click("Delete")
+    tab.click("Delete it")
+    expect words_on(tab).is_empty()
+  })
+}
