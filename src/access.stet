@@ -29,6 +29,9 @@ pub fn State.team(self, _viewer: Viewer, id: Str) -> Team {
   @teams.get(id) else fail calls.not_found("There's no such team.")
 }
 
+// Everyone who is on a team, by id.
+pub fn State.all_seats(self, _viewer: Viewer) -> List<(Text, Seat)> { @seats.all().to_list() }
+
 pub fn State.team_id_of(self, _viewer: Viewer, person_id: Str) -> Text? {
   @seats.get(person_id)?.team_id
 }
@@ -41,6 +44,11 @@ pub fn State.all_notes(self, _viewer: Viewer) -> store.Iter<Text, Note> {
   claim not result.has_started
 
   @notes.all()
+}
+
+// Who thanked whom in one month, oldest first.
+pub fn State.credits_in(self, _viewer: Viewer, month: YearMonth) -> List<Credit> {
+  @notes.all_with_key(it => it.month, month.first_day()).map(row => row.value().credit)
 }
 
 pub fn Viewer.wrote(self, note: Note) -> Bool { note.credit.author_id == @id }

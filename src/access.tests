@@ -19,6 +19,7 @@ test "each route keeps users apart" with scenarios {
     :shared("/_calls/account/join"),
     :shared("/_calls/reset/*"),
     :shared("/_calls/teams/list"),
+    :shared("/_calls/colleagues/*"),
     :shared("/_calls/wall/*"),
     :shared("/_calls/notes/write"),
   ])

@@ -7,8 +7,20 @@ import ./state { State }
 // What an author saw of a note when they chose to delete it.
 pub data Wording { id: Text, text: NoteText }
 
-export mutation write(edit db: State, edit tx: Tx, recipient_id: Text, text: NoteText) {
+// A repeat goes on the wall like any other note, but adds nothing to the ranking.
+pub type Posted = counted | repeat
+
+export mutation write(
+  user: User,
+  edit db: State,
+  edit tx: Tx,
+  recipient_id: Text,
+  text: NoteText,
+) -> Posted {
+  so_far = db.credits_in(db.viewer(user), db.calendar.month_at(tx.now))
   db.write_note(edit tx, recipient_id, text)
+  is_repeat = so_far.any(it => it.author_id == user.id and it.recipient_id == recipient_id)
+  if is_repeat { :repeat } else { :counted }
 }
 
 export mutation reword(

@@ -28,11 +28,10 @@ test "a note needs two different people, who are both on teams" {
     }
 
     to_ann = Server.notes.write(ann.id, "Thanks")
-    for teamless in [stranger, copy office.admin] {
-      expect teamless.send(to_ann) fails e
-        and e.message == "You need to be on a team to thank someone."
-    }
-
+    expect office.admin.send(to_ann) fails e
+      and e.message == "You need to be on a team to thank someone."
+    expect stranger.send(to_ann) fails e
+      and e.message == "A manager needs to put you on a team first."
     expect anonymous().send(to_ann) fails e and e.kind is :signed_out
     expect ann.wall().is_empty()
   })
@@ -122,7 +121,7 @@ test "a note is saved once, even if the server crashes or its disk fails" {
     (ann, bo) = (hire("Ann", office.sales), hire("Bo", office.design))
     same_call = ann.client.with_header("idempotency-key", "first-note")
     _ = simulate(() => same_call.post_call(Server.notes.write(bo.id, "Thanks")))
-    same_call.send(Server.notes.write(bo.id, "Thanks"))
+    _ = same_call.send(Server.notes.write(bo.id, "Thanks"))
     expect bo.wall().size == 1
   })
 }

@@ -31,7 +31,7 @@ pub fn hire(name: Str, team_id: Str) -> Worker {
 }
 
 pub fn Worker.thank(self, other: Worker, text: NoteText = "Thanks for your help.") {
-  @client.send(Server.notes.write(other.id, text))
+  _ = @client.send(Server.notes.write(other.id, text))
 }
 
 pub fn Worker.wall(self) -> List<Card> { @client.send(Server.wall.page(Filter {})).cards }

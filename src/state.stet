@@ -4,6 +4,7 @@ part access
 part note_rules
 
 import calls
+import time { YearMonth }
 import server/backend { Staff, User }
 import server/members
 import server/saved_state

@@ -1,10 +1,11 @@
 // The first screen, which everyone reads. What it's narrowed to is kept in the address.
 import widgets/tabs
-import ../../src/account
+import ../../src/colleagues
 import ../../src/teams
 import ../../src/wall { Filter }
 import ./layout { Shell }
 import ./note_cards { NoteCards }
+import ./thank_forms { ThankForm }
 
 table Whose | label: Str {
   everyone  | "Everyone"
@@ -23,60 +24,77 @@ view WallScreen(
   edit before: Text = "",
 ) at "/" in Shell {
   live open_teams = await Server.teams.list()
+  live thankable = await Server.colleagues.thankable()
   live page = await Server.wall.page(@whose.filter(@team, @search), @before)
   live is_narrowed = @whose != :everyone or @team != "" or @search != ""
 
   <title>"The wall"</title>
   <main class="flow">
     <h1>"The wall"</h1>
-    <div class="filters">
-      <tabs.Tabs
-        id="whose"
-        aria-label="Whose notes"
-        items={Whose.all}
-        selected={@whose}
-        on.select={(@whose, @before) = (value, "")}
-      >
-        view label(tab) { {tab.label} }
-      </tabs.Tabs>
-      <select aria-label="Team" value={edit @team} on.change={@before = ""}>
-        <option value="">"All teams"</option>
-        for tag in @open_teams { <option value={tag.id}>{tag.name}</option> }
-      </select>
-      <input
-        type="search"
-        aria-label="Search"
-        placeholder="Search the notes"
-        value={edit @search}
-        on.input={@before = ""}
-      />
-    </div>
-    <tabs.Panel id="whose">
-      <NoteCards
-        cards={@page.cards}
-        if_empty={
-          if @is_narrowed {
-            "No notes match."
+    <div class="wall">
+      <aside>
+        <div class="card stack compose">
+          <h2>"Say thanks"</h2>
+          if @thankable is some(choices) {
+            <ThankForm choices={choices}/>
           } else {
-            "The wall is empty. Who made your week easier?"
+            <p class="muted">
+              "To give and get thanks, " <a href="/teams">"put yourself on a team"</a> "."
+            </p>
           }
-        }
-      />
-    </tabs.Panel>
-    <nav class="row" aria-label="Pages">
-      if @before != "" {
-        <a class="button" href="/?whose={@whose.name}&team={@team}&search={@search}">
-          "Newest notes"
-        </a>
-      }
-      if @page.next is some(next) {
-        <a
-          class="button end"
-          href="/?whose={@whose.name}&team={@team}&search={@search}&before={next}"
-        >
-          "Older notes"
-        </a>
-      }
-    </nav>
+        </div>
+      </aside>
+      <div>
+        <div class="filters">
+          <tabs.Tabs
+            id="whose"
+            aria-label="Whose notes"
+            items={Whose.all}
+            selected={@whose}
+            on.select={(@whose, @before) = (value, "")}
+          >
+            view label(tab) { {tab.label} }
+          </tabs.Tabs>
+          <select aria-label="Team" value={edit @team} on.change={@before = ""}>
+            <option value="">"All teams"</option>
+            for tag in @open_teams { <option value={tag.id}>{tag.name}</option> }
+          </select>
+          <input
+            type="search"
+            aria-label="Search"
+            placeholder="Search the notes"
+            value={edit @search}
+            on.input={@before = ""}
+          />
+        </div>
+        <tabs.Panel id="whose">
+          <NoteCards
+            cards={@page.cards}
+            if_empty={
+              if @is_narrowed {
+                "No notes match."
+              } else {
+                "The wall is empty. Who made your week easier?"
+              }
+            }
+          />
+        </tabs.Panel>
+        <nav class="row" aria-label="Pages">
+          if @before != "" {
+            <a class="button" href="/?whose={@whose.name}&team={@team}&search={@search}">
+              "Newest notes"
+            </a>
+          }
+          if @page.next is some(next) {
+            <a
+              class="button end"
+              href="/?whose={@whose.name}&team={@team}&search={@search}&before={next}"
+            >
+              "Older notes"
+            </a>
+          }
+        </nav>
+      </div>
+    </div>
   </main>
 }

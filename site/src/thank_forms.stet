@@ -1,0 +1,65 @@
+// Writing a note.
+import icons { Icon }
+import text_search
+import widgets/combobox
+import widgets/toasts
+import ../../src/colleagues { Choice }
+import ../../src/notes { Posted }
+
+pub view ThankForm(choices: List<Choice>) {
+  var typed = ""
+  live options = choices
+    .filter(choice => text_search.contains(choice.label, @typed))
+    .map(choice => combobox.Option { value: choice.id, label: choice.label })
+
+  <form
+    on.submit={
+      posted = await Server.notes.write(form)
+      form.reset()
+      @typed = ""
+      announce(posted)
+    }
+  >
+    <div>
+      <label>
+        "Who helped you?"
+        <combobox.SearchableSelect
+          name="recipient_id"
+          placeholder="Type a name or a team"
+          options={@options}
+          mode={:auto_highlight}
+          not_an_option="Choose a colleague from the list."
+          on.search={@typed = value}
+          required
+        />
+      </label>
+    </div>
+    <FavorField/>
+    <footer><button class="primary"><Icon name={icons.send}/>"Post thanks"</button></footer>
+  </form>
+}
+
+view FavorField(...textarea) {
+  <div>
+    <label>
+      "What did they do?"
+      <textarea
+        name="text"
+        placeholder="Thanks for staying late to fix my slides before the board meeting."
+        required
+        ...
+      ></textarea>
+    </label>
+  </div>
+}
+
+fn announce(posted: Posted) {
+  match posted {
+    :counted => toasts.show("Your thanks are on the wall.", kind: :success)
+    :repeat => toasts.show(
+      "It's on the wall. You'd already thanked them this month, so the ranking counts you once.",
+      kind: :success,
+      duration: 8s,
+    )
+  }
+}
