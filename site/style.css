@@ -10,6 +10,9 @@
 .brand { font-family: var(--font-heading) }
 .brand svg { color: var(--primary-text) }
 .own-name { max-width: 10rem; overflow: hidden; text-overflow: ellipsis }
+.named { display: flex; align-items: center; gap: .625rem }
+.named b { font-weight: 500 }
+.badges { display: flex; flex-wrap: wrap; gap: .25rem }
 
 /* Each of a team's possible colors is a class, which sets a mark, a paper and an ink. */
 .coral { --hue: 32 }

@@ -6,6 +6,7 @@ import ./account_mail
 import ./colleagues
 import ./notes
 import ./people
+import ./ranking
 import ./reset
 import ./state { database }
 import ./teams
@@ -25,6 +26,7 @@ pub fn add(edit router: backend.Router) {
   colleagues.add_routes(edit router)
   notes.add_routes(edit router)
   people.add_routes(edit router)
+  ranking.add_routes(edit router)
   reset.add_routes(edit router)
   teams.add_routes(edit router)
   time_zone.add_routes(edit router)

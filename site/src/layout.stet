@@ -36,6 +36,8 @@ pub view Shell(children: view()) in Layout {
     <header>
       <a class="brand" href="/"><Icon name={icons.heart_handshake}/>"Thanks Across Teams"</a>
       <nav>
+        <NavLink section=""><Icon name={icons.sticky_note}/>"Wall"</NavLink>
+        <NavLink section="ranking"><Icon name={icons.award}/>"Ranking"</NavLink>
         if @me.is_manager {
           <NavLink section="teams"><Icon name={icons.users}/>"Teams"</NavLink>
         }

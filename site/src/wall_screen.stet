@@ -1,9 +1,12 @@
 // The first screen, which everyone reads. What it's narrowed to is kept in the address.
 import widgets/tabs
+import ../../src/account
 import ../../src/colleagues
+import ../../src/ranking
 import ../../src/teams
 import ../../src/wall { Filter }
 import ./layout { Shell }
+import ./month_summary { MonthSummary }
 import ./note_cards { NoteCards }
 import ./thank_forms { ThankForm }
 
@@ -23,6 +26,8 @@ view WallScreen(
   edit search: Text = "",
   edit before: Text = "",
 ) at "/" in Shell {
+  live me = await Server.account.me()
+  live current = await Server.ranking.for_month()
   live open_teams = await Server.teams.list()
   live thankable = await Server.colleagues.thankable()
   live page = await Server.wall.page(@whose.filter(@team, @search), @before)
@@ -43,6 +48,7 @@ view WallScreen(
             </p>
           }
         </div>
+        <MonthSummary current={@current} my_id={@me.id}/>
       </aside>
       <div>
         <div class="filters">

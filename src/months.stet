@@ -1,0 +1,21 @@
+// The month that a ranking or a diagram is about.
+import calls
+import time { YearMonth }
+import ./state { State, Viewer }
+
+// `previous` is none once there are no older notes, and `next` is none for the current month.
+pub data Period { month: YearMonth, previous: YearMonth?, next: YearMonth? }
+
+// If no month is `asked` for, this gives the current one.
+pub fn period(db: State, viewer: Viewer, now: Moment, asked: YearMonth?) -> Period {
+  current = db.calendar.month_at(now)
+  month = asked else current
+  if month.months_until(current) < 0 { fail calls.not_found("That month hasn't begun.") }
+
+  first = db.all_notes(viewer).limit(1).values().first()?.month else current
+  Period {
+    month,
+    previous: if first.months_until(month) > 0 { month.plus_months(-1) } else { none },
+    next: if month != current { month.plus_months(1) } else { none },
+  }
+}
