@@ -21,6 +21,7 @@ test "each route keeps users apart" with scenarios {
     :shared("/_calls/teams/list"),
     :shared("/_calls/colleagues/*"),
     :shared("/_calls/ranking/*"),
+    :shared("/_calls/flows/*"),
     :shared("/_calls/wall/*"),
     :shared("/_calls/notes/write"),
   ])

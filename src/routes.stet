@@ -4,6 +4,7 @@ import server/http
 import ./account
 import ./account_mail
 import ./colleagues
+import ./flows
 import ./notes
 import ./people
 import ./ranking
@@ -24,6 +25,7 @@ pub fn config() -> http.Config {
 pub fn add(edit router: backend.Router) {
   account.add_routes(edit router)
   colleagues.add_routes(edit router)
+  flows.add_routes(edit router)
   notes.add_routes(edit router)
   people.add_routes(edit router)
   ranking.add_routes(edit router)

@@ -38,6 +38,7 @@ pub view Shell(children: view()) in Layout {
       <nav>
         <NavLink section=""><Icon name={icons.sticky_note}/>"Wall"</NavLink>
         <NavLink section="ranking"><Icon name={icons.award}/>"Ranking"</NavLink>
+        <NavLink section="diagram"><Icon name={icons.shuffle}/>"Diagram"</NavLink>
         if @me.is_manager {
           <NavLink section="teams"><Icon name={icons.users}/>"Teams"</NavLink>
         }
