@@ -46,9 +46,25 @@ pub fn State.all_notes(self, _viewer: Viewer) -> store.Iter<Text, Note> {
   @notes.all()
 }
 
+pub fn State.notes_to(
+  self,
+  _viewer: Viewer,
+  person_id: Str,
+) -> store.Iter<Text, Note, store.InMemory, store.ByIndex<Text>> {
+  from self
+  claim not result.has_started
+
+  @notes.all_with_key(it => it.recipient, person_id)
+}
+
 // Who thanked whom in one month, oldest first.
 pub fn State.credits_in(self, _viewer: Viewer, month: YearMonth) -> List<Credit> {
   @notes.all_with_key(it => it.month, month.first_day()).map(row => row.value().credit)
+}
+
+pub fn State.may_thank(self, viewer: Viewer, person_id: Str) -> Bool {
+  _ = @credit_for(viewer.id, person_id) catch _ { return false }
+  true
 }
 
 pub fn Viewer.wrote(self, note: Note) -> Bool { note.credit.author_id == @id }

@@ -83,6 +83,7 @@ fn set_up_users(name: Str) -> Customer {
     people: [user.client],
     staff: [copy admin, copy clerk],  // They may see every user's data.
     staff_only: [
+      "/_calls/overlooked/*",
       "/_calls/people/*",
       "/_calls/teams/* except /_calls/teams/list",
       "/_calls/time_zone/*",

@@ -6,6 +6,7 @@ import ./account_mail
 import ./colleagues
 import ./flows
 import ./notes
+import ./overlooked
 import ./people
 import ./ranking
 import ./reset
@@ -27,6 +28,7 @@ pub fn add(edit router: backend.Router) {
   colleagues.add_routes(edit router)
   flows.add_routes(edit router)
   notes.add_routes(edit router)
+  overlooked.add_routes(edit router)
   people.add_routes(edit router)
   ranking.add_routes(edit router)
   reset.add_routes(edit router)

@@ -41,16 +41,11 @@ pub data Note {
   is_edited: Bool = false,
 }
 
-pub data NoteIndexes {
-  month: store.Index<time.Date>,
-  author: store.Index<Text>,
-  recipient: store.Index<Text>,
-}
+pub data NoteIndexes { month: store.Index<time.Date>, recipient: store.Index<Text> }
 
 pub NoteIndexes is store.Indexes<Text, Note> {
   fn add_keys(edit self, _id: Text, note: Note) {
     @month.add(note.month.first_day())
-    @author.add(note.credit.author_id)
     @recipient.add(note.credit.recipient_id)
   }
 }

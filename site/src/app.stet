@@ -5,6 +5,7 @@ import site
 import ./layout { Layout }
 import ./account_screen
 import ./flows_screen
+import ./overlooked_screen
 import ./people_screen
 import ./ranking_screen
 import ./reset_screens

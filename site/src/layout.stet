@@ -40,6 +40,7 @@ pub view Shell(children: view()) in Layout {
         <NavLink section="ranking"><Icon name={icons.award}/>"Ranking"</NavLink>
         <NavLink section="diagram"><Icon name={icons.shuffle}/>"Diagram"</NavLink>
         if @me.is_manager {
+          <NavLink section="overlooked"><Icon name={icons.hourglass}/>"Overlooked"</NavLink>
           <NavLink section="teams"><Icon name={icons.users}/>"Teams"</NavLink>
         }
       </nav>

@@ -2,6 +2,7 @@
 import icons { Icon }
 import text_search
 import widgets/combobox
+import widgets/dialog
 import widgets/toasts
 import ../../src/colleagues { Choice }
 import ../../src/notes { Posted }
@@ -37,6 +38,25 @@ pub view ThankForm(choices: List<Choice>) {
     <FavorField/>
     <footer><button class="primary"><Icon name={icons.send}/>"Post thanks"</button></footer>
   </form>
+}
+
+pub view ThankDialog(id: Text, name: Str, on.close) {
+  <dialog.Dialog aria-label="Say thanks" on.close={on.close()}>
+    <form
+      key={id}
+      on.submit={
+        announce(await Server.notes.write(id, form))
+        await on.close()
+      }
+    >
+      <h2>"Say thanks to {name}"</h2>
+      <FavorField autofocus/>
+      <footer>
+        <button type="button" on.click={on.close()}>"Cancel"</button>
+        <button class="primary"><Icon name={icons.send}/>"Post thanks"</button>
+      </footer>
+    </form>
+  </dialog.Dialog>
 }
 
 view FavorField(...textarea) {

@@ -1,0 +1,50 @@
+import test_tabs { css }
+import server/scenarios { wait }
+import ./main { play }
+import ./office { Office, hire }
+import ./people { invited }
+import ./ranking { column }
+import ./teams
+
+with scenarios
+
+test "a manager sees who has waited longest, and thanks them" with test_tabs {
+  set_time_limit(2m)
+  play(() => {
+    office = Office()
+    (ann, bo, cy) =
+      (hire("Ann", office.sales), hire("Bo", office.design), hire("Cy", office.design))
+    office.admin.send(Server.people.set_disabled(hire("Leaver", office.sales).id, true))
+    bo.thank(ann)
+    wait(24h * 5)
+    cy.thank(bo)
+    wait(24h * 15)
+    cy.thank(ann)
+    office.admin.send(Server.teams.move(cy.id, office.design, office.support))
+    wait(24h * 13)
+    (manager, _) = invited("Di", :manager, office.sales)
+    wait(24h * 2)
+
+    tab = manager.open_tab("/overlooked")
+    expect column(tab, 1, "b") == ["Cy", "Bo", "Ann", "Di"]
+    expect column(tab, 2) == ["Support", "Design", "Sales", "Sales"]
+    expect column(tab, 3)[..3]
+      == ["Never, since joining on Mar 1, 2027", "Mar 6, 2027", "Mar 21, 2027"]
+    expect column(tab, 4) == ["35 days", "30 days", "15 days", "2 days"]
+    expect tab.texts(css(".stats dd")) == ["4", "2", "2"] and not tab.is_visible("Thank Di")
+
+    tab.click("Thank Cy")
+    tab.type("What did they do?", "The rota")
+    tab.click("Post thanks")
+    expect column(tab, 1, "b") == ["Bo", "Ann", "Di", "Cy"]
+    expect tab.texts(css(".stats dd")) == ["4", "1", "1"]
+  })
+}
+
+test "a colleague isn't offered the list, and is refused it" with test_tabs {
+  play(() => {
+    ann = hire("Ann", Office().sales)
+    expect ann.client.open_tab("/").texts(css("header nav a")) == ["Wall", "Ranking", "Diagram"]
+    expect ann.client.send(Server.overlooked.list()) fails e and e.kind is :forbidden
+  })
+}
