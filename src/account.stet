@@ -7,7 +7,9 @@ import ./roles { Role }
 import ./rows { UserName }
 import ./state { database, State }
 
-pub fn name_of(db: State, user_id: Str) -> Text { db.names.get(user_id) else "" }
+pub fn name_of(db: State, user_id: Str) -> UserName {
+  db.names.get(user_id) else panic("every account is saved with a name")
+}
 
 pub data Me { id: Text, name: Text, is_manager: Bool, is_admin: Bool }
 

@@ -4,6 +4,8 @@
 //
 // Nothing here sets a password or an address, since whoever can do that can sign in as anyone, and
 // read what's private to them. People choose their own passwords, by a link that's mailed to them.
+import calls { Edit }
+import fields
 import extra/text_order
 import server/backend { After, Staff, Tx }
 import server/members
@@ -30,14 +32,17 @@ pub fn add_first_admin() {
 
 pub data Person {
   key id: Text,
-  name: Text,
+  name: UserName,
   email: Text,
   role: Role,
   team: TeamTag?,
   is_invited: Bool,
   is_disabled: Bool,
+  may_rename: Bool,
   may_change: Bool,
 }
+
+pub Person is fields.Fields
 
 export query list(staff: Staff) -> List<Person> {
   viewer = as_manager(staff)
@@ -49,6 +54,7 @@ export query list(staff: Staff) -> List<Person> {
     team: teams.team_of(database.state(), viewer, member.id),
     is_invited: member.invited,
     is_disabled: member.disabled,
+    may_rename: member.role <= staff.role,
     may_change: member.role < staff.role
       or (member.role == staff.role and staff.role >= Role.admin.rank() and member.id != staff.id),
   })
@@ -88,6 +94,21 @@ Invitation is backend.Change {
 export mutation withdraw(staff: Staff, edit db: State, edit tx: Tx, id: Text) {
   members.withdraw_invitation(edit tx, id, members.as_staff(staff), database)
   db.unseat(id)
+}
+
+// Colleagues can't rename themselves, so none can pass as another once they've been let in.
+export mutation rename(
+  staff: Staff,
+  edit db: State,
+  edit tx: Tx,
+  id: Text,
+  name: Edit<UserName>,
+) -> UserName {
+  member = tx.members.get(id) else fail calls.not_found("There's no such person.")
+  if member.role > staff.role { fail calls.forbidden("Only an admin can rename an admin.") }
+  new_name = name.over(account.name_of(db, id))
+  db.names.put(id, new_name)
+  new_name
 }
 
 export mutation set_role(staff: Staff, edit _db: State, edit tx: Tx, id: Text, role: Role) {

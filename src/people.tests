@@ -1,10 +1,12 @@
-import test_tabs { open_tab }
+import test_tabs { css }
 import server/scenarios { TestClient, anonymous, checkpoint }
 import ./account { mailed_code, signed_in }
 import ./main { play }
+import ./office { Office, hire }
 import ./people
 import ./reset
 import ./roles { Role }
+import ./notes
 
 // Returns someone whom the admin has invited, and their account's id.
 pub fn invited(name: Str, role: Role = :colleague, team_id: Text? = none) -> (TestClient, Text) {
@@ -23,20 +25,24 @@ pub fn id_of(staff: TestClient, name: Str) -> Text {
 test "an admin invites someone as a manager, demotes them, and disables them"
     with scenarios, test_tabs {
   play(() => {
-    (office, since) = (signed_in("admin").open_tab("/account"), checkpoint())
-    office.click("Your menu")
-    office.click("People and invitations")
-    office.type("Their name", "ann")
-    office.type("Their email", "ann@example.com")
-    office.type("Their role", "manager")
-    office.click("Invite")
+    (tab, since) = (signed_in("admin").open_tab("/account"), checkpoint())
+    tab.click("Your menu")
+    tab.click("People and invitations")
+    tab.click("Invite someone")
+    tab.type("Their name", "ann")
+    tab.type("Their email", "ann@example.com")
+    tab.type("Their role", "Manager")
+    tab.click("Invite")
     anonymous().send(Server.reset.set_password(mailed_code("ann", since), "a-password"))
 
     ann = signed_in("ann")
     expect ann.send(Server.people.list()).size == 2
-    office.click("Make ann@example.com colleague")
+    tab.click("Change ann@example.com")
+    tab.click("Make colleague")
     expect ann.send(Server.people.list()) fails e and e.kind is :forbidden
-    office.click("Disable ann@example.com")
+    tab.click("Change ann@example.com")
+    tab.click("Disable")
+    tab.click("Disable them")
     expect ann.send(Server.people.list()) fails e and e.kind is :signed_out
   })
 }
@@ -46,6 +52,8 @@ test "a manager can't give a role, or change their equals or an admin" with scen
     ((ann, _), _) = (invited("ann", :manager), invited("bo", :manager))
     inviting = Server.people.invite("cy", "cy@example.com", :manager)
     expect ann.send(inviting) fails e and e.kind is :forbidden
+    renaming = Server.people.rename(id_of(ann, "admin"), Edit.of("Admin", "Nobody"))
+    expect ann.send(renaming) fails e and e.kind is :forbidden
     for person in ann.send(Server.people.list()) {
       expect ann.send(Server.people.set_disabled(person.id, true)) fails e and e.kind is :forbidden
     }
@@ -58,5 +66,49 @@ test "an admin can disable another, even the first, but not themselves" with sce
     ann.send(Server.people.set_disabled(id_of(ann, "admin"), true))
     expect first.send(Server.people.list()) fails e and e.kind is :signed_out
     expect ann.send(Server.people.set_disabled(ann_id, true)) fails e and e.kind is :forbidden
+  })
+}
+
+test "a manager corrects a name and moves someone, which they can't do themselves"
+    with scenarios, test_tabs {
+  play(() => {
+    office = Office()
+    ann = hire("Ann", office.sales)
+    expect ann.client.send(Server.people.rename(ann.id, Edit.of("Ann", "Bo"))) fails e
+      and e.kind is :forbidden
+    tab = office.admin.open_tab("/people")
+    tab.click("Change ann@example.com")
+    tab.click("Rename")
+    tab.type("Their name", "Anne")
+    tab.click("Save")
+    tab.click("Change ann@example.com")
+    tab.click("Move to")
+    tab.click("Design")
+    expect tab.texts(css("tbody b")) == ["Admin", "Anne"]
+    expect tab.texts(css("tbody .team-badge")) == ["Design"]
+  })
+}
+
+test "a note outlives the withdrawal of its recipient's invitation" with scenarios {
+  play(() => {
+    office = Office()
+    ann = hire("Ann", office.sales)
+    office.admin.send(Server.people.invite("Bo", "bo@example.com", :colleague, office.design))
+    bo_id = id_of(office.admin, "bo")
+    _ = ann.client.send(Server.notes.write(bo_id, "Thanks"))
+    office.admin.send(Server.people.withdraw(bo_id))
+    expect ann.wall()[0].recipient.name == "Bo"
+    expect ann.client.send(Server.notes.write(bo_id, "Thanks")) fails e and e.kind is :invalid
+  })
+}
+
+test "inviting someone again doesn't put a disabled account on a team" with scenarios {
+  play(() => {
+    office = Office()
+    inviting = Server.people.invite("Bo", "bo@example.com", :colleague, office.design)
+    office.admin.send(inviting)
+    office.admin.send(Server.people.set_disabled(id_of(office.admin, "bo"), true))
+    _ = office.admin.post_call(inviting)
+    expect office.admin.send(Server.people.list()).all(it => not it.is_disabled or it.team is none)
   })
 }

@@ -1,0 +1,72 @@
+// The dialogs in which a manager invites someone, or corrects their name.
+import editing { Draft }
+import widgets/dialog
+import ../../src/people { Person }
+import ../../src/roles { Role }
+import ../../src/teams { TeamTag }
+import ./layout { Field }
+
+pub table role_title(role: Role) -> Str {
+  :colleague => "Colleague"
+  :manager   => "Manager"
+  :admin     => "Admin"
+}
+
+pub view InviteDialog(open_teams: List<TeamTag>, is_admin: Bool, on.close) {
+  <dialog.Dialog aria-label="Invitation" on.close={on.close()}>
+    <form
+      on.submit={
+        await Server.people.invite(form)
+        await on.close()
+      }
+    >
+      <h2>"Invite a colleague"</h2>
+      <Field label="Their name" name="name" required autocomplete="off"/>
+      <Field label="Their email" name="email" type="email" required autocomplete="off"/>
+      <label>
+        "Their team"
+        <select name="team_id">
+          <option value="">"Decide later"</option>
+          for team in open_teams { <option value={team.id}>{team.name}</option> }
+        </select>
+      </label>
+      <label>
+        "Their role"
+        <select name="role">
+          for role in Role.all.filter(it => is_admin or it is :colleague) key role {
+            <option value={role}>{role_title(role)}</option>
+          }
+        </select>
+      </label>
+      if is_admin {
+        <p class="muted">"An admin can demote or disable any other admin, including you."</p>
+      }
+      <footer>
+        <button type="button" on.click={on.close()}>"Cancel"</button>
+        <button class="primary">"Invite"</button>
+      </footer>
+    </form>
+  </dialog.Dialog>
+}
+
+pub view RenameDialog(person: Person, on.close) {
+  var draft = Draft.of(person.name)
+
+  <dialog.Dialog aria-label="Correct a name" on.close={on.close()}>
+    <form
+      edits={edit @draft}
+      key={person.id}
+      on.submit={
+        await Server.people.rename(person.id, form)
+        await on.close()
+      }
+    >
+      <h2>"Correct a name"</h2>
+      <Field label="Their name" value={edit @draft} required autofocus/>
+      <footer>
+        <button type="button" on.click={on.close()}>"Cancel"</button>
+        <button class="primary">"Save"</button>
+      </footer>
+    </form>
+  </dialog.Dialog>
+}
