@@ -12,6 +12,8 @@
 .own-name { max-width: 10rem; overflow: hidden; text-overflow: ellipsis }
 .named { display: flex; align-items: center; gap: .625rem }
 .named b { font-weight: 500 }
+a.person { color: inherit; text-decoration: none }
+a.person:hover { color: var(--primary-text) }
 .badges { display: flex; flex-wrap: wrap; gap: .25rem }
 
 /* Each of a team's possible colors is a class, which sets a mark, a paper and an ink. */

@@ -1,8 +1,13 @@
 // What everyone in the office may know about each other.
+import calls
 import text_search
+import time { YearMonth }
 import extra/text_order
 import server/backend { User }
-import ./state { State }
+import ./account
+import ./scoring
+import ./state { State, Viewer }
+import ./teams { TeamTag }
 import ./wall
 
 pub data Choice { id: Text, label: Text }
@@ -25,4 +30,40 @@ export query thankable(user: User, db: State) -> List<Choice>? {
 
   text_order.sort_by(edit choices, choice => choice.label)
   choices
+}
+
+pub data MonthResult { month: YearMonth, place: Int, team_count: Int, people_count: Int }
+
+// `results` has the latest months in which they were thanked, newest first.
+pub data Profile { name: Text, team: TeamTag?, may_thank: Bool, results: List<MonthResult> }
+
+const max_results = 6
+
+export query profile(user: User, db: State, id: Text) -> Profile {
+  viewer = db.viewer(user)
+  team = teams.team_of(db, viewer, id)
+  var thanked_in = Set.of(db.notes_to(viewer, id).reversed().map(row => row.value().month)).keys()
+
+  // Only managers know who is waiting to be let in.
+  if team is none and thanked_in.is_empty() { fail calls.not_found("They aren't on a team.") }
+
+  thanked_in.truncate(max_results)
+  Profile {
+    name: account.name_of(db, id),
+    team,
+    may_thank: db.may_thank(viewer, id),
+    results: thanked_in.map(month => result_in(db, viewer, month, id)),
+  }
+}
+
+fn result_in(db: State, viewer: Viewer, month: YearMonth, person_id: Str) -> MonthResult {
+  placings = scoring.placings(db.credits_in(viewer, month))
+  own = placings.first_where(it => it.reach.person_id == person_id)
+    else panic("everyone who was thanked has a place")
+  MonthResult {
+    month,
+    place: own.place,
+    team_count: own.reach.teams.size,
+    people_count: own.reach.people.size,
+  }
 }

@@ -1,5 +1,6 @@
 import test_tabs { BrowserTab, css, role }
 import server/scenarios { wait }
+import ./account { joined }
 import ./main { play }
 import ./office { Office, hire }
 import ./people { id_of }
@@ -71,5 +72,39 @@ test "if someone leaves while a note to them is on its way, its author keeps the
     wait(5s)
     expect tab.is_visible("They aren't on a team, so they can't be thanked.")
     expect tab.value("What did they do?") == "The slides"
+  })
+}
+
+test "a colleague's page has their months and their notes" with test_tabs {
+  set_time_limit(2m)
+  play(() => {
+    office = Office()
+    wait(24h * 29)
+    (ann, bo) = (hire("Ann", office.sales), hire("Bo", office.design))
+    cy = hire("Cy", office.design)
+    ann.thank(cy, "Not for Bo")
+    cy.thank(bo, "In March")
+    wait(48h)
+    cy.thank(bo, "In April")
+
+    tab = ann.client.open_tab("/ranking")
+    tab.click(css("tbody a"))
+    tab.click("Thank Bo")
+    tab.type("What did they do?", "Just now")
+    tab.click("Post thanks")
+    expect words_on(tab) == ["Just now", "In April", "In March"]
+    expect tab.texts(css(".result b")) == ["April 2027", "March 2027"]
+    expect tab.texts(css(".result .place")) == ["1", "2"]
+    expect tab.texts(css(".result small")) == ["1 other team, 2 people", "0 other teams, 1 person"]
+    tab.visit("/colleagues/{ann.id}")
+    expect tab.is_visible("No notes yet.") and not tab.is_visible("Thank Ann")
+  })
+}
+
+test "someone who is waiting to be let in has no page" {
+  play(() => {
+    (office, _) = (Office(), joined("mal"))
+    asking = Server.colleagues.profile(id_of(office.admin, "mal"))
+    expect hire("Ann", office.sales).client.send(asking) fails e and e.kind is :not_found
   })
 }

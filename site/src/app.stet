@@ -4,6 +4,7 @@ import calls { CallError }
 import site
 import ./layout { Layout }
 import ./account_screen
+import ./colleague_screen
 import ./flows_screen
 import ./overlooked_screen
 import ./people_screen

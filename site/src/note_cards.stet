@@ -34,7 +34,7 @@ view NoteCard(card: Card) {
     <div class="to">
       <Avatar name={card.recipient.name}/>
       <div>
-        <h3>{card.recipient.name}</h3>
+        <h3><a class="person" href="/colleagues/{card.recipient.id}">{card.recipient.name}</a></h3>
         <TeamBadge team={card.recipient.team}/>
       </div>
       if card.may_edit {

@@ -1,11 +1,10 @@
 // Shows a manager who has gone longest without thanks.
-import avatar { Avatar }
 import locale
 import extra/data_table
 import ../../src/overlooked { DrySpell }
 import ../../src/wall { Party }
 import ./layout { Shell }
-import ./tags { TeamBadge }
+import ./tags { PersonLink, TeamBadge }
 import ./thank_forms { ThankDialog }
 
 const long_spell_days = 30
@@ -54,7 +53,7 @@ view SpellTable(spells: List<DrySpell>, on.thank: Party) {
     view cell(spell, field) {
       person = spell.person
       match field {
-        "person.name" => <span class="named"><Avatar name={person.name}/><b>{person.name}</b></span>
+        "person.name" => <PersonLink person={person}/>
         "person.team.name" => <TeamBadge team={person.team}/>
         "last_thanked" => if spell.last_thanked is some(at) {
           {locale.moment_date(at)}

@@ -1,12 +1,11 @@
 // Whose help reached furthest in a month.
-import avatar { Avatar }
 import fields
 import time { YearMonth }
 import extra/data_table
 import ../../src/ranking { Ranked }
 import ./layout { Shell }
 import ./month_picker { MonthPicker, month_title }
-import ./tags { PlaceMark, TeamBadge }
+import ./tags { PersonLink, PlaceMark, TeamBadge }
 
 view RankingScreen(edit month: YearMonth? = none) at "/ranking" in Shell {
   live found = await Server.ranking.for_month(@month)
@@ -93,7 +92,7 @@ view RankingTable(rows: List<Ranked>) {
       row = rows.get(line.position) else return
       match field {
         "place" => <PlaceMark place={row.place}/>
-        "name" => <span class="named"><Avatar name={line.name}/><b>{line.name}</b></span>
+        "name" => <PersonLink person={row.person}/>
         "team" => <TeamBadge team={row.person.team}/>
         "thanked_by" => <span class="badges">
           for team in row.other_teams { <TeamBadge team={team}/> }

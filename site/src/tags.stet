@@ -1,5 +1,13 @@
-// The small marks for a team and for a place in the ranking.
+// The small marks for a person, a team and a place in the ranking.
+import avatar { Avatar }
 import ../../src/teams { TeamTag }
+import ../../src/wall { Party }
+
+pub view PersonLink(person: Party) {
+  <a class="person named" href="/colleagues/{person.id}">
+    <Avatar name={person.name}/><b>{person.name}</b>
+  </a>
+}
 
 pub view TeamBadge(team: TeamTag) {
   <span class="team-badge {team.color.name}">{team.name}</span>

@@ -1,0 +1,6 @@
+.portrait { width: 3.5rem; height: 3.5rem; font-size: 1.25rem }
+hgroup { flex: 1 }
+.results { display: grid; grid-template-columns: repeat(auto-fill, minmax(15rem, 1fr)); gap: 1rem }
+.results:empty { display: none }
+.result { --mark-size: 2.25rem; padding: .875rem 1rem }
+.figures { display: grid }
