@@ -10,9 +10,9 @@ import ./overlooked_screen
 import ./people_screen
 import ./ranking_screen
 import ./reset_screens
-import ./sign_in { SignInForm }
 import ./teams_screen
 import ./wall_screen
+import ./welcome { WaitingForTeam, Welcome }
 
 // The page's settings, which an ordinary app leaves as they are.
 const config = site.Config {}
@@ -22,12 +22,9 @@ const config = site.Config {}
 view ErrorPage(error: CallError) at else in Layout {
   // If a session has just ended, the layout is already offering a sign-in.
   if error.kind is :signed_out and not Server.session_ended {
-    <main class="flow narrow"><SignInForm/></main>
+    <Welcome/>
   } else if error.code == "no_team" {
-    <main class="flow narrow">
-      <h1>"You're nearly in"</h1>
-      <p>"{error.message} This page will open the wall as soon as they have."</p>
-    </main>
+    <WaitingForTeam reason={error.message}/>
   } else {
     <main class="flow narrow">
       <h1>{error.message}</h1>
