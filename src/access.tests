@@ -59,7 +59,7 @@ test "nobody outside the office can tell that a note was written" with scenarios
 // List what a lower role may use after `except`, so that a route that's added later is refused too.
 const only_for_admins = """
   /_calls/people/* except /_calls/people/list /_calls/people/invite /_calls/people/withdraw
-  /_calls/people/set_disabled /_calls/people/rename
+  /_calls/people/set_disabled /_calls/people/rename /_calls/people/waiting_count
   """
 
 const only_for_the_office =

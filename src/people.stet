@@ -44,9 +44,11 @@ pub data Person {
 
 pub Person is fields.Fields
 
-export query list(staff: Staff) -> List<Person> {
+export query list(staff: Staff) -> List<Person> { everyone(staff) }
+
+fn everyone(staff: Staff) -> List<Person> {
   viewer = as_manager(staff)
-  var everyone = database.members().list().items.map(member => Person {
+  var listed = database.members().list().items.map(member => Person {
     id: member.id,
     name: account.name_of(database.state(), member.id),
     email: member.name,
@@ -59,8 +61,13 @@ export query list(staff: Staff) -> List<Person> {
       or (member.role == staff.role and staff.role >= Role.admin.rank() and member.id != staff.id),
   })
 
-  text_order.sort_by(edit everyone, person => person.name)
-  everyone
+  text_order.sort_by(edit listed, person => person.name)
+  listed
+}
+
+// How many people can see nothing until a manager places them.
+export query waiting_count(staff: Staff) -> Int {
+  everyone(staff).count(it => it.role is :colleague and it.team is none and not it.is_disabled)
 }
 
 // Adds a member, and mails them a link. Until they've used it, inviting them again sends a new one.

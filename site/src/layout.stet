@@ -6,6 +6,7 @@ import widgets/dialog
 import widgets/menus
 import widgets/toasts
 import ../../src/account { Me }
+import ../../src/people
 import ./sign_in { SignInAgain }
 
 // Goes around every screen.
@@ -41,7 +42,7 @@ pub view Shell(children: view()) in Layout {
         <NavLink section="diagram"><Icon name={icons.shuffle}/>"Diagram"</NavLink>
         if @me.is_manager {
           <NavLink section="overlooked"><Icon name={icons.hourglass}/>"Overlooked"</NavLink>
-          <NavLink section="teams"><Icon name={icons.users}/>"Teams"</NavLink>
+          <NavLink section="teams"><Icon name={icons.users}/>"Teams"<WaitingCount/></NavLink>
         }
       </nav>
       <AccountMenu me={@me}/>
@@ -56,6 +57,14 @@ view NavLink(section: Str, children: view()) {
   <a href="/{section}" aria-current={if @is_current { "page" }}>
     children()
   </a>
+}
+
+view WaitingCount() {
+  live waiting = Server.people.waiting_count()
+
+  if @waiting is some(count) and count > 0 {
+    <span class="waiting-count">"{count}"<span class="sr-only">" waiting"</span></span>
+  }
 }
 
 view AccountMenu(me: Me) {

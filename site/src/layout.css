@@ -1,0 +1,19 @@
+.brand { font: 700 1.0625rem var(--font-heading) }
+.own-name { max-width: 10rem; overflow: hidden; text-overflow: ellipsis }
+nav a { position: relative }
+
+.waiting-count {
+  position: absolute;
+  inset: -.125rem -.25rem auto auto;
+  min-width: 1rem;
+  padding-inline: .25rem;
+  border-radius: 1rem;
+  background: var(--primary);
+  color: var(--primary-foreground);
+  font: 700 .6875rem/1rem var(--font-sans);
+  text-align: center;
+}
+
+@media (width < 48rem) {
+  .waiting-count { inset: .125rem auto auto 58% }
+}
