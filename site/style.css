@@ -7,9 +7,7 @@
   --font-heading: "Iowan Old Style", Charter, "Bitstream Charter", Georgia, serif;
 }
 
-.brand { font-family: var(--font-heading) }
-.brand svg { color: var(--primary-text) }
-.own-name { max-width: 10rem; overflow: hidden; text-overflow: ellipsis }
+.stats { margin-bottom: 2rem }
 .named { display: flex; align-items: center; gap: .625rem }
 .named b { font-weight: 500 }
 a.person { color: inherit; text-decoration: none }
@@ -29,9 +27,16 @@ a.person:hover { color: var(--primary-text) }
 .coral, .amber, .olive, .green, .teal, .cyan, .blue, .violet, .pink, .slate {
   --chroma: .14;
   --team: oklch(.69 var(--chroma) var(--hue));
-  --team-paper: light-dark(oklch(.968 calc(var(--chroma) * .17) var(--hue)), oklch(.27 calc(var(--chroma) * .24) var(--hue)));
-  --team-ink: light-dark(oklch(.42 calc(var(--chroma) * .7) var(--hue)), oklch(.85 calc(var(--chroma) * .6) var(--hue)));
+  --team-paper: light-dark(
+    oklch(.968 calc(var(--chroma) * .17) var(--hue)),
+    oklch(.27 calc(var(--chroma) * .24) var(--hue))
+  );
+  --team-ink: light-dark(
+    oklch(.42 calc(var(--chroma) * .7) var(--hue)),
+    oklch(.85 calc(var(--chroma) * .6) var(--hue))
+  );
 }
+.slate { --hue: 255; --chroma: .03 }
 
 /* Signing in */
 .sign-in { width: 100%; max-width: 24rem; margin-inline: auto }

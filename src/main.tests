@@ -1,7 +1,8 @@
 // Scenes run the real main on a simulated network, disk and clock.
 import server/scenarios
-
-// These are for `stet eval`.
+import ./account { joined }                 // so that stet eval has it
+import ./office { Office, add_team, hire }  // likewise
+import ./people { invited }                 // likewise
 
 // Starts the server and runs a scene. Put any settings that the server needs here, as in "LIMIT=5".
 pub fn play(scene: fn()) {

@@ -16,7 +16,7 @@ pub view FlowDiagram(all_flows: List<Flow>) {
   live drawing = flow_layout.arrange(all_flows)
   live lit = all_flows.filter(flow => @picked is some(end) and end.touches(flow))
 
-  <figure class="diagram">
+  <figure class="diagram card">
     <figcaption><span>"Gave help"</span><span>"Got help"</span></figcaption>
     <Bars side={:helper} bars={@drawing.helpers} lit={@lit} picked={edit @picked}/>
     <svg

@@ -14,6 +14,15 @@ nav a { position: relative }
   text-align: center;
 }
 
+/* A manager's five links need most of a tablet's bar. */
+@media (width < 62rem) {
+  .own-name { display: none }
+}
+
+@media (40rem < width < 53rem) {
+  .brand span { display: none }
+}
+
 @media (width < 48rem) {
   .waiting-count { inset: .125rem auto auto 58% }
 }

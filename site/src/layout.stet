@@ -35,7 +35,9 @@ pub view Shell(children: view()) in Layout {
 
   <div class="shell">
     <header>
-      <a class="brand" href="/"><Icon name={icons.heart_handshake}/>"Thanks Across Teams"</a>
+      <a class="brand" href="/" aria-label="Thanks Across Teams">
+        <Icon name={icons.heart_handshake}/><span>"Thanks Across Teams"</span>
+      </a>
       <nav>
         <NavLink section=""><Icon name={icons.sticky_note}/>"Wall"</NavLink>
         <NavLink section="ranking"><Icon name={icons.award}/>"Ranking"</NavLink>
@@ -71,7 +73,7 @@ view AccountMenu(me: Me) {
   <div class="row">
     <menus.Menu class="ghost" aria-label="Your menu">
       view label() {
-        <Avatar name={me.name}/> <span class="wide-only own-name">{me.name}</span>
+        <Avatar name={me.name}/> <span class="own-name">{me.name}</span>
       }
       <menus.MenuLink href="/account">"Your account"</menus.MenuLink>
       if me.is_manager {

@@ -1,2 +1,2 @@
 .month-picker { display: flex; align-items: center }
-p { display: grid; min-width: 9rem; line-height: 1.25; text-align: center }
+p { margin: 0; display: grid; min-width: 9rem; line-height: 1.25; text-align: center }

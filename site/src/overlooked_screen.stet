@@ -21,7 +21,7 @@ view OverlookedScreen() at "/overlooked" in Shell {
         <p>"Quiet work is easy to miss. Only managers see this list."</p>
       </hgroup>
     </header>
-    <dl class="stats">
+    <dl class="stats wide-only">
       <div><dt>"People on teams"</dt><dd>"{@spells.size}"</dd></div>
       <div>
         <dt>"{long_spell_days} days or more"</dt>
@@ -43,7 +43,7 @@ view SpellTable(spells: List<DrySpell>, on.thank: Party) {
   live columns = [
     data_table.column("person.name", "Name"),
     data_table.column("person.team.name", "Team", filter: true),
-    data_table.column("last_thanked", "Last thanked"),
+    data_table.column("last_thanked", "Last thanked", cell_class: "wide-only"),
     data_table.column("days", "Without thanks"),
     data_table.actions_column("Thank", width: 96),
   ]

@@ -77,8 +77,8 @@ fn lines_of(rows: [Ranked]) -> List<Line> {
 
 view RankingTable(rows: List<Ranked>) {
   live columns = [
-    data_table.column("place", "Place", width: 88, cell_class: "card-top"),
-    data_table.column("name", "Name", cell_class: "card-top"),
+    data_table.column("place", "Place", width: 88, cell_class: "ranked-place"),
+    data_table.column("name", "Name", cell_class: "card-top ranked-name"),
     data_table.column("team", "Team", filter: true),
     data_table.column("team_count", "Other teams"),
     data_table.column("people_count", "People"),
@@ -87,7 +87,7 @@ view RankingTable(rows: List<Ranked>) {
   live table =
     data_table.table(lines_of(rows), line => "{line.position}", @columns, default_sort: "place")
 
-  <data_table.DataTable table={@table} label="Ranking">
+  <data_table.DataTable table={@table} label="Ranking" class="ranking">
     view cell(line, field) {
       row = rows.get(line.position) else return
       match field {
