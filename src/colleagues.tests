@@ -46,6 +46,17 @@ test "the form offers everyone else on a team, and tells namesakes apart" with t
   })
 }
 
+test "Enter picks the colleague whose name begins with what was typed" with test_tabs {
+  play(() => {
+    office = Office()
+    _ = (hire("Bo", office.design), hire("Desmond", office.sales))
+    tab = hire("Ann", office.sales).client.open_tab("/")
+    tab.type("Who helped you?", "des")
+    tab.press("enter")
+    expect tab.value("Who helped you?") == "Desmond (Sales)"
+  })
+}
+
 test "a note is posted once, whatever the network does" with test_tabs {
   play(() => {
     office = Office()

@@ -9,9 +9,7 @@ import ../../src/notes { Posted }
 
 pub view ThankForm(choices: List<Choice>) {
   var typed = ""
-  live options = choices
-    .filter(choice => text_search.contains(choice.label, @typed))
-    .map(choice => combobox.Option { value: choice.id, label: choice.label })
+  live options = options_for(choices, @typed)
 
   <form
     on.submit={
@@ -38,6 +36,14 @@ pub view ThankForm(choices: List<Choice>) {
     <FavorField/>
     <footer><button class="primary"><Icon name={icons.send}/>"Post thanks"</button></footer>
   </form>
+}
+
+// Enter picks the first option, so names that begin with what was typed come first.
+fn options_for(choices: [Choice], typed: Str) -> List<combobox.Option> {
+  choices
+    .filter(choice => text_search.contains(choice.label, typed))
+    .sorted_by(choice => not text_search.fold(choice.label).starts_with(text_search.fold(typed)))
+    .map(choice => combobox.Option { value: choice.id, label: choice.label })
 }
 
 pub view ThankDialog(id: Text, name: Str, on.close) {
