@@ -11,7 +11,7 @@ import ./teams
 import ./notes { deleting }
 
 // This fails if a user can see or change what's another's, or use what's only for staff. It finds
-// each export by itself, so keep it when you replace the example. If the app is meant to share
+// each export by itself. If the app is meant to share
 // something, list that here.
 test "each route keeps users apart" with scenarios {
   set_time_limit(5m)
@@ -40,6 +40,11 @@ test "only a manager can tell what a colleague's email address is" with scenario
       () => admin.post_call(Server.people.invite("Ann", "ann@example.com", :colleague)),
       () => admin.post_call(Server.people.invite("Ann", "amy@example.com", :colleague)),
     )
+
+    // The test can't make up this call by itself.
+    for outsider in [copy bo, anonymous()] {
+      _ = outsider.post_call(Server.time_zone.change(Edit.of("UTC", "Asia/Tokyo")))
+    }
   })
 }
 

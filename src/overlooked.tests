@@ -41,6 +41,20 @@ test "a manager sees who has waited longest, and thanks them" with test_tabs {
   })
 }
 
+test "time away from the office doesn't count as time without thanks" {
+  play(() => {
+    office = Office()
+    bo = hire("Bo", office.design)
+    hire("Ann", office.sales).thank(bo)
+    office.admin.send(Server.teams.move(bo.id, office.design, none))
+    wait(24h * 10)
+    office.admin.send(Server.teams.move(bo.id, none, office.design))
+    expect office.admin.send(Server.overlooked.list())
+        .map(spell => "{spell.person.name} {spell.days}")
+      == ["Ann 10", "Bo 0"]
+  })
+}
+
 test "a colleague isn't offered the list, and is refused it" with test_tabs {
   play(() => {
     ann = hire("Ann", Office().sales)

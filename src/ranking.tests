@@ -58,6 +58,8 @@ test "a colleague who moves counts for their first team, until they delete that 
       and column(tab, 6) == ["Support"]
     ann.client.send(deleting(ann.wall()[1]))
     expect becomes_true(15s, () => column(tab, 6) == ["Sales"])
+    ann.thank(bo)
+    expect becomes_true(15s, () => column(tab, 3) == ["Support"])
   })
 }
 
@@ -85,5 +87,15 @@ test "a new month starts afresh, and the old one stays as it ended" with test_ta
     expect column(tab, 2, "b") == ["Bo", "Cy"] and column(tab, 4) == ["2", "1"]
     tab.visit("/ranking?month=9999-12")
     expect tab.is_visible("That month hasn't begun.")
+  })
+}
+
+test "if five people tie for first, none of them is singled out" with test_tabs {
+  play(() => {
+    office = Office()
+    ann = hire("Ann", office.sales)
+    for name in ["Bo", "Cy", "Di", "Ed", "Flo"] { ann.thank(hire(name, office.design)) }
+    tab = ann.client.open_tab("/ranking")
+    expect column(tab, 1) == ["1", "1", "1", "1", "1"] and tab.count(css(".leader")) == 0
   })
 }
