@@ -72,6 +72,12 @@ spec fn is_wider(a: Reach, b: Reach) -> Bool {
   a.teams.size > b.teams.size or (a.teams.size == b.teams.size and a.people.size > b.people.size)
 }
 
+spec fn has_true_places(placed: [Placing]) -> Bool {
+  every it in placed {
+    it.place == 1 + placed.count(other => is_wider(other.reach, it.reach))
+  }
+}
+
 // Gives everyone who was thanked their place. Those who tie share one, as in 1, 1, 3.
 pub fn placings(credits: [Credit]) -> List<Placing> {
   claim every credit in credits {
@@ -89,9 +95,7 @@ pub fn placings(credits: [Credit]) -> List<Placing> {
   }
 
   claim every it in result { is_true_reach(it.reach, without_repeats(credits)) }
-  claim every it in result {
-    it.place == 1 + result.count(other => is_wider(other.reach, it.reach))
-  }
+  claim has_true_places(result)
 
   // However often a friend writes or changes teams, they never stand for more than one.
   claim every it in result { it.reach.teams.size <= it.reach.people.size }
@@ -106,10 +110,8 @@ pub fn placings(credits: [Credit]) -> List<Placing> {
 
 fn with_places(reaches: [Reach]) -> List<Placing> {
   claim result.size == reaches.size
-  claim every at in 0..reaches.size {
-    identical(result[at].reach, reaches[at])
-      and result[at].place == 1 + reaches.count(other => is_wider(other, reaches[at]))
-  }
+  claim every at in 0..reaches.size { identical(result[at].reach, reaches[at]) }
+  claim has_true_places(result)
 
   var placed = List<Placing>()
   for reach in reaches {

@@ -13,6 +13,7 @@ pub view ThankForm(choices: List<Choice>) {
 
   <form
     on.submit={
+      // allow(unchecked-edit): this form only adds a note, and its fields start blank.
       posted = await Server.notes.write(form)
       form.reset()
       @typed = ""
