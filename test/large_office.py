@@ -1,0 +1,81 @@
+#!/usr/bin/env python3
+"""Runs the built server with a large office's month, and checks what it then shows."""
+import http.cookiejar
+import json
+import os
+import subprocess
+import time
+import urllib.request
+import uuid
+
+TEAMS, PEOPLE, NOTES = 20, 300, 3000
+URL = os.environ["URL"]
+EMAIL, PASSWORD = "admin@example.com", "a-password-for-this-test"
+browser = urllib.request.build_opener(
+    urllib.request.ProxyHandler({}),
+    urllib.request.HTTPCookieProcessor(http.cookiejar.CookieJar()),
+)
+
+
+def call(route, **arguments):
+    headers = {"content-type": "application/json", "idempotency-key": str(uuid.uuid4())}
+    request = urllib.request.Request(f"{URL}/_calls/{route}", json.dumps(arguments).encode(), headers)
+    with browser.open(request, timeout=60) as reply:
+        return json.load(reply)
+
+
+def wait_for_server():
+    for _ in range(300):
+        try:
+            return browser.open(f"{URL}/healthz", timeout=5).close()
+        except OSError:
+            time.sleep(0.1)
+    raise SystemExit("The server didn't start.")
+
+
+def fill_office():
+    """The admin thanks everyone many times over, and changes teams after each round."""
+    call("account/sign_in", email=EMAIL, password=PASSWORD)
+    teams = [call("teams/add", details={"name": f"Team {n}", "color": "teal"}) for n in range(TEAMS)]
+    for n in range(PEOPLE):
+        person = {"name": f"Person {n}", "email": f"p{n}@example.com", "role": "colleague"}
+        call("people/invite", **person, team_id=teams[n % TEAMS])
+
+    my_id, my_team = call("account/me")["id"], None
+    for team in teams[: NOTES // PEOPLE]:
+        call("teams/move", **{"id": my_id, "from": my_team, "to": team})
+        my_team = team
+        for choice in call("colleagues/thankable"):
+            call("notes/write", recipient_id=choice["id"], text="é" * 500)
+
+
+def timed(route, **arguments):
+    start = time.monotonic()
+    result = call(route, **arguments)
+    print(f"{route}: {(time.monotonic() - start) * 1000:.0f} ms")
+    return result
+
+
+def check_screens():
+    teammates = PEOPLE // TEAMS
+    others = PEOPLE - teammates
+    places = [row["place"] for row in timed("ranking/for_month")["rows"]]
+    assert places == [1] * others + [others + 1] * teammates
+
+    month = timed("flows/for_month")
+    assert [flow["count"] for flow in month["flows"]] == [teammates] * (TEAMS - 1)
+    assert month["repeat_count"] == NOTES - PEOPLE
+    assert timed("overlooked/list")[0]["person"]["name"] == "Admin"
+    assert timed("wall/page", filter={"search": "nowhere"})["cards"] == []
+
+
+settings = {**os.environ, "ADMIN_EMAIL": EMAIL, "ADMIN_PASSWORD": PASSWORD, "SMTP": "log"}
+with open("server.log", "w") as log:
+    server = subprocess.Popen([os.environ["PROGRAM"]], env=settings, stdout=log, stderr=log)
+try:
+    wait_for_server()
+    fill_office()
+    check_screens()
+finally:
+    server.terminate()
+    server.wait()
