@@ -39,11 +39,14 @@ Teams:
 ## Other rules
 - A team is "other" if it wasn't the thanked person's team when the note was written. Teammates count as people, but not as a team.
 - People who tie share a place, as in 1, 1, 3. Someone who wasn't thanked that month isn't listed.
+- The ranking shows each person under the team that they were on when they were last thanked that month.
 - If the note that counted is deleted, its author's next note to that person that month counts instead.
 - In the diagram, help runs from the thanked person's team to the author's. Help within a team isn't drawn.
 - Months follow the office's time zone, which is UTC until a manager sets it. Changing it moves no note to another month, and reopens no finished month.
 - Time without thanks runs from a person's last note, or from when they were let in if that's later. Changing teams doesn't restart it.
 - A note has 1 to 500 characters.
 - No two open teams have the same name, whatever its case. A team that's renamed shows its new name on old notes too.
+- Colleagues can't rename themselves, and only an admin can rename an admin.
+- Someone who is invited onto a team can be thanked before they accept.
 - Only an empty team can be closed.
 - Disabling someone takes them off their team, so they can't be thanked. Their notes and past places stay. If they're enabled again, they wait for a team.

@@ -1,5 +1,5 @@
-// Who may see and do what. State's tables are private, so queries and mutations get their rows from
-// these functions, and don't test the caller themselves.
+// Who may see and do what. The teams, seats and notes are private, so queries and mutations get
+// their rows from these functions, and don't test the caller themselves.
 part of state
 
 // A caller who may read about the office. Only this module can make one, so a query can't skip the

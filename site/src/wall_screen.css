@@ -1,4 +1,4 @@
-/* The form stays in reach beside the notes, or above them on a narrow screen. */
+/* The form goes beside the notes, or above them on a narrow screen. */
 .wall { display: grid; grid-template-columns: 21rem minmax(0, 1fr); align-items: start; gap: 2rem }
 .wall > * { display: grid; gap: 1.25rem }
 .compose h2 { font: 700 1.375rem var(--font-heading) }
