@@ -7,6 +7,9 @@ import tzdata
 pub data Calendar { zone: Text = "UTC", earliest: YearMonth = YearMonth { year: 1970, month: 1 } }
 
 pub fn Calendar.month_at(self, now: Moment) -> YearMonth {
+  // Whatever the zone and the clock say, the months before `earliest` stay finished.
+  claim result >= @earliest
+
   zone = tzdata.load(@zone) else panic("only a known zone is saved")
   month = zone.to_local(now).date.year_month()
   if @earliest.months_until(month) < 0 { @earliest } else { month }
@@ -14,6 +17,11 @@ pub fn Calendar.month_at(self, now: Moment) -> YearMonth {
 
 // Returns none if there's no such zone.
 pub fn Calendar.moved_to(self, zone: Str, now: Moment) -> Calendar? {
+  claim (result is none) == (tzdata.load(zone) is none)
+  claim if result is some(moved) {
+    moved.zone == zone and every later: Moment { moved.month_at(later) >= @month_at(now) }
+  }
+
   if tzdata.load(zone) is none { return none }
   Calendar { zone, earliest: @month_at(now) }
 }

@@ -15,3 +15,19 @@ test "moving west doesn't reopen a month that has finished" {
 }
 
 expect Calendar {}.moved_to("Mars/Olympus", Moment.epoch()) is none
+
+// A zone that set its clocks back at 00:01, as Newfoundland once did, could reopen a month. Dates
+// and weekdays repeat after 28 years.
+test "no zone's change of clocks goes back into a finished month" {
+  set_time_limit(2m)
+  end = moment("2056-01-01T00:00:00Z")
+  for name in tzdata.names() {
+    zone = tzdata.load(name) else panic("that's a zone")
+    calendar = Calendar { zone: name }
+    var at = moment("2027-01-01T00:00:00Z")
+    while zone.next_change(at) is some(change) and change < end {
+      expect calendar.month_at(change) >= calendar.month_at(change - 1ms)
+      at = change
+    }
+  }
+}

@@ -93,6 +93,11 @@ pub State is saved_state.Stored {
     kept_calendar = tx.keeps_rule("only a manager sets the time zone", same_calendar or is_manager)
     proved require kept_calendar
 
+    // An earlier month would be reopened, and a later one would cut this month short.
+    month_stays = same_calendar or after.calendar.earliest == before.calendar.month_at(tx.now)
+    kept_month_stays = tx.keeps_rule("a new calendar starts from the current month", month_stays)
+    proved require kept_month_stays
+
     none_erased = teams.all_changes(before.teams, (_, _, team) => team is not none)
     kept_none_erased = tx.keeps_rule("a team is never erased", none_erased)
     proved require kept_none_erased

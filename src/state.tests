@@ -80,6 +80,23 @@ test "only a manager sets the time zone" {
   expect not is_allowed("ann", db => { db.calendar.zone = "Asia/Tokyo" })
 }
 
+test "a new calendar starts from the current month" {
+  other_month = each(last_month, YearMonth { year: 1970, month: 2 })
+  expect is_allowed("boss", db => { db.calendar.zone = "America/Denver" })
+  expect not is_allowed("boss", db => {
+    db.calendar = Calendar { zone: each("UTC", "America/Denver"), earliest: other_month }
+  })
+}
+
+test "the zone can't be changed by itself, once the calendar's first month is over" {
+  var after = State {}
+  var tx = saved_state.fake_tx("boss", Moment.epoch() + 24h * 31, Role.manager.rank())
+  after.calendar.zone = "America/Denver"
+  saved_state.run_rules(State {}, after, edit tx)
+  expect tx.broken_rule is some(rule)
+    and "{rule.text()}" == "a new calendar starts from the current month"
+}
+
 test "nobody thanks themselves" {
   credit = Credit { ..ann_to_bo.credit, recipient_id: "ann", recipient_team: "sales" }
   expect not is_allowed("ann", db => db.notes.put("new", Note { ..ann_to_bo, credit }))

@@ -1,7 +1,10 @@
 import test_tabs { css }
-import server/scenarios
+import server/scenarios { wait }
 import ./account { joined, signed_in }
 import ./main { play }
+import ./notes { deleting }
+import ./office { Office, hire }
+import ./ranking
 
 test "only a manager sets the time zone, and only to a real one" with scenarios, test_tabs {
   play(() => {
@@ -15,5 +18,25 @@ test "only a manager sets the time zone, and only to a real one" with scenarios,
     expect joined("ann").send(Server.time_zone.change(Edit.of("Asia/Tokyo", "UTC"))) fails e
       and e.kind is :forbidden
     expect admin.send(Server.time_zone.choice()).current == "Asia/Tokyo"
+  })
+}
+
+test "a move west, and then another, leaves a finished month as it ended" with scenarios {
+  set_time_limit(2m)
+  play(() => {
+    office = Office()
+    wait(24h * 29)
+    (ann, bo) = (hire("Ann", office.sales), hire("Bo", office.design))
+    ann.thank(bo)
+    (card, march) = (ann.wall()[0], ann.client.send(Server.ranking.for_month()))
+    wait(40h)  // It's now 01:00 on April 1 in UTC, and still March in America.
+
+    admin = signed_in("admin")
+    for (from, to) in [("UTC", "America/Denver"), ("America/Denver", "Pacific/Honolulu")] {
+      _ = admin.send(Server.time_zone.change(Edit.of(Text(from), Text(to))))
+      expect ann.client.send(deleting(card)) fails e and e.message.contains("ranking is final")
+      bo.thank(ann)
+      expect ann.client.send(Server.ranking.for_month(march.period.month)).rows == march.rows
+    }
   })
 }
