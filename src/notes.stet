@@ -1,7 +1,8 @@
-// Writing a note, and what its author can do to it afterward.
+// Writing a note, and what its author can do to it afterward. `State.rules` would hold if these
+// refused every call or saved nothing, so each claims just when it's accepted, and what it saves.
 import calls { Edit, Seen }
 import server/backend { Tx, User }
-import ./rows { NoteText }
+import ./rows { Note, NoteText }
 import ./state { State }
 
 // What an author saw of a note when they chose to delete it.
@@ -17,6 +18,22 @@ export mutation write(
   recipient_id: Text,
   text: NoteText,
 ) -> Posted {
+  claim succeeds
+    == ((old db).is_insider(user)
+      and old tx.user_id != recipient_id
+      and (old db).saved_seat(old tx.user_id) is not none
+      and (old db).saved_seat(recipient_id) is not none)
+  claim if succeeds {
+    any id: Text {
+      (old db).saved_note(id) is none
+        and db.saved_note(id) is some(note)
+        and note.credit.recipient_id == recipient_id
+        and note.text == text
+        and not note.is_edited
+        and db.differs_only_in_note(old db, id)
+    }
+  }
+
   so_far = db.credits_in(db.viewer(user), db.calendar.month_at(tx.now))
   db.write_note(edit tx, recipient_id, text)
   is_repeat = so_far.any(it => it.author_id == user.id and it.recipient_id == recipient_id)
@@ -30,6 +47,19 @@ export mutation reword(
   id: Text,
   text: Edit<NoteText>,
 ) -> NoteText {
+  // `over` only refuses an edit that began from other words than the saved ones.
+  claim succeeds
+    == ((old db).is_insider(user)
+      and (old db).saved_note(id) is some(was)
+      and was.credit.author_id == old tx.user_id
+      and text.over(was.text) returns _)
+  claim if succeeds and (old db).saved_note(id) is some(was) {
+    result == text.over(was.text)
+      and db.saved_note(id)
+        == Note { ..was, text: result, is_edited: was.is_edited or result != was.text }
+      and db.differs_only_in_note(old db, id)
+  }
+
   saved = db.own_note(db.viewer(user), tx, id)
   new_text = text.over(saved.text)
   if new_text != saved.text { db.reword_note(id, new_text) }
@@ -37,6 +67,16 @@ export mutation reword(
 }
 
 export mutation delete(user: User, edit db: State, edit tx: Tx, seen: Seen<Wording>) {
+  claim succeeds
+    == ((old db).is_insider(user)
+      and (old db).saved_note(seen.value.id) is some(was)
+      and was.credit.author_id == old tx.user_id
+      and was.month == (old db).calendar.month_at(old tx.now)
+      and was.text == seen.value.text)
+  claim if succeeds {
+    db.saved_note(seen.value.id) is none and db.differs_only_in_note(old db, seen.value.id)
+  }
+
   id = seen.value.id
   saved = db.own_note(db.viewer(user), tx, id)
   if saved.month != db.calendar.month_at(tx.now) {

@@ -2,6 +2,7 @@
 // see and do what.
 part access
 part note_rules
+part specs
 
 import calls
 import time { YearMonth }

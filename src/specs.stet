@@ -1,0 +1,15 @@
+// How a claim in another module reads the private tables. These go straight to the rows, and share
+// no helper or index with the code that they check. Code can't call them.
+part of state
+
+pub spec fn State.saved_note(self, id: Str) -> Note? { @notes.row(id) }
+pub spec fn State.saved_seat(self, person_id: Str) -> Seat? { @seats.row(person_id) }
+
+pub spec fn State.is_insider(self, user: User) -> Bool {
+  user.role >= Role.manager.rank() or @seats.row(user.id) is not none
+}
+
+// Whether nothing has changed since `was`, apart from the note with this id.
+pub spec fn State.differs_only_in_note(self, was: State, id: Str) -> Bool {
+  @notes.differs_only_at(was.notes, id) and identical(self, State { ..was, notes: @notes })
+}
