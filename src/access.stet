@@ -59,7 +59,35 @@ pub fn State.notes_to(
 
 // Who thanked whom in one month, oldest first.
 pub fn State.credits_in(self, _viewer: Viewer, month: YearMonth) -> List<Credit> {
-  @notes.all_with_key(it => it.month, month.first_day()).map(row => row.value().credit)
+  claim identical(result, @saved_credits(month))
+
+  found = @notes.all_with_key(it => it.month, month.first_day()).to_list()
+  spec wanted = @notes.entries().filter(entry => entry.1.month == month)
+  prove every entry in found { @notes.row(entry.0) == entry.1 and entry.1.month == month }
+  prove every entry in found { @notes.entries().has(entry) }
+  prove every entry in found { wanted.has(entry) }
+  spec indexed = @notes.rows_with(it => it.month, month.first_day())
+  prove every id: Text {
+    if @notes.row(id) is some(note) and note.month == month { indexed.has(id) }
+  }
+
+  prove every id: Text {
+    if indexed.has(id) {
+      any entry in found { entry.0 == id }
+    }
+  }
+
+  prove every entry in wanted { found.has(entry) }
+  prove every j in 0..found.size {
+    every i in 0..j { found[i].0 < found[j].0 }
+  }
+
+  prove every j in 0..wanted.size {
+    every i in 0..j { wanted[i].0 < wanted[j].0 }
+  }
+
+  proof same_members_sorted(found, wanted, (a, b) => a.0 < b.0)
+  found.map(entry => entry.1.credit)
 }
 
 pub fn State.may_thank(self, viewer: Viewer, person_id: Str) -> Bool {

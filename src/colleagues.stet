@@ -39,7 +39,20 @@ pub data Profile { name: Text, team: TeamTag?, may_thank: Bool, results: List<Mo
 
 const max_results = 6
 
+spec fn is_as_ranked(db: State, person_id: Str, shown: MonthResult) -> Bool {
+  any it in scoring.placings(db.saved_credits(shown.month)) {
+    it.reach.person_id == person_id
+      and it.place == shown.place
+      and it.reach.teams.size == shown.team_count
+      and it.reach.people.size == shown.people_count
+  }
+}
+
 export query profile(user: User, db: State, id: Text) -> Profile {
+  claim if succeeds {
+    every it in result.results { is_as_ranked(db, id, it) }
+  }
+
   viewer = db.viewer(user)
   team = teams.team_of(db, viewer, id)
   var thanked_in = Set.of(db.notes_to(viewer, id).reversed().map(row => row.value().month)).keys()
@@ -57,6 +70,8 @@ export query profile(user: User, db: State, id: Text) -> Profile {
 }
 
 fn result_in(db: State, viewer: Viewer, month: YearMonth, person_id: Str) -> MonthResult {
+  claim result.month == month and is_as_ranked(db, person_id, result)
+
   placings = scoring.placings(db.credits_in(viewer, month))
   own = placings.first_where(it => it.reach.person_id == person_id)
     else panic("everyone who was thanked has a place")

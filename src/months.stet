@@ -8,6 +8,9 @@ pub data Period { month: YearMonth, previous: YearMonth?, next: YearMonth? }
 
 // If no month is `asked` for, this gives the current one.
 pub fn period(db: State, viewer: Viewer, now: Moment, asked: YearMonth?) -> Period {
+  claim succeeds == (asked is not some(wanted) or wanted <= db.calendar.month_at(now))
+  claim if succeeds { result.month == (asked else db.calendar.month_at(now)) }
+
   current = db.calendar.month_at(now)
   month = asked else current
   if month.months_until(current) < 0 { fail calls.not_found("That month hasn't begun.") }

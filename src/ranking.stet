@@ -14,16 +14,51 @@ pub data Ranked { place: Int, person: Party, other_teams: List<TeamTag>, people_
 
 pub data Ranking { period: Period, rows: List<Ranked> }
 
+// A person's id and place, and how many other teams and people thanked them.
+spec fn figures_shown(row: Ranked) -> (Text, Int, Int, Int) {
+  (row.person.id, row.place, row.other_teams.size, row.people_count)
+}
+
+spec fn figures_earned(placing: Placing) -> (Text, Int, Int, Int) {
+  (placing.reach.person_id, placing.place, placing.reach.teams.size, placing.reach.people.size)
+}
+
 export query for_month(user: User, db: State, now: Now, month: YearMonth? = none) -> Ranking {
+  claim if succeeds {
+    result.period.month == (month else db.calendar.month_at(now))
+  }
+
+  // The rows are what `placings` makes of all of that month's notes and no others, best first.
+  claim if succeeds {
+    is_permutation(
+      result.rows.map(figures_shown),
+      scoring.placings(db.saved_credits(result.period.month)).map(figures_earned),
+    )
+  }
+
+  claim if succeeds {
+    every at in 1..result.rows.size { result.rows[at - 1].place <= result.rows[at].place }
+  }
+
   viewer = db.viewer(user)
   period = months.period(db, viewer, now, month)
   credits = db.credits_in(viewer, period.month)
-  var ranked = scoring.placings(credits).map(placing => describe(db, viewer, credits, placing))
+  placings = scoring.placings(credits)
+  var ranked = placings.map(placing => describe(db, viewer, credits, placing))
+  prove ranked.map(figures_shown) == placings.map(figures_earned)
+  spec unsorted = ranked
   ranked.sort_by(row => (row.place, text_order.sort_key(row.person.name)))
+  proof permutation_map(ranked, unsorted, figures_shown)
+  prove is_permutation(ranked.map(figures_shown), placings.map(figures_earned))
   Ranking { period, rows: ranked }
 }
 
 fn describe(db: State, viewer: Viewer, credits: [Credit], placing: Placing) -> Ranked {
+  claim if succeeds { figures_shown(result) == figures_earned(placing) }
+  claim if succeeds {
+    every team in result.other_teams { placing.reach.teams.has(team.id) }
+  }
+
   reach = placing.reach
   latest = credits.last_where(credit => credit.recipient_id == reach.person_id)
     else panic("only someone who was thanked has a place")

@@ -5,6 +5,11 @@ part of state
 pub spec fn State.saved_note(self, id: Str) -> Note? { @notes.row(id) }
 pub spec fn State.saved_seat(self, person_id: Str) -> Seat? { @seats.row(person_id) }
 
+// Who thanked whom in one month, in the order of the notes' ids, which is oldest first.
+pub spec fn State.saved_credits(self, month: YearMonth) -> [Credit] {
+  @notes.entries().filter(entry => entry.1.month == month).map(entry => entry.1.credit)
+}
+
 pub spec fn State.is_insider(self, user: User) -> Bool {
   user.role >= Role.manager.rank() or @seats.row(user.id) is not none
 }
