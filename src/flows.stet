@@ -4,8 +4,9 @@ import time { YearMonth }
 import extra/text_order
 import server/backend { Now, User }
 import ./months { Period }
+import ./rows { Credit }
 import ./scoring
-import ./state { State }
+import ./state { State, Viewer }
 import ./teams { TeamTag }
 
 // Help runs the opposite way to thanks, so `helper` is the team of the people who were thanked.
@@ -16,30 +17,94 @@ pub Flow is fields.Fields
 // Each of the month's notes is in one of the flows, or is within a team, or is a repeat.
 pub data MonthFlows { period: Period, flows: List<Flow>, within_count: Int, repeat_count: Int }
 
+spec fn Flow.carries(self, credit: Credit) -> Bool {
+  @helper.id == credit.recipient_team and @helped.id == credit.author_team
+}
+
+// Each of the notes that cross teams is in just one flow, and the flows hold nothing else.
+spec fn are_true_flows(flows: [Flow], counted: [Credit]) -> Bool {
+  (every flow in flows {
+    flow.helper.id != flow.helped.id
+      and flow.count > 0
+      and flow.count == counted.count(credit => flow.carries(credit))
+  })
+    and (every credit in counted {
+      credit.author_team == credit.recipient_team or any flow in flows { flow.carries(credit) }
+    })
+    and (every at in 0..flows.size {
+      every earlier in 0..at {
+        flows[earlier].helper.id != flows[at].helper.id
+          or flows[earlier].helped.id != flows[at].helped.id
+      }
+    })
+}
+
 // Gives the largest flows first.
 export query for_month(user: User, db: State, now: Now, month: YearMonth? = none) -> MonthFlows {
+  spec shown = month else db.calendar.month_at(now)
+  spec written = db.saved_credits(shown)
+  claim if succeeds { result.period.month == shown }
+  claim if succeeds {
+    are_true_flows(result.flows, scoring.without_repeats(written))
+  }
+
+  claim if succeeds {
+    result.within_count
+      == scoring.without_repeats(written).count(it => it.author_team == it.recipient_team)
+  }
+
+  claim if succeeds {
+    result.flows.sum(flow => flow.count) + result.within_count + result.repeat_count == written.size
+  }
+
   viewer = db.viewer(user)
   period = months.period(db, viewer, now, month)
   credits = db.credits_in(viewer, period.month)
   counted = scoring.without_repeats(credits)
-  across = counted.filter(credit => credit.author_team != credit.recipient_team)
-
-  var counts = Map<(Text, Text), Int>()
-  for credit in across {
-    counts.get_or_insert((credit.recipient_team, credit.author_team), 0) += 1
-  }
-
-  var flows = counts.map((pair, count) => Flow {
-    helper: teams.tag_of(db, viewer, pair.0),
-    helped: teams.tag_of(db, viewer, pair.1),
-    count,
-  })
-
+  var flows = flows_of(db, viewer, counted)
   flows.sort_by(flow => (-flow.count, text_order.sort_key("{flow.helper.name} {flow.helped.name}")))
   MonthFlows {
     period,
     flows,
-    within_count: counted.size - across.size,
+    within_count: counted.count(credit => credit.author_team == credit.recipient_team),
     repeat_count: credits.size - counted.size,
   }
+}
+
+fn flows_of(db: State, viewer: Viewer, counted: [Credit]) -> List<Flow> {
+  claim if succeeds { are_true_flows(result, counted) }
+  claim if succeeds {
+    result.sum(flow => flow.count) + counted.count(it => it.author_team == it.recipient_team)
+      == counted.size
+  }
+
+  counts_by_teams(counted).map((pair, count) => Flow {
+    helper: teams.tag_of(db, viewer, pair.0),
+    helped: teams.tag_of(db, viewer, pair.1),
+    count,
+  })
+}
+
+// A key is the team that helped, and then the one that it helped.
+fn counts_by_teams(counted: [Credit]) -> Map<(Text, Text), Int> {
+  claim every pair, count in result {
+    pair.0 != pair.1
+      and count > 0
+      and count == counted.count(it => pair.0 == it.recipient_team and pair.1 == it.author_team)
+  }
+
+  claim every it in counted {
+    it.author_team == it.recipient_team or result.has((it.recipient_team, it.author_team))
+  }
+
+  claim result.values().sum() + counted.count(it => it.author_team == it.recipient_team)
+    == counted.size
+
+  var counts = Map<(Text, Text), Int>()
+  for credit in counted {
+    if credit.author_team == credit.recipient_team { continue }
+    counts.get_or_insert((credit.recipient_team, credit.author_team), 0) += 1
+  }
+
+  counts
 }

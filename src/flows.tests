@@ -1,5 +1,5 @@
 import test_tabs { css }
-import server/scenarios
+import server/scenarios { wait }
 import ./main { play }
 import ./office { Office, hire }
 import ./ranking { column }
@@ -44,5 +44,27 @@ test "thanks within a team draw nothing" with test_tabs {
     tab = office.admin.open_tab("/diagram")
     expect tab.texts(css(".stats dd")) == ["1", "0", "1", "0"]
     expect tab.is_visible("There's no help between teams to show for March 2027.")
+  })
+}
+
+test "each month has its own diagram, in which a colleague counts afresh" with test_tabs {
+  set_time_limit(2m)
+  play(() => {
+    office = Office()
+    wait(24h * 29)
+    (ann, di) = (hire("Ann", office.sales), hire("Di", office.sales))
+    bo = hire("Bo", office.design)
+    for author in [copy ann, copy ann, copy di] { author.thank(bo) }
+    ann.thank(di)
+    wait(48h)
+    ann.thank(bo)
+    bo.thank(di)
+
+    tab = ann.client.open_tab("/diagram")
+    expect tab.texts(css(".stats dd")) == ["2", "2", "0", "0"]
+    expect column(tab, 1) == ["Design", "Sales"] and column(tab, 3) == ["1", "1"]
+    tab.click("Previous month")
+    expect tab.is_visible("March 2027") and tab.texts(css(".stats dd")) == ["4", "2", "1", "1"]
+    expect column(tab, 1) == ["Design"] and column(tab, 3) == ["2"]
   })
 }
