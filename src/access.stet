@@ -57,6 +57,26 @@ pub fn State.notes_to(
   @notes.all_with_key(it => it.recipient, person_id)
 }
 
+pub fn State.last_thanked(self, viewer: Viewer, person_id: Str) -> Moment? {
+  claim @is_last_thanks(person_id, result)
+
+  spec indexed = @notes.rows_with(it => it.recipient, person_id)
+  prove every id: Text {
+    if indexed.has(id) { @is_note_to(id, person_id) }
+  }
+
+  for row in @notes_to(viewer, person_id).reversed() {
+    prove @is_note_to(row.key(), person_id) and @notes.row(row.key()) == row.value()
+    prove every other: Text {
+      if indexed.has(other) { other <= row.key() }
+    }
+
+    return row.value().written_at
+  }
+
+  none
+}
+
 // Who thanked whom in one month, oldest first.
 pub fn State.credits_in(self, _viewer: Viewer, month: YearMonth) -> List<Credit> {
   claim identical(result, @saved_credits(month))

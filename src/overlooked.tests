@@ -1,6 +1,8 @@
+import calls { Edit }
 import test_tabs { css }
-import server/scenarios { wait }
+import server/scenarios { move_clock, wait }
 import ./main { play }
+import ./notes { deleting }
 import ./office { Office, hire }
 import ./people { invited }
 import ./ranking { column }
@@ -41,6 +43,10 @@ test "a manager sees who has waited longest, and thanks them" with test_tabs {
   })
 }
 
+fn days_waited(office: Office) -> List<Text> {
+  office.admin.send(Server.overlooked.list()).map(spell => "{spell.person.name} {spell.days}")
+}
+
 test "time away from the office doesn't count as time without thanks" {
   play(() => {
     office = Office()
@@ -49,9 +55,42 @@ test "time away from the office doesn't count as time without thanks" {
     office.admin.send(Server.teams.move(bo.id, office.design, none))
     wait(24h * 10)
     office.admin.send(Server.teams.move(bo.id, none, office.design))
-    expect office.admin.send(Server.overlooked.list())
-        .map(spell => "{spell.person.name} {spell.days}")
-      == ["Ann 10", "Bo 0"]
+    expect days_waited(office) == ["Ann 10", "Bo 0"]
+  })
+}
+
+test "deleting a note goes back to the one before, and rewording one changes nothing" {
+  set_time_limit(2m)
+  play(() => {
+    office = Office()
+    bo = hire("Bo", office.design)
+    wait(24h)
+    ann = hire("Ann", office.sales)
+    for _ in 0..2 {
+      wait(48h)
+      ann.thank(bo)
+    }
+
+    wait(25h)
+    [newer, older] = ann.wall() else panic("she wrote two")
+    _ = ann.client.send(Server.notes.reword(older.id, Edit.of(older.text, "Reworded")))
+    expect days_waited(office) == ["Ann 5", "Bo 1"]
+    ann.client.send(deleting(newer))
+    expect days_waited(office) == ["Ann 5", "Bo 3"]
+    ann.client.send(deleting(ann.wall()[0]))
+    expect days_waited(office) == ["Bo 6", "Ann 5"]
+    expect office.admin.send(Server.overlooked.list())[0].last_thanked is none
+  })
+}
+
+test "nobody has waited less than no time, after a fast clock is put right" {
+  play(() => {
+    office = Office()
+    (ann, bo) = (hire("Ann", office.sales), hire("Bo", office.design))
+    move_clock(72h)
+    ann.thank(bo)
+    move_clock(-72h)
+    expect days_waited(office) == ["Ann 0", "Bo 0"]
   })
 }
 

@@ -4,10 +4,28 @@ part of state
 
 pub spec fn State.saved_note(self, id: Str) -> Note? { @notes.row(id) }
 pub spec fn State.saved_seat(self, person_id: Str) -> Seat? { @seats.row(person_id) }
+pub spec fn State.seated_ids(self) -> [Text] { @seats.entries().map(entry => entry.0) }
 
 // Who thanked whom in one month, in the order of the notes' ids, which is oldest first.
 pub spec fn State.saved_credits(self, month: YearMonth) -> [Credit] {
   @notes.entries().filter(entry => entry.1.month == month).map(entry => entry.1.credit)
+}
+
+// Whether `at` is the time of the last note to this person, or none if there's no note to them.
+pub spec fn State.is_last_thanks(self, person_id: Str, at: Moment?) -> Bool {
+  if at is none {
+    return every id: Text { not @is_note_to(id, person_id) }
+  }
+
+  any id: Text {
+    @is_note_to(id, person_id) and @notes.row(id)?.written_at == at and every other: Text {
+      if @is_note_to(other, person_id) { other <= id }
+    }
+  }
+}
+
+spec fn State.is_note_to(self, id: Str, person_id: Str) -> Bool {
+  @notes.row(id) is some(note) and note.credit.recipient_id == person_id
 }
 
 pub spec fn State.is_insider(self, user: User) -> Bool {
