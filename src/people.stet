@@ -111,6 +111,10 @@ export mutation rename(
   id: Text,
   name: Edit<UserName>,
 ) -> UserName {
+  claim if succeeds {
+    (old tx).members.get(id) is some(renamed) and renamed.role <= staff.role
+  }
+
   member = tx.members.get(id) else fail calls.not_found("There's no such person.")
   if member.role > staff.role { fail calls.forbidden("Only an admin can rename an admin.") }
   new_name = name.over(account.name_of(db, id))
@@ -119,6 +123,8 @@ export mutation rename(
 }
 
 export mutation set_role(staff: Staff, edit _db: State, edit tx: Tx, id: Text, role: Role) {
+  claim if succeeds { staff.role >= Role.admin.rank() }
+
   roles.check_at_least(staff.role, :admin)
   members.set_role(edit tx, id, role.rank(), members.as_staff(staff), database)
 }
@@ -131,6 +137,10 @@ export mutation set_disabled(
   id: Text,
   is_disabled: Bool,
 ) {
+  claim if succeeds {
+    db.saved_seat(id) == if is_disabled { none } else { (old db).saved_seat(id) }
+  }
+
   if is_disabled {
     members.disable(edit tx, id, members.as_staff(staff), database)
     db.unseat(id)

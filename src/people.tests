@@ -112,3 +112,26 @@ test "inviting someone again doesn't put a disabled account on a team" with scen
     expect office.admin.send(Server.people.list()).all(it => not it.is_disabled or it.team is none)
   })
 }
+
+test "a manager can't rename or demote an invited admin by inviting them again" with scenarios {
+  play(() => {
+    ((ann, _), admin) = (invited("ann", :manager), signed_in("admin"))
+    admin.send(Server.people.invite("Bo", "bo@example.com", :admin))
+    before = admin.send(Server.people.list())
+    expect ann.send(Server.people.invite("Nobody", "bo@example.com", :colleague)) fails e
+      and e.kind is :forbidden
+    expect admin.send(Server.people.list()) == before
+  })
+}
+
+test "someone who is enabled again waits for a team" with scenarios {
+  play(() => {
+    office = Office()
+    ann = hire("Ann", office.sales)
+    for is_disabled in [true, false] {
+      office.admin.send(Server.people.set_disabled(ann.id, is_disabled))
+    }
+
+    expect signed_in("ann").send(Server.teams.list()) fails e and e.code == "no_team"
+  })
+}

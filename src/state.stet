@@ -6,6 +6,7 @@ part specs
 
 import calls
 import time { YearMonth }
+import unicode
 import server/backend { Staff, User }
 import server/members
 import server/saved_state
@@ -81,14 +82,27 @@ pub State is saved_state.Stored {
 
     is_manager = tx.role >= Role.manager.rank()
 
-    only_own_name = names.all_changes(before.names, (member_id, _, _) => member_id == tx.user_id)
-    tx.guard_rule("only a manager sets someone else's name", only_own_name or is_manager)
+    is_joining = names.all_changes(before.names, (id, was, _) => id == tx.user_id and was is none)
+    kept_names =
+      tx.keeps_rule("after someone joins, only a manager sets their name", is_joining or is_manager)
+    proved require kept_names
+
+    names_stay = names.all_changes(before.names, (_, _, name) => name is not none)
+    kept_names_stay = tx.keeps_rule("a name is never erased", names_stay)
+    proved require kept_names_stay
 
     by_manager = teams.all_changes(before.teams, (_, _, _) => is_manager)
       and seats.all_changes(before.seats, (_, _, _) => is_manager)
     kept_by_manager =
       tx.keeps_rule("only a manager changes the teams or who is on them", by_manager)
     proved require kept_by_manager
+
+    true_since = seats.all_changes(
+      before.seats,
+      (_, was, seat) => seat is none or seat?.since == (was?.since else tx.now),
+    )
+    kept_true_since = tx.keeps_rule("a seat keeps the time when its holder was let in", true_since)
+    proved require kept_true_since
 
     same_calendar = after.calendar == before.calendar
     kept_calendar = tx.keeps_rule("only a manager sets the time zone", same_calendar or is_manager)
@@ -102,6 +116,10 @@ pub State is saved_state.Stored {
     none_erased = teams.all_changes(before.teams, (_, _, team) => team is not none)
     kept_none_erased = tx.keeps_rule("a team is never erased", none_erased)
     proved require kept_none_erased
+
+    own_names = teams.all_changes(before.teams, (id, _, _) => not after.has_namesake(id))
+    kept_own_names = tx.keeps_rule("no two open teams have the same name", own_names)
+    proved require kept_own_names
   }
 
   // These are true of all the rows, so a release also tests them on the ones that it starts with.
@@ -119,6 +137,15 @@ pub State is saved_state.Stored {
 
 fn State.is_open(self, team_id: Str) -> Bool { @teams.get(team_id)?.is_closed == false }
 fn State.is_empty(self, team_id: Str) -> Bool { @seats.count_by(it => it.team, team_id) == 0 }
+
+fn State.has_namesake(self, team_id: Str) -> Bool {
+  team = @teams.get(team_id) else return false
+  not team.is_closed and @teams.all().to_list().any(((id, other)) => {
+    id != team_id
+      and not other.is_closed
+      and unicode.name_key(other.name) == unicode.name_key(team.name)
+  })
+}
 
 fn State.open_team(self, id: Str) -> Team {
   team = @teams.get(id) else fail calls.not_found("There's no such team.")

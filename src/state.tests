@@ -24,6 +24,7 @@ const last_month = YearMonth { year: 1969, month: 12 }
 
 fn sample_state() -> State {
   var sample = State {}
+  sample.names.insert("bo", "Bo")
   sample.teams.insert("sales", sales)
   sample.teams.insert("design", Team { name: "Design", color: :pink })
   sample.teams.insert("empty", Team { name: "Empty", color: :blue })
@@ -45,13 +46,19 @@ fn is_allowed(user_id: Str, make_edit: fn(edit State)) -> Bool {
   tx.broken_rule is none
 }
 
-test "only a manager sets someone else's name" {
+test "after someone joins, only a manager sets their name" {
   expect is_allowed(each("ann", "boss"), db => db.names.put("ann", "Ann"))
   expect not is_allowed("bo", db => db.names.put("ann", "Ann"))
+  expect is_allowed("boss", db => db.names.put("bo", "Ann"))
+  expect not is_allowed("bo", db => db.names.put("bo", "Ann"))
+}
+
+test "a name is never erased" {
+  expect not is_allowed(each("bo", "boss"), db => db.names.remove("bo"))
 }
 
 test "only a manager changes the teams" {
-  expect is_allowed("boss", db => db.teams.put("new", sales))
+  expect is_allowed("boss", db => db.teams.put("new", Team { ..sales, name: "Us" }))
   expect not is_allowed("ann", db => db.teams.put(each("new", "sales"), Team {
     ..sales,
     name: "Us",
@@ -67,6 +74,18 @@ test "only a manager changes who is on a team" {
   expect is_allowed("boss", db => db.seats.put(person, seat_on("design")))
   expect not is_allowed(person, db => db.seats.put(person, seat_on("design")))
   expect not is_allowed(person, db => db.seats.remove("bo"))
+}
+
+test "a seat keeps the time when its holder was let in" {
+  later = Seat { team_id: "design", since: Moment.epoch() + 1h }
+  expect not is_allowed("boss", db => db.seats.put(each("ann", "stranger"), later))
+}
+
+test "no two open teams have the same name" {
+  id = each("new", "design")
+  expect not is_allowed("boss", db => db.teams.put(id, Team { ..sales, name: " SALES " }))
+  expect is_allowed("boss", db => db.teams.put(id, Team { ..sales, name: closed_team.name }))
+  expect not is_allowed("boss", db => db.teams.put("closed", sales))
 }
 
 test "nobody is on a closed team" {
