@@ -1,14 +1,15 @@
 import calls { Edit }
 import server/access_test { Customer }
-import server/scenarios { anonymous }
+import server/scenarios { TestClient, anonymous }
 import server/two_worlds
 import ./account { joined, signed_in }
 import ./main { play }
 import ./office { Office, add_team, hire }
-import ./people { invited }
+import ./people { id_of, invited }
 import ./time_zone
 import ./teams
 import ./notes { deleting }
+import ./colleagues
 
 // This fails if a user can see or change what's another's, or use what's only for staff. It finds
 // each export by itself. If the app is meant to share
@@ -41,10 +42,54 @@ test "only a manager can tell what a colleague's email address is" with scenario
       () => admin.post_call(Server.people.invite("Ann", "amy@example.com", :colleague)),
     )
 
-    // The test can't make up this call by itself.
-    for outsider in [copy bo, anonymous()] {
-      _ = outsider.post_call(Server.time_zone.change(Edit.of("UTC", "Asia/Tokyo")))
-    }
+    for outsider in [copy bo, anonymous()] { try_changing_zone(outsider) }
+  })
+}
+
+// `two_worlds` can't make up this call by itself.
+fn try_changing_zone(outsider: TestClient) {
+  _ = outsider.post_call(Server.time_zone.change(Edit.of("UTC", "Asia/Tokyo")))
+}
+
+// Bo is refused nearly everything above, since he's on no team.
+test "a colleague can't tell the email address of a teammate whom they've thanked" with scenarios {
+  set_time_limit(5m)
+  two_worlds.run(play, worlds => {
+    office = Office()
+    (admin, bo) = (office.admin, hire("Bo", office.sales))
+    _ = worlds.secretly_either(
+      owner: admin,
+      outsiders: [copy bo.client],
+      () => admin.post_call(
+        Server.people.invite("Ann", "ann@example.com", :colleague, office.sales)
+      ),
+      () => admin.post_call(
+        Server.people.invite("Ann", "amy@example.com", :colleague, office.sales)
+      ),
+    )
+
+    [ann] =
+      (bo.client.send(Server.colleagues.thankable()) else []) else panic("he has one teammate")
+    _ = bo.client.send(Server.notes.write(ann.id, "Thanks"))
+    try_changing_zone(bo.client)
+  })
+}
+
+test "a colleague can't tell who is waiting for a team" with scenarios {
+  set_time_limit(5m)
+  two_worlds.run(play, worlds => {
+    office = Office()
+    (admin, bo) = (office.admin, hire("Bo", office.sales))
+    _ = worlds.secretly_either(
+      owner: admin,
+      outsiders: [copy bo.client],
+      () => admin.post_call(Server.people.invite("Ann", "new@example.com", :colleague)),
+      () => admin.post_call(Server.people.invite("Amy", "new@example.com", :colleague)),
+    )
+
+    bo.thank(hire("Cy", office.design))
+    _ = bo.client.post_call(Server.notes.write(id_of(admin, "new"), "Thanks"))
+    try_changing_zone(bo.client)
   })
 }
 
