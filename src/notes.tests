@@ -114,6 +114,23 @@ test "notes that are written at the same time are all saved" {
   })
 }
 
+test "if a note is reworded just as it's deleted, only one of the two happens" {
+  play(() => {
+    office = Office()
+    ann = hire("Ann", office.sales)
+    ann.thank(hire("Bo", office.design))
+    card = ann.wall()[0]
+    rewording = Server.notes.reword(card.id, Edit.of(card.text, "Reworded"))
+    replies = simulate(only: [], () => tasks.map_index(2, i => {
+      if i == 0 { ann.client.post_call(rewording) } else { ann.client.post_call(deleting(card)) }
+    }))
+
+    expect replies.count(reply => reply.status() == 200) == 1
+    expect ann.wall().map(it => Text(it.text)).join(",")
+      == if replies[0].status() == 200 { "Reworded" } else { "" }
+  })
+}
+
 test "a note is saved once, even if the server crashes or its disk fails" {
   set_time_limit(2m)
   play(() => {
