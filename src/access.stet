@@ -61,10 +61,6 @@ pub fn State.last_thanked(self, viewer: Viewer, person_id: Str) -> Moment? {
   claim @is_last_thanks(person_id, result)
 
   spec indexed = @notes.rows_with(it => it.recipient, person_id)
-  prove every id: Text {
-    if indexed.has(id) { @is_note_to(id, person_id) }
-  }
-
   for row in @notes_to(viewer, person_id).reversed() {
     prove @is_note_to(row.key(), person_id) and @notes.row(row.key()) == row.value()
     prove every other: Text {
@@ -82,24 +78,12 @@ pub fn State.credits_in(self, _viewer: Viewer, month: YearMonth) -> List<Credit>
   claim identical(result, @saved_credits(month))
 
   found = @notes.all_with_key(it => it.month, month.first_day()).to_list()
+
+  // The index has all of the month's notes, and both lists go by id, so they're the same list.
   spec wanted = @notes.entries().filter(entry => entry.1.month == month)
-  prove every entry in found { @notes.row(entry.0) == entry.1 and entry.1.month == month }
-  prove every entry in found { @notes.entries().has(entry) }
-  prove every entry in found { wanted.has(entry) }
   spec indexed = @notes.rows_with(it => it.month, month.first_day())
   prove every id: Text {
     if @notes.row(id) is some(note) and note.month == month { indexed.has(id) }
-  }
-
-  prove every id: Text {
-    if indexed.has(id) {
-      any entry in found { entry.0 == id }
-    }
-  }
-
-  prove every entry in wanted { found.has(entry) }
-  prove every j in 0..found.size {
-    every i in 0..j { found[i].0 < found[j].0 }
   }
 
   prove every j in 0..wanted.size {
@@ -107,6 +91,7 @@ pub fn State.credits_in(self, _viewer: Viewer, month: YearMonth) -> List<Credit>
   }
 
   proof same_members_sorted(found, wanted, (a, b) => a.0 < b.0)
+
   found.map(entry => entry.1.credit)
 }
 

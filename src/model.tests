@@ -4,7 +4,6 @@ import calls { Edit }
 import time { YearMonth }
 import server/scenarios { TestClient, kill, move_clock, start }
 import ./account { signed_in }
-import ./colleagues
 import ./flows
 import ./main { play }
 import ./notes { deleting }

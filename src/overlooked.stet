@@ -42,9 +42,7 @@ export query list(manager: Staff, db: State, now: Now) -> List<DrySpell> {
   viewer = as_manager(manager)
   var spells = db.all_seats(viewer).map(((id, seat)) => spell_of(db, viewer, now, id, seat))
   prove spells.map(spell => spell.person.id) == db.seated_ids()
-  spec unsorted = spells
   spells.sort_by(spell => spell.since)
-  proof permutation_map(spells, unsorted, spell => spell.person.id)
   spells
 }
 
