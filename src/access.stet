@@ -77,11 +77,35 @@ pub fn State.last_thanked(self, viewer: Viewer, person_id: Str) -> Moment? {
 pub fn State.credits_in(self, _viewer: Viewer, month: YearMonth) -> List<Credit> {
   claim identical(result, @saved_credits(month))
 
-  found = @notes.all_with_key(it => it.month, month.first_day()).to_list()
+  // Only the proof keeps whole notes, in `found`, since holding their words would slow each call.
+  spec indexed = @notes.rows_with(it => it.month, month.first_day())
+  spec var found = List<(Text, Note)>()
+  var credits = List<Credit>()
+  for row in @notes.all_with_key(it => it.month, month.first_day()) {
+    invariant identical(credits, found.map(entry => entry.1.credit))
+    invariant every entry in found { @notes.row(entry.0) == entry.1 and entry.1.month == month }
+    invariant every id: Text {
+      if indexed.has(id) {
+        _rest.rows_left().has(id) or any entry in found { entry.0 == id }
+      }
+    }
+
+    invariant every entry in found {
+      every id: Text {
+        if _rest.rows_left().has(id) { entry.0 < id }
+      }
+    }
+
+    invariant every j in 0..found.size {
+      every i in 0..j { found[i].0 < found[j].0 }
+    }
+
+    credits.push(row.value().credit)
+    spec found = found + [(row.key(), row.value())]
+  }
 
   // The index has all of the month's notes, and both lists go by id, so they're the same list.
   spec wanted = @notes.entries().filter(entry => entry.1.month == month)
-  spec indexed = @notes.rows_with(it => it.month, month.first_day())
   prove every id: Text {
     if @notes.row(id) is some(note) and note.month == month { indexed.has(id) }
   }
@@ -92,7 +116,7 @@ pub fn State.credits_in(self, _viewer: Viewer, month: YearMonth) -> List<Credit>
 
   proof same_members_sorted(found, wanted, (a, b) => a.0 < b.0)
 
-  found.map(entry => entry.1.credit)
+  credits
 }
 
 pub fn State.may_thank(self, viewer: Viewer, person_id: Str) -> Bool {
