@@ -12,33 +12,52 @@ An admin gives out the roles, and can demote or disable any other admin. `stet t
 
 ## What's proved
 
-For every mutation, including any that's added later (src/state.stet):
+For every mutation, including any that's added later (src/state.stet). These are also checked on every change.
 
 - Nobody thanks themselves, and only its author writes, edits or deletes a note.
 - A new note has the current time and the teams that both people are on. Its people, teams, time and month never change.
-- A note is only added to, or deleted from, the current month. Working out which month that is in the office's time zone is only tested, and trusts the server's clock.
-- Only a manager or an admin changes the teams, who is on them, or the time zone. No team is erased, and nobody is on a closed one.
+- A note is only added to, or deleted from, the current month, and no change of time zone takes that month back.
+- Only a manager or an admin changes the teams, who is on them, the time zone, or the name of someone who has joined.
+- No team or name is erased, nobody is on a closed team, and no open team is given the name of another that's open.
+- The time when someone was let in is saved, and stays if they change teams.
 
-For any list of a month's notes (src/scoring.stet):
+For the mutations that the page calls (src/notes.stet, src/people.stet):
 
-- Only the first note from one colleague to another counts.
-- Everyone who was thanked is ranked once, and nobody else is. Each has exactly the people and the other teams of their counted notes, and never more teams than people.
-- A person's place is one more than the number of people who have more teams, or as many teams and more people.
+- A note is accepted exactly when it's between two different people who are both on teams. It's saved with the recipient and the words that were sent.
+- A rewording is accepted exactly when it comes from the note's author, who can still read the wall and has seen the note's latest words. So is a deletion, if the note is from the current month. Each takes effect, and none of the three touches any other note.
+- Changing a role, or renaming an admin, takes an admin. Doing either by an invitation is only tested.
+- Disabling someone takes them off their team, and enabling them doesn't put them back.
 
-The check for reading passes exactly the managers, the admins and the people on teams. The check for a new note passes exactly the pairs of different people who are both on teams.
+For any answer that the server gives, whatever is saved (src/scoring.stet, ranking.stet, flows.stet, colleagues.stet, overlooked.stet):
+
+- The ranking and the diagram come from all the notes of the month that was asked for, and no others. Only the first note from one colleague to another counts.
+- Everyone who was thanked is ranked once, and nobody else is. Each has exactly as many people and other teams as their counted notes do, and never more teams than people.
+- A person's place is one more than the number of people who have more teams, or as many teams and more people. The best places come first. Each month on a colleague's page has the same figures.
+- The diagram has one flow for each team that helped another, with exactly the number of counted notes between the two. The flows, the notes within a team and the repeats add up to all the month's notes.
+- The list of who has gone without thanks has everyone who is on a team, once, with the longest wait first. A wait runs from the last note to them that hasn't been deleted, or from when they were let in if that's later.
+
+For what's private (src/access.stet, src/privacy.stet):
+
+- The check for reading passes exactly the managers, the admins and the people on teams.
+- Anyone else who has joined gets one and the same refusal, whatever they ask and whatever is saved. This covers the nine calls listed in src/privacy.stet, so a new one has to be added there. The compiler also checks that the queries among them can't read an email address.
+
+### Where the proofs stop
+
+- They take Stet's word for its store, for who is signed in, and that a later note gets a later id. They say nothing of a call that panics, or of how long one takes.
+- "The current month" is whatever src/calendar.stet makes of the server's clock. If that clock is set back past the start of a month, the month before reopens.
+- The rules in src/state.stet are about changes. Of the rows that another release saved, a start only checks that nobody is on a closed team.
 
 ## What's only tested
 
-- Finding a month's notes in the order that they were written, and showing the ranking that comes of them.
-- The diagram's sums and shapes, who has gone longest without thanks, the wall's filters, and everything else on the page.
-- That outsiders learn nothing, and that only managers get email addresses and the list of who has gone without thanks. The tables of notes, teams and who is on them are private to src/state.stet and its parts, and a query needs a `Viewer` to read them. Since everyone reads the wall, a patient colleague could work out much of that list.
+- Which month it is in the office's time zone, and that no zone's change of clocks goes back a month before 2056.
+- That the ranking, the diagram and the list of waits are given at all, and not refused. Also the names in them, the team that someone is ranked under, the order of ties and flows, and telling an author that their note is a repeat. src/model.tests compares the server with a plain list of notes, through drawn histories of notes, moves, new months and crashes.
+- The wall and its filters, which months a colleague's page lists, the diagram's shapes, and everything else on the page.
+- That visitors learn nothing, and that only managers get email addresses, the names of those who are waiting for a team, and the list of who has gone without thanks. Since everyone reads the wall, a patient colleague could work out much of that list.
 - That a note is saved, and just once, through lost replies, crashes and people acting at the same time.
-
-That only a manager sets someone else's name is checked on every change, but isn't proved.
 
 ## Reading the code
 
-Start with src/rows.stet and src/state.stet for the data and its rules, src/access.stet for who may see what, and src/scoring.stet for the ranking. Most other files in src/ export what the screens in site/src/ call.
+Start with src/rows.stet and src/state.stet for the data and its rules, src/access.stet for who may see what, and src/scoring.stet for the ranking. src/specs.stet defines what the claims mean by the saved rows. Most other files in src/ export what the screens in site/src/ call.
 
 The page uses Stet's look, tables, sortable board, combobox, dialogs, menus, tabs and toasts. The diagram is drawn by hand, since there's no part for charts. Its figures are in its labels and its table, where a finger can reach them, so it doesn't use the tooltips widget. A note thanks one person, so the form has no MultiSelect.
 
