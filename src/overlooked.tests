@@ -59,6 +59,25 @@ test "time away from the office doesn't count as time without thanks" {
   })
 }
 
+test "a moment off their team doesn't erase anyone's wait" {
+  play(() => {
+    office = Office()
+    (ann, bo, cy) =
+      (hire("Ann", office.sales), hire("Bo", office.design), hire("Cy", office.design))
+    wait(24h)
+    ann.thank(bo)
+    wait(24h * 3)
+    bo.thank(ann)
+    wait(24h)
+    for id in [copy bo.id, copy cy.id] {
+      office.admin.send(Server.teams.move(id, office.design, none))
+      office.admin.send(Server.teams.move(id, none, office.support))
+    }
+
+    expect days_waited(office) == ["Cy 5", "Bo 4", "Ann 1"]
+  })
+}
+
 test "deleting a note goes back to the one before, and rewording one changes nothing" {
   set_time_limit(2m)
   play(() => {
