@@ -26,6 +26,7 @@ type Step =
   | reword(by: Who, note: Which)
   | delete(by: Who, note: Which)
   | move(Who, Which?)
+  | leave_and_return(Who, Which)
   | next_day
   | next_month
   | crash
@@ -42,12 +43,7 @@ data Thanks {
 }
 
 // Days count from 2027-03-01, when a scene starts.
-data Model {
-  teams: List<Which?> = [0, 0, 1, 2],
-  let_in: List<Int> = [0, 0, 0, 0],
-  notes: List<Thanks> = [],
-  day: Int = 0,
-}
+data Model { teams: List<Which?> = [0, 0, 1, 2], notes: List<Thanks> = [], day: Int = 0 }
 
 fn month_of(day: Int) -> YearMonth {
   (time.Date { year: 2027, month: 3, day: 1 }.plus_days(day) else panic("too late")).year_month()
@@ -110,7 +106,7 @@ fn Model.waits(self) -> List<(Int, Text)> {
   var rows = List<(Int, Text)>()
   for who, name in names {
     last = @notes.last_where(it => it.to == who)?.day else 0
-    if @teams[who] is not none { rows.push((@day - max(last, @let_in[who]), name)) }
+    if @teams[who] is not none { rows.push((@day - last, name)) }
   }
 
   rows.sorted()
@@ -207,7 +203,6 @@ fn Scene.move(edit self, who: Who, to: Which?) {
       to.map(it => team_id(@office, it)),
     )
   )
-  if from is none { @model.let_in[who] = @model.day }
   @model.teams[who] = to
 }
 
@@ -240,6 +235,10 @@ fn play_steps(steps: [Step]) {
         :reword(who, note) => scene.reword(who, note)
         :delete(who, note) => scene.delete(who, note)
         :move(who, to) => scene.move(who, to)
+        :leave_and_return(who, to) => {
+          scene.move(who, none)
+          scene.move(who, to)
+        }
         :next_day => scene.pass_days(1)
         :next_month => scene.pass_days(31)
         :crash => {
