@@ -6,6 +6,7 @@ The brief is silent on these. Each says what the app does until the owner decide
 - **May a manager take down someone else's note?** No. "Nobody can edit another person's note" is read to cover deleting it too, so there's no moderation.
 - **Which note counts, if someone changes teams and thanks the same colleague again that month?** The first. Otherwise one friend could stand for several teams.
 - **May a finished month's ranking change?** No. So a note can be deleted only in the month that it was written in, though its author can still reword it later.
+- **Should time off a team count as time without thanks?** It does, so someone who is back from a long leave may head the list. The alternative is to subtract the time that they were away.
 - **Should a month stay finished if the server's clock is set back into it?** It doesn't: the app follows the clock. Otherwise one note written while the clock ran fast would hold the office in a future month. Setting the time zone while the clock is in a future month does hold it there, until that month comes.
 
 ## Rules that always hold
@@ -44,7 +45,7 @@ Teams:
 - If the note that counted is deleted, its author's next note to that person that month counts instead.
 - In the diagram, help runs from the thanked person's team to the author's. Help within a team isn't drawn.
 - Months follow the office's time zone, which is UTC until a manager sets it. Changing it moves no note to another month, and reopens no finished month. A move east ends the month at once, if it's already over there.
-- Time without thanks runs from a person's last note, or from when they were let in if that's later. Changing teams or rewording a note doesn't restart it, a deleted note doesn't count, and it's never less than 0 days.
+- Time without thanks runs from a person's last note, or from when they were first let in if they have none. Changing teams, leaving and returning, or rewording a note doesn't restart it, a deleted note doesn't count, and it's never less than 0 days.
 - A colleague who is taken off their team can't reword or delete their notes until they're on one again.
 - A note has 1 to 500 characters.
 - No two open teams have the same name, whatever its case. A team that's renamed shows its new name on old notes too.

@@ -19,7 +19,7 @@ For every mutation, including any that's added later (src/state.stet). These are
 - A note is only added to, or deleted from, the current month, and no change of time zone takes that month back.
 - Only a manager or an admin changes the teams, who is on them, the time zone, or the name of someone who has joined.
 - No team or name is erased, nobody is on a closed team, and no open team is given the name of another that's open.
-- The time when someone was let in is saved, and stays if they change teams.
+- The time when someone was first let in is saved, and stays if they change teams, or leave and return.
 
 For the mutations that the page calls (src/notes.stet, src/people.stet):
 
@@ -34,7 +34,7 @@ For any answer that the server gives, whatever is saved (src/scoring.stet, ranki
 - Everyone who was thanked is ranked once, and nobody else is. Each has exactly as many people and other teams as their counted notes do, and never more teams than people.
 - A person's place is one more than the number of people who have more teams, or as many teams and more people. The best places come first. Each month on a colleague's page has the same figures.
 - The diagram has one flow for each team that helped another, with exactly the number of counted notes between the two. The flows, the notes within a team and the repeats add up to all the month's notes.
-- The list of who has gone without thanks has everyone who is on a team, once, with the longest wait first. A wait runs from the last note to them that hasn't been deleted, or from when they were let in if that's later.
+- The list of who has gone without thanks has everyone who is on a team, once, with the longest wait first. A wait runs from the last note to them that hasn't been deleted, or from when they were first let in if there's none.
 
 For what's private (src/access.stet, src/privacy.stet):
 

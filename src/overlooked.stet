@@ -20,8 +20,7 @@ spec fn is_true_spell(spell: DrySpell, db: State, now: Moment) -> Bool {
   seat = db.saved_seat(spell.person.id) else return false
   spell.person.team.id == seat.team_id
     and db.is_last_thanks(spell.person.id, spell.last_thanked)
-    and spell.since
-      == (if spell.last_thanked is some(at) and at > seat.since { at } else { seat.since })
+    and spell.since == (spell.last_thanked else seat.since)
     and spell.days == max(0, (now - spell.since).ms()) / 86_400_000
 }
 
@@ -63,7 +62,7 @@ fn spell_of(db: State, viewer: Viewer, now: Moment, id: Str, seat: Seat) -> DryS
   }
 
   last_thanked = db.last_thanked(viewer, id)
-  since = max(seat.since, last_thanked else seat.since)
+  since = last_thanked else seat.since
   DrySpell {
     person: wall.party(db, viewer, id, seat.team_id),
     last_thanked,

@@ -47,7 +47,7 @@ fn days_waited(office: Office) -> List<Text> {
   office.admin.send(Server.overlooked.list()).map(spell => "{spell.person.name} {spell.days}")
 }
 
-test "time away from the office doesn't count as time without thanks" {
+test "a wait goes on while someone is off their team" {
   play(() => {
     office = Office()
     bo = hire("Bo", office.design)
@@ -55,7 +55,7 @@ test "time away from the office doesn't count as time without thanks" {
     office.admin.send(Server.teams.move(bo.id, office.design, none))
     wait(24h * 10)
     office.admin.send(Server.teams.move(bo.id, none, office.design))
-    expect days_waited(office) == ["Ann 10", "Bo 0"]
+    expect days_waited(office) == ["Ann 10", "Bo 10"]
   })
 }
 

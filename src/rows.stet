@@ -16,7 +16,7 @@ pub type Color = coral | teal | amber | violet | green | blue | pink | olive | c
 // A team is closed and never erased, so that old notes can still name it.
 pub data Team { name: TeamName, color: Color, is_closed: Bool = false }
 
-// A person's place on a team. `since` is when they were let in, and stays if they change teams.
+// A person's place on a team. `since` is when they were first put on any team.
 pub data Seat { team_id: Text, since: Moment }
 
 pub data SeatIndexes { team: store.Index<Text> }

@@ -27,6 +27,9 @@ pub type State {
   // By user id. Someone who is waiting for a team, or has left, has no seat.
   seats: store.Table<Text, Seat, store.InMemory, SeatIndexes> = store.Table(),
 
+  // By user id, the `since` of each seat that has been given up, in case its holder returns.
+  away: store.Table<Text, Moment> = store.Table(),
+
   // By id, which puts them in the order that they were written.
   notes: store.Table<Text, Note, store.InMemory, NoteIndexes> = store.Table(),
 }
@@ -54,7 +57,7 @@ pub State is saved_state.Stored {
   // This runs after every change, and nothing is saved if a rule is broken. Each `proved require`
   // has `stet prove` show that no mutation can break that rule.
   fn rules(before: State, after: State, edit tx: saved_state.Tx) {
-    State { calendar: _, names, teams, seats, notes } = after
+    State { calendar: _, names, teams, seats, away, notes } = after
 
     nobody_self = notes.all_new_values(
       before.notes,
@@ -99,9 +102,9 @@ pub State is saved_state.Stored {
 
     true_since = seats.all_changes(
       before.seats,
-      (_, was, seat) => seat is none or seat?.since == (was?.since else tx.now),
-    )
-    kept_true_since = tx.keeps_rule("a seat keeps the time when its holder was let in", true_since)
+      (id, _, _) => after.let_in_at(id) == (before.let_in_at(id) else tx.now),
+    ) and away.all_changes(before.away, (id, _, _) => after.let_in_at(id) == before.let_in_at(id))
+    kept_true_since = tx.keeps_rule("the time when someone was first let in is kept", true_since)
     proved require kept_true_since
 
     same_calendar = after.calendar == before.calendar
@@ -138,6 +141,10 @@ pub State is saved_state.Stored {
 fn State.is_open(self, team_id: Str) -> Bool { @teams.get(team_id)?.is_closed == false }
 fn State.is_empty(self, team_id: Str) -> Bool { @seats.count_by(it => it.team, team_id) == 0 }
 
+fn State.let_in_at(self, person_id: Str) -> Moment? {
+  if @seats.get(person_id) is some(seat) { seat.since } else { @away.get(person_id) }
+}
+
 fn State.has_namesake(self, team_id: Str) -> Bool {
   team = @teams.get(team_id) else return false
   not team.is_closed and @teams.all().to_list().any(((id, other)) => {
@@ -172,10 +179,15 @@ pub fn State.close_team(edit self, id: Str) {
 
 pub fn State.seat(edit self, person_id: Str, team_id: Str, now: Moment) {
   _ = @open_team(team_id)
-  @seats.put(person_id, Seat { team_id, since: @seats.get(person_id)?.since else now })
+  @seats.put(person_id, Seat { team_id, since: @let_in_at(person_id) else now })
+  @away.remove(person_id)
 }
 
-pub fn State.unseat(edit self, person_id: Str) { @seats.remove(person_id) }
+pub fn State.unseat(edit self, person_id: Str) {
+  seat = @seats.get(person_id) else return
+  @away.put(person_id, seat.since)
+  @seats.remove(person_id)
+}
 
 // The rules would all hold if every note were refused, so this claims exactly when one is accepted.
 fn State.credit_for(self, author_id: Str, recipient_id: Str) -> Credit {

@@ -31,6 +31,7 @@ fn sample_state() -> State {
   sample.teams.insert("closed", closed_team)
   sample.seats.insert("ann", seat_on("sales"))
   sample.seats.insert("bo", seat_on("design"))
+  sample.away.insert("cy", Moment.epoch() - 24h)
   sample.notes.insert("recent", ann_to_bo)
   sample.notes.insert("old", Note { ..ann_to_bo, month: last_month })
   sample
@@ -73,12 +74,18 @@ test "only a manager changes who is on a team" {
   person = each("ann", "stranger")
   expect is_allowed("boss", db => db.seats.put(person, seat_on("design")))
   expect not is_allowed(person, db => db.seats.put(person, seat_on("design")))
-  expect not is_allowed(person, db => db.seats.remove("bo"))
+  expect is_allowed("boss", db => db.unseat("bo"))
+  expect not is_allowed(person, db => db.unseat("bo"))
 }
 
-test "a seat keeps the time when its holder was let in" {
+test "the time when someone was first let in is kept" {
   later = Seat { team_id: "design", since: Moment.epoch() + 1h }
   expect not is_allowed("boss", db => db.seats.put(each("ann", "stranger"), later))
+  expect not is_allowed("boss", db => db.seats.remove("bo"))
+  expect is_allowed("boss", db => db.seats.put("cy", Seat { ..later, since: Moment.epoch() - 24h }))
+  expect not is_allowed("boss", db => db.seats.put("cy", seat_on("design")))
+  expect not is_allowed("boss", db => db.away.remove("cy"))
+  expect not is_allowed("boss", db => db.away.put(each("cy", "stranger"), Moment.epoch()))
 }
 
 test "no two open teams have the same name" {
