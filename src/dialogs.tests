@@ -3,6 +3,7 @@ import test_tabs { BrowserTab, css }
 import server/scenarios
 import ./main { play }
 import ./office { Office, hire }
+import ./people { invited }
 
 with scenarios, test_tabs
 
@@ -21,5 +22,33 @@ test "a stray click doesn't throw away a note" {
     tab.type("What did they do?", "The slides")
     click_outside(tab)
     expect tab.count(css("dialog textarea")) == 1
+  })
+}
+
+test "every dialog asks before it discards typing, and only if there is some" {
+  set_time_limit(2m)
+  (address, clicks, field): (Str, List<Str>, Str) = each(
+    ("/overlooked", ["Thank Bo"], "What did they do?"),
+    ("/people", ["Invite someone"], "Their email"),
+    ("/people", ["Change bo@example.com", "Rename"], "Their name"),
+    ("/teams", ["New team"], "Team name"),
+    ("/teams", ["Edit Sales"], "Team name"),
+  )
+  play(() => {
+    office = Office()
+    _ = hire("Bo", office.design)
+    tab = invited("Ann", :manager, office.sales).0.open_tab(address)
+    for target in clicks { tab.click(target) }
+    tab.press("escape")
+    expect tab.count(css("dialog")) == 0
+
+    for target in clicks { tab.click(target) }
+    tab.type(field, "Typed")
+    click_outside(tab)
+    tab.click("Keep editing")
+    expect tab.value(field) == "Typed"
+    tab.press("escape")
+    tab.click("Discard")
+    expect tab.count(css("dialog")) == 0
   })
 }
