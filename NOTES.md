@@ -48,6 +48,7 @@ Teams:
 - Time without thanks runs from a person's last note, or from when they were first let in if they have none. Changing teams, leaving and returning, or rewording a note doesn't restart it, a deleted note doesn't count, and it's never less than 0 days.
 - A colleague who is taken off their team can't reword or delete their notes until they're on one again.
 - A note has 1 to 500 characters.
+- If something has been entered in a dialog, Escape or a click outside asks before discarding it. Cancel doesn't.
 - No two open teams have the same name, whatever its case. A team that's renamed shows its new name on old notes too.
 - Colleagues can't rename themselves, and only an admin can rename an admin.
 - Someone who is invited onto a team can be thanked before they accept.

@@ -46,6 +46,7 @@ test "every dialog asks before it discards typing, and only if there is some" {
     tab.type(field, "Typed")
     click_outside(tab)
     tab.click("Keep editing")
+    for _ in 0..4 { tab.press("escape") }  // Every second one declines the question.
     expect tab.value(field) == "Typed"
     tab.press("escape")
     tab.click("Discard")

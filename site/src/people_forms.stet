@@ -1,9 +1,9 @@
 // The dialogs in which a manager invites someone, or corrects their name.
 import editing { Draft }
-import widgets/dialog
 import ../../src/people { Person }
 import ../../src/roles { Role }
 import ../../src/teams { TeamTag }
+import ./form_dialog { FormDialog }
 import ./layout { Field }
 
 pub table role_title(role: Role) -> Str {
@@ -13,8 +13,9 @@ pub table role_title(role: Role) -> Str {
 }
 
 pub view InviteDialog(open_teams: List<TeamTag>, is_admin: Bool, on.close) {
-  <dialog.Dialog aria-label="Invitation" on.close={on.close()}>
+  <FormDialog label="Invitation" form_id="invitation" on.close={on.close()}>
     <form
+      id="invitation"
       on.submit={
         await Server.people.invite(form)
         await on.close()
@@ -46,14 +47,15 @@ pub view InviteDialog(open_teams: List<TeamTag>, is_admin: Bool, on.close) {
         <button class="primary">"Invite"</button>
       </footer>
     </form>
-  </dialog.Dialog>
+  </FormDialog>
 }
 
 pub view RenameDialog(person: Person, on.close) {
   var draft = Draft.of(person.name)
 
-  <dialog.Dialog aria-label="Correct a name" on.close={on.close()}>
+  <FormDialog label="Correct a name" form_id="rename" on.close={on.close()}>
     <form
+      id="rename"
       edits={edit @draft}
       key={person.id}
       on.submit={
@@ -68,5 +70,5 @@ pub view RenameDialog(person: Person, on.close) {
         <button class="primary">"Save"</button>
       </footer>
     </form>
-  </dialog.Dialog>
+  </FormDialog>
 }

@@ -4,6 +4,7 @@ import editing { Draft }
 import widgets/dialog
 import ../../src/rows { Color }
 import ../../src/teams { TeamDetails, TeamTag }
+import ./form_dialog { FormDialog }
 import ./layout { Field }
 
 // This suggests whichever color is least `taken`.
@@ -11,8 +12,9 @@ pub view NewTeamDialog(taken: List<Color>, on.close) {
   live rarest = Color.all.min_by(color => taken.count(it => it == color)) else Color.coral
   var draft = Draft<TeamDetails>.blank().preset((edit new) => new.color.set(@rarest))
 
-  <dialog.Dialog aria-label="Add a team" on.close={on.close()}>
+  <FormDialog label="Add a team" form_id="new-team" on.close={on.close()}>
     <form
+      id="new-team"
       edits={edit @draft}
       key={1}
       on.submit={
@@ -27,7 +29,7 @@ pub view NewTeamDialog(taken: List<Color>, on.close) {
         <button class="primary">"Add team"</button>
       </footer>
     </form>
-  </dialog.Dialog>
+  </FormDialog>
 }
 
 pub view TeamEditor(team: TeamTag, is_empty: Bool, on.close) {
@@ -48,8 +50,9 @@ pub view TeamEditor(team: TeamTag, is_empty: Bool, on.close) {
     }
   }
 
-  <dialog.Dialog aria-label="Edit a team" on.close={on.close()}>
+  <FormDialog label="Edit a team" form_id="edit-team" on.close={on.close()}>
     <form
+      id="edit-team"
       edits={edit @draft}
       key={team.id}
       on.submit={
@@ -67,7 +70,7 @@ pub view TeamEditor(team: TeamTag, is_empty: Bool, on.close) {
         <button class="primary">"Save"</button>
       </footer>
     </form>
-  </dialog.Dialog>
+  </FormDialog>
 }
 
 view TeamFields(edit details: Draft<TeamDetails>) {

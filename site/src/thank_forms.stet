@@ -2,10 +2,10 @@
 import icons { Icon }
 import text_search
 import widgets/combobox
-import widgets/dialog
 import widgets/toasts
 import ../../src/colleagues { Choice }
 import ../../src/notes { Posted }
+import ./form_dialog { FormDialog }
 
 pub view ThankForm(choices: List<Choice>) {
   var typed = ""
@@ -48,8 +48,9 @@ fn options_for(choices: [Choice], typed: Str) -> List<combobox.Option> {
 }
 
 pub view ThankDialog(id: Text, name: Str, on.close) {
-  <dialog.Dialog aria-label="Say thanks" on.close={on.close()}>
+  <FormDialog label="Say thanks" form_id="thanks" on.close={on.close()}>
     <form
+      id="thanks"
       key={id}
       on.submit={
         announce(await Server.notes.write(id, form))
@@ -63,7 +64,7 @@ pub view ThankDialog(id: Text, name: Str, on.close) {
         <button class="primary"><Icon name={icons.send}/>"Post thanks"</button>
       </footer>
     </form>
-  </dialog.Dialog>
+  </FormDialog>
 }
 
 view FavorField(...textarea) {
