@@ -37,6 +37,24 @@ fn sample_state() -> State {
   sample
 }
 
+// Each person has thanked the next `notes_each` people, and neighbors are on different teams.
+pub fn large_office(people: Int, notes_each: Int) -> State {
+  var db = State {}
+  for author in 0..people {
+    (author_id, author_team) = ("{author}", "{author % 50}")
+    db.names.insert(author_id, "Someone")
+    db.teams.put(author_team, sales)
+    db.seats.insert(author_id, seat_on(author_team))
+    for next in author + 1..=author + notes_each {
+      (recipient_id, recipient_team) = ("{next % people}", "{next % people % 50}")
+      credit = Credit { author_id, author_team, recipient_id, recipient_team }
+      db.notes.insert(db.notes.size().zero_pad(9), Note { ..ann_to_bo, credit })
+    }
+  }
+
+  db
+}
+
 // Returns whether the rules let `user_id` make this edit to the sample. Only "boss" is a manager.
 fn is_allowed(user_id: Str, make_edit: fn(edit State)) -> Bool {
   role: Role = if user_id == "boss" { :manager } else { :colleague }

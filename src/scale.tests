@@ -1,0 +1,12 @@
+// These call the queries directly, at sizes where work that grows with the square of its input runs
+// out of time. Work that's in step with its input takes a second or two.
+import server/backend { fake_user }
+import ./state { large_office }
+import ./wall { Filter }
+
+const now = Moment.epoch()
+
+test "the longest search that fits in a request is answered" {
+  filter = Filter { search: "é".repeat(990_000) }
+  expect wall.page(fake_user("0"), large_office(300, 10), now, filter).cards.is_empty()
+}
