@@ -10,3 +10,14 @@ test "the longest search that fits in a request is answered" {
   filter = Filter { search: "é".repeat(990_000) }
   expect wall.page(fake_user("0"), large_office(300, 10), now, filter).cards.is_empty()
 }
+
+test "no text that's sent to the wall is read again for each note" {
+  long = "{each("a", "É", " ", "\u{301}").repeat(990_000)}?"
+  (filter, before) = each(
+    (Filter { search: long }, Text("")),
+    (Filter { recipient_id: long }, Text("")),
+    (Filter { team_id: long }, Text("")),
+    (Filter { search: "nowhere" }, copy long),
+  )
+  expect wall.page(fake_user("0"), large_office(2000, 10), now, filter, before).cards.is_empty()
+}
