@@ -38,20 +38,22 @@ const page_size = 24
 // Gives the newest notes first.
 export query page(user: User, db: State, now: Now, filter: Filter, before: Text = "") -> WallPage {
   (viewer, this_month) = (db.viewer(user), db.calendar.month_at(now))
+  folded = Filter { ..filter, search: text_search.fold(filter.search.trim()) }
   found = db.all_notes(viewer).reversed().page<Card>(before, page_size, (id, note) => {
-    if filter.accepts(db, viewer, note) { card_for(db, viewer, this_month, id, note) } else { none }
+    if folded.accepts(db, viewer, note) { card_for(db, viewer, this_month, id, note) } else { none }
   })
 
   WallPage { cards: found.items, next: found.next }
 }
 
+// The search has to be folded already, since it may be long and this runs for every note.
 fn Filter.accepts(self, db: State, viewer: Viewer, note: Note) -> Bool {
   credit = note.credit
   (not @is_from_me or viewer.id == credit.author_id)
     and (not @is_to_me or viewer.id == credit.recipient_id)
     and (@recipient_id.is_empty() or @recipient_id == credit.recipient_id)
     and (@team_id.is_empty() or @team_id == credit.author_team or @team_id == credit.recipient_team)
-    and (@search.is_blank() or text_search.contains(searched_text(db, note), @search.trim()))
+    and (@search.is_empty() or text_search.fold(searched_text(db, note)).contains(@search))
 }
 
 fn searched_text(db: State, note: Note) -> Text {

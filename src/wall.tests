@@ -1,5 +1,5 @@
 import test_tabs { BrowserTab, css }
-import server/scenarios { becomes_true }
+import server/scenarios { becomes_true, wait }
 import ./main { play }
 import ./office { Office, hire }
 
@@ -39,9 +39,10 @@ test "the wall is narrowed by person, by team and by words" with test_tabs {
     tab.click("Everyone")
     tab.type("Team", "Support")
     expect words_on(tab) == ["Refund", "Café tips"]
-    for search in ["cafe", "bo"] {
+    for search in ["cafe", "bo", " CAFÉ "] {
       tab.type("Search", search)
-      expect becomes_true(2s, () => words_on(tab) == ["Café tips"])
+      wait(2s)
+      expect words_on(tab) == ["Café tips"]
     }
 
     tab.type("Search", "slides")
