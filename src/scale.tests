@@ -1,6 +1,7 @@
 // These call the queries directly, at sizes where work that grows with the square of its input runs
 // out of time. Work that's in step with its input takes a second or two.
 import server/backend { fake_user }
+import ./ranking
 import ./state { large_office }
 import ./wall { Filter }
 
@@ -20,4 +21,9 @@ test "no text that's sent to the wall is read again for each note" {
     (Filter { search: "nowhere" }, copy long),
   )
   expect wall.page(fake_user("0"), large_office(2000, 10), now, filter, before).cards.is_empty()
+}
+
+test "a very large office is ranked" {
+  rows = ranking.for_month(fake_user("0"), large_office(60_000, 2), now).rows
+  expect rows.size == 60_000 and rows.all(row => row.place == 1 and row.other_teams.size == 2)
 }
