@@ -1,6 +1,8 @@
 // These call the queries directly, at sizes where work that grows with the square of its input runs
 // out of time. Work that's in step with its input takes a second or two.
 import server/backend { fake_user }
+import ./colleagues
+import ./flows
 import ./ranking
 import ./state { large_office }
 import ./wall { Filter }
@@ -26,4 +28,12 @@ test "no text that's sent to the wall is read again for each note" {
 test "a very large office is ranked" {
   rows = ranking.for_month(fake_user("0"), large_office(60_000, 2), now).rows
   expect rows.size == 60_000 and rows.all(row => row.place == 1 and row.other_teams.size == 2)
+}
+
+test "a colleague's other screens keep up with that office too" {
+  (user, db) = (fake_user("0"), large_office(60_000, 2))
+  expect colleagues.thankable(user, db)?.size == 59_999
+  expect flows.for_month(user, db, now).flows.sum(flow => flow.count) == 120_000
+  expect wall.page(user, db, now, Filter { recipient_id: "1" }).cards.size == 2
+  expect colleagues.profile(user, db, "1").results.map(it => it.people_count) == [2]
 }
