@@ -3,7 +3,6 @@ import time { YearMonth }
 import extra/text_order
 import server/backend { Now, User }
 import ./months { Period }
-import ./rows { Credit }
 import ./scoring { Placing }
 import ./state { State, Viewer }
 import ./teams { TeamTag }
@@ -44,7 +43,10 @@ export query for_month(user: User, db: State, now: Now, month: YearMonth? = none
   period = months.period(db, viewer, now, month)
   credits = db.credits_in(viewer, period.month)
   placings = scoring.placings(credits)
-  var ranked = placings.map(placing => describe(db, viewer, credits, placing))
+  var last_teams = Map<Text, Text>()
+  for credit in credits { last_teams[credit.recipient_id] = credit.recipient_team }
+
+  var ranked = placings.map(placing => describe(db, viewer, last_teams, placing))
   prove ranked.map(figures_shown) == placings.map(figures_earned)
   spec unsorted = ranked
   ranked.sort_by(row => (row.place, text_order.sort_key(row.person.name)))
@@ -53,20 +55,19 @@ export query for_month(user: User, db: State, now: Now, month: YearMonth? = none
   Ranking { period, rows: ranked }
 }
 
-fn describe(db: State, viewer: Viewer, credits: [Credit], placing: Placing) -> Ranked {
+fn describe(db: State, viewer: Viewer, last_teams: Map<Text, Text>, placing: Placing) -> Ranked {
   claim if succeeds { figures_shown(result) == figures_earned(placing) }
   claim if succeeds {
     every team in result.other_teams { placing.reach.teams.has(team.id) }
   }
 
   reach = placing.reach
-  latest = credits.last_where(credit => credit.recipient_id == reach.person_id)
-    else panic("only someone who was thanked has a place")
+  team_id = last_teams.get(reach.person_id) else panic("only someone who was thanked has a place")
   var other_teams = reach.teams.map(id => teams.tag_of(db, viewer, id))
   text_order.sort_by(edit other_teams, team => team.name)
   Ranked {
     place: placing.place,
-    person: wall.party(db, viewer, reach.person_id, latest.recipient_team),
+    person: wall.party(db, viewer, reach.person_id, team_id),
     other_teams,
     people_count: reach.people.size,
   }

@@ -22,6 +22,10 @@ pub fn without_repeats(credits: [Credit]) -> List<Credit> {
     any at in 0..credits.size { credits[at] == kept and not is_repeat(credits, at) }
   }
 
+  claim every credit in credits {
+    any kept in result { kept.recipient_id == credit.recipient_id }
+  }
+
   claim has_no_repeats(result)
 
   var seen = Set<(Text, Text)>(), firsts = List<Credit>()
@@ -51,19 +55,32 @@ spec fn is_true_reach(reach: Reach, counted: [Credit]) -> Bool {
     })
 }
 
-fn reach_of(person_id: Str, counted: [Credit]) -> Reach {
+// By the id of each person who was thanked.
+fn reaches_in(counted: [Credit]) -> Map<Text, Reach> {
   proved require has_no_repeats(counted)
-  claim result.person_id == person_id and is_true_reach(result, counted)
-  claim result.teams.size <= result.people.size
-
-  var teams = Set<Text>(), people = Set<Text>()
-  for credit in counted {
-    if credit.recipient_id != person_id { continue }
-    people.add(credit.author_id)
-    if credit.author_team != credit.recipient_team { teams.add(credit.author_team) }
+  claim every id: Text {
+    result.has(id) == any credit in counted { credit.recipient_id == id }
   }
 
-  Reach { person_id, teams, people }
+  claim every id, reach in result { reach.person_id == id and is_true_reach(reach, counted) }
+  claim every _, reach in result { reach.teams.size <= reach.people.size }
+
+  var reaches = Map<Text, Reach>()
+  for at, credit in counted {
+    invariant every id: Text {
+      reaches.has(id) == any it in counted[..at] { it.recipient_id == id }
+    }
+
+    invariant every id, it in reaches { it.person_id == id and is_true_reach(it, counted[..at]) }
+    invariant every _, it in reaches { it.teams.size <= it.people.size }
+
+    person_id = credit.recipient_id
+    edit reach = reaches.get_or_insert(person_id, Reach { person_id, teams: Set(), people: Set() })
+    reach.people.add(credit.author_id)
+    if credit.author_team != credit.recipient_team { reach.teams.add(credit.author_team) }
+  }
+
+  reaches
 }
 
 fn Reach.score(self) -> (Int, Int) { (@teams.size, @people.size) }
@@ -100,12 +117,9 @@ pub fn placings(credits: [Credit]) -> List<Placing> {
   // However often a friend writes or changes teams, they never stand for more than one.
   claim every it in result { it.reach.teams.size <= it.reach.people.size }
 
-  counted = without_repeats(credits)
-  thanked = Set.of(credits.map(credit => credit.recipient_id)).keys()
-  var reaches = List<Reach>()
-  for id in thanked { reaches.push(reach_of(id, counted)) }
-
-  with_places(reaches)
+  reaches = reaches_in(without_repeats(credits))
+  prove every credit in credits { reaches.has(credit.recipient_id) }
+  with_places(reaches.values())
 }
 
 fn with_places(reaches: [Reach]) -> List<Placing> {
@@ -113,9 +127,22 @@ fn with_places(reaches: [Reach]) -> List<Placing> {
   claim every at in 0..reaches.size { identical(result[at].reach, reaches[at]) }
   claim has_true_places(result)
 
-  var placed = List<Placing>()
-  for reach in reaches {
-    placed.push(Placing { place: 1 + reaches.count(other => other.score() > reach.score()), reach })
+  // Most people tie with others, so each score's place is only worked out once.
+  var placed = List<Placing>(), places = Map<(Int, Int), Int>()
+  for at, reach in reaches {
+    invariant every known, its_place in places {
+      its_place == 1 + reaches.count(other => other.score() > known)
+    }
+
+    invariant identical(placed.map(it => it.reach), reaches[..at])
+    invariant every it in placed {
+      it.place == 1 + reaches.count(other => is_wider(other, it.reach))
+    }
+
+    score = reach.score()
+    place = places.get(score) else (1 + reaches.count(other => other.score() > score))
+    places[score] = place
+    placed.push(Placing { place, reach })
   }
 
   placed
