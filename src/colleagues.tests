@@ -46,6 +46,17 @@ test "the form offers everyone else on a team, and tells namesakes apart" with t
   })
 }
 
+test "namesakes are told apart, even if a phone put a space after one's name" with test_tabs {
+  play(() => {
+    office = Office()
+    (ann, _) = (hire("Ann", office.sales), hire("Bo", office.design))
+    office.admin.send(Server.people.invite("Bo ", "bo2@example.com", :colleague, office.design))
+    tab = ann.client.open_tab("/")
+    tab.type("Who helped you?", "Bo")
+    expect tab.texts(css("[role=option]")) == ["Bo (Design)", "Bo (Design) #2"]
+  })
+}
+
 test "Enter picks the colleague whose name begins with what was typed" with test_tabs {
   play(() => {
     office = Office()
