@@ -49,7 +49,8 @@ Teams:
 - A colleague who is taken off their team can't reword or delete their notes until they're on one again.
 - A note has 1 to 500 characters.
 - If something has been entered in a dialog, Escape or a click outside asks before discarding it. Cancel doesn't.
-- No two open teams have the same name, whatever its case. A team that's renamed shows its new name on old notes too.
+- No two open teams have the same name, whatever its case, extra spaces or invisible characters. A team that's renamed shows its new name on old notes too.
+- In the form for thanks, teammates whose names look alike are numbered, with the oldest account first.
 - Colleagues can't rename themselves, and only an admin can rename an admin.
 - Someone who is invited onto a team can be thanked before they accept.
 - Only an empty team can be closed.

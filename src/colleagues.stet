@@ -2,9 +2,11 @@
 import calls
 import text_search
 import time { YearMonth }
+import unicode
 import extra/text_order
 import server/backend { User }
 import ./account
+import ./lookalikes { as_shown }
 import ./scoring
 import ./state { State, Viewer }
 import ./teams { TeamTag }
@@ -21,8 +23,9 @@ export query thankable(user: User, db: State) -> List<Choice>? {
   var choices = List<Choice>(), seen = Map<Text, Int>()
   for (id, seat) in db.all_seats(viewer) {
     person = wall.party(db, viewer, id, seat.team_id)
-    var label = "{person.name} ({person.team.name})"
-    edit count = seen.get_or_insert(text_search.fold(label), 0)
+    var label = unicode.words("{person.name} ({person.team.name})").join(" ")
+    shown = "{as_shown(person.name)} ({as_shown(person.team.name)})"
+    edit count = seen.get_or_insert(text_search.fold(shown), 0)
     count += 1
     if count > 1 { label.add(" #{count}") }
     if id != viewer.id { choices.push(Choice { id, label }) }

@@ -6,12 +6,12 @@ part specs
 
 import calls
 import time { YearMonth }
-import unicode
 import server/backend { Staff, User }
 import server/members
 import server/saved_state
 import server/store
 import ./calendar { Calendar }
+import ./lookalikes
 import ./roles { Role }
 import ./rows {
   Color, Credit, Note, NoteIndexes, NoteText, Seat, SeatIndexes, Team, TeamName, UserName,
@@ -150,7 +150,7 @@ fn State.has_namesake(self, team_id: Str) -> Bool {
   not team.is_closed and @teams.all().to_list().any(((id, other)) => {
     id != team_id
       and not other.is_closed
-      and unicode.name_key(other.name) == unicode.name_key(team.name)
+      and lookalikes.key_of(other.name) == lookalikes.key_of(team.name)
   })
 }
 

@@ -1,8 +1,8 @@
 // The office's teams, which a manager sets up and sorts people into.
 import calls { Edit, Seen }
-import unicode
 import extra/text_order
 import server/backend { Staff, Tx, User }
+import ./lookalikes
 import ./rows { Color, Team, TeamName }
 import ./state { State, Viewer, as_manager }
 
@@ -73,7 +73,7 @@ export mutation move(
 
 fn check_name_is_free(db: State, viewer: Viewer, team_id: Str, name: Str) {
   for (id, team) in db.open_teams(viewer) {
-    if id != team_id and unicode.name_key(team.name) == unicode.name_key(name) {
+    if id != team_id and lookalikes.key_of(team.name) == lookalikes.key_of(name) {
       fail calls.invalid("There's already a team called {team.name}.", field: "name")
     }
   }
