@@ -1,5 +1,5 @@
 import test_tabs { BrowserTab, css }
-import server/scenarios { becomes_true, wait }
+import server/scenarios { becomes_true, move_clock, wait }
 import ./account { signed_in }
 import ./main { play }
 import ./notes { deleting }
@@ -87,6 +87,21 @@ test "a new month starts afresh, and the old one stays as it ended" with test_ta
     expect column(tab, 2, "b") == ["Bo", "Cy"] and column(tab, 4) == ["2", "1"]
     tab.visit("/ranking?month=9999-12")
     expect tab.is_visible("That month hasn't begun.")
+  })
+}
+
+test "past months can be reached, even if the first note was written under a fast clock" {
+  play(() => {
+    office = Office()
+    (_, bo) = (hire("Ann", office.sales), hire("Bo", office.design))
+    for days in [365, -365] {
+      move_clock(24h * days)
+      _ = signed_in("ann").send(Server.notes.write(bo.id, "Thanks"))
+    }
+
+    move_clock(24h * 31)
+    expect signed_in("ann").send(Server.ranking.for_month()).period.previous
+      == YearMonth { year: 2027, month: 3 }
   })
 }
 
