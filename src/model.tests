@@ -4,6 +4,7 @@ import calls { Edit }
 import time { YearMonth }
 import server/scenarios { TestClient, kill, move_clock, start }
 import ./account { signed_in }
+import ./colleagues
 import ./flows
 import ./main { play }
 import ./notes { deleting }
@@ -29,6 +30,7 @@ type Step =
   | leave_and_return(Who, Which)
   | next_day
   | next_month
+  | clock_back_a_month
   | crash
 
 type Steps = List<Step> where it.size <= 16
@@ -76,17 +78,29 @@ fn Model.reach(self, month: YearMonth, who: Int) -> (List<Text>, Int) {
   (others, own.size)
 }
 
+fn Model.place(self, month: YearMonth, who: Int) -> Int {
+  reaches = List.filled_by(names.size, other => @reach(month, other))
+  1 + reaches.count(it => (it.0.size, it.1) > (reaches[who].0.size, reaches[who].1))
+}
+
 fn Model.ranking(self, month: YearMonth) -> List<Text> {
   written = @written_in(month)
-  reaches = List.filled_by(names.size, who => @reach(month, who))
   var rows = List<Text>()
-  for who, (others, people) in reaches {
+  for who, name in names {
     last = written.last_where(it => it.to == who) else continue
-    place = 1 + reaches.count(it => (it.0.size, it.1) > (others.size, people))
-    rows.push("{place} {names[who]} of {team_names[last.to_team]}: {others.join(" ")}, {people}")
+    (place, (others, people)) = (@place(month, who), @reach(month, who))
+    rows.push("{place} {name} of {team_names[last.to_team]}: {others.join(" ")}, {people}")
   }
 
   rows.sorted()
+}
+
+// The last six months in which someone was thanked, with their place in each.
+fn Model.results(self, who: Int) -> List<(YearMonth, Int)> {
+  months = Set.of(@notes.filter(it => it.to == who).map(it => month_of(it.day))).keys()
+  var latest = months.sorted().reversed()
+  latest.truncate(6)
+  latest.map(month => (month, @place(month, who)))
 }
 
 fn Model.flows(self, month: YearMonth) -> List<(Int, Text)> {
@@ -106,7 +120,7 @@ fn Model.waits(self) -> List<(Int, Text)> {
   var rows = List<(Int, Text)>()
   for who, name in names {
     last = @notes.last_where(it => it.to == who)?.day else 0
-    if @teams[who] is not none { rows.push((@day - last, name)) }
+    if @teams[who] is not none { rows.push((max(0, @day - last), name)) }
   }
 
   rows.sorted()
@@ -115,7 +129,12 @@ fn Model.waits(self) -> List<(Int, Text)> {
 fn cards_of(reader: TestClient) -> List<Card> { reader.send(Server.wall.page(Filter {})).cards }
 
 fn check_month(model: Model, reader: TestClient, month: YearMonth) {
-  ranked = reader.send(Server.ranking.for_month(month)).rows.map(row => {
+  found = reader.send(Server.ranking.for_month(month))
+  has_earlier = model.notes.any(it => month_of(it.day) < month)
+  expect found.period.previous == if has_earlier { month.plus_months(-1) } else { none }
+  expect found.period.next == if month < month_of(model.day) { month.plus_months(1) } else { none }
+
+  ranked = found.rows.map(row => {
     others = row.other_teams.map(team => team.name).join(" ")
     "{row.place} {row.person.name} of {row.person.team.name}: {others}, {row.people_count}"
   })
@@ -130,8 +149,21 @@ fn check_month(model: Model, reader: TestClient, month: YearMonth) {
   expect diagram.repeat_count == model.written_in(month).size - counted.size
 }
 
-fn check_screens(model: Model, admin: TestClient) {
-  for month in month_of(0).through(month_of(model.day)) { check_month(model, admin, month) }
+fn check_screens(model: Model, admin: TestClient, workers: [Worker]) {
+  first_day = min(model.day, model.notes.map(it => it.day).min() else 0)
+  for month in month_of(min(0, first_day)).through(month_of(model.day)) {
+    check_month(model, admin, month)
+  }
+
+  for who, worker in workers {
+    (asking, results) = (Server.colleagues.profile(worker.id), model.results(who))
+    if model.teams[who] is none and results.is_empty() {
+      expect admin.send(asking) fails e and e.kind is :not_found
+    } else {
+      expect admin.send(asking).results.map(it => (it.month, it.place)) == results
+    }
+  }
+
   expect cards_of(admin).map(
     it => "{it.author.name} {it.author.team.name} {it.recipient.name} {it.recipient.team.name} {it.text}"
   )
@@ -241,13 +273,14 @@ fn play_steps(steps: [Step]) {
         }
         :next_day => scene.pass_days(1)
         :next_month => scene.pass_days(31)
+        :clock_back_a_month => scene.pass_days(-31)
         :crash => {
           kill()
           start([])
         }
       }
 
-      check_screens(scene.model, scene.office.admin)
+      check_screens(scene.model, scene.office.admin, scene.workers)
     }
   })
 }
@@ -264,4 +297,11 @@ test "they agree through moves, repeats, a deletion, a new month and a return" w
     :thank(0, 2), :next_month, :thank(0, 2), :delete(0, 1), :reword(0, 1), :move(0, none),
     :delete(0, 0), :next_day, :move(0, 1), :crash, :delete(0, 0),
   ])
+}
+
+test "they agree over more months than a colleague's page lists, in any order" with scenarios {
+  set_time_limit(2m)
+  var steps: List<Step> = [:clock_back_a_month, :thank(0, 1), :next_month]
+  for _ in 0..5 { steps.extend([:next_month, :thank(3, 1)]) }
+  play_steps(steps)
 }
