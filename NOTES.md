@@ -42,6 +42,7 @@ Teams:
 - A team is "other" if it wasn't the thanked person's team when the note was written. Teammates count as people, but not as a team.
 - People who tie share a place, as in 1, 1, 3. Someone who wasn't thanked that month isn't listed.
 - The ranking shows each person under the team that they were on when they were last thanked that month.
+- A colleague's page lists the last six months in which they were thanked. Someone with no team and no thanks has no page.
 - If the note that counted is deleted, its author's next note to that person that month counts instead.
 - In the diagram, help runs from the thanked person's team to the author's. Help within a team isn't drawn.
 - Months follow the office's time zone, which is UTC until a manager sets it. Changing it moves no note to another month, and reopens no finished month. A move east ends the month at once, if it's already over there.

@@ -73,6 +73,10 @@ pub fn State.last_thanked(self, viewer: Viewer, person_id: Str) -> Moment? {
   none
 }
 
+pub fn State.has_notes_before(self, _viewer: Viewer, month: YearMonth) -> Bool {
+  not @notes.all_by(it => it.month).before(month.first_day()).limit(1).keys().is_empty()
+}
+
 // Who thanked whom in one month, oldest first.
 pub fn State.credits_in(self, _viewer: Viewer, month: YearMonth) -> List<Credit> {
   claim identical(result, @saved_credits(month))

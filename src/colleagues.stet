@@ -58,7 +58,8 @@ export query profile(user: User, db: State, id: Text) -> Profile {
 
   viewer = db.viewer(user)
   team = teams.team_of(db, viewer, id)
-  var thanked_in = Set.of(db.notes_to(viewer, id).reversed().map(row => row.value().month)).keys()
+  var thanked_in =
+    Set.of(db.notes_to(viewer, id).map(row => row.value().month)).keys().sorted().reversed()
 
   // Only managers know who is waiting to be let in.
   if team is none and thanked_in.is_empty() { fail calls.not_found("They aren't on a team.") }

@@ -15,10 +15,9 @@ pub fn period(db: State, viewer: Viewer, now: Moment, asked: YearMonth?) -> Peri
   month = asked else current
   if month.months_until(current) < 0 { fail calls.not_found("That month hasn't begun.") }
 
-  first = db.all_notes(viewer).limit(1).values().first()?.month else current
   Period {
     month,
-    previous: if first.months_until(month) > 0 { month.plus_months(-1) } else { none },
+    previous: if db.has_notes_before(viewer, month) { month.plus_months(-1) } else { none },
     next: if month != current { month.plus_months(1) } else { none },
   }
 }
