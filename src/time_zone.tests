@@ -1,5 +1,5 @@
 import test_tabs { css }
-import server/scenarios { wait }
+import server/scenarios { move_clock, wait }
 import ./account { joined, signed_in }
 import ./main { play }
 import ./notes { deleting }
@@ -38,5 +38,16 @@ test "a move west, and then another, leaves a finished month as it ended" with s
       bo.thank(ann)
       expect ann.client.send(Server.ranking.for_month(march.period.month)).rows == march.rows
     }
+  })
+}
+
+test "months go on as usual, after the zone was set under a fast clock" with scenarios {
+  play(() => {
+    move_clock(24h * 365)
+    _ = signed_in("admin").send(Server.time_zone.change(Edit.of("UTC", "Europe/Berlin")))
+    move_clock(-24h * 365)
+    expect "{signed_in("admin").send(Server.ranking.for_month()).period.month}" == "2027-03"
+    move_clock(24h * 31)
+    expect "{signed_in("admin").send(Server.ranking.for_month()).period.month}" == "2027-04"
   })
 }
