@@ -22,6 +22,13 @@ pub fn Calendar.moved_to(self, zone: Str, now: Moment) -> Calendar? {
     moved.zone == zone and every later: Moment { moved.month_at(later) >= @month_at(now) }
   }
 
+  // If `now` came from a fast clock that's then put right, the office is in its true month.
+  claim if result is some(moved) and tzdata.load(zone) is some(loaded) {
+    every earlier: Moment {
+      if earlier < now { moved.month_at(earlier) == loaded.to_local(earlier).date.year_month() }
+    }
+  }
+
   if tzdata.load(zone) is none { return none }
   Calendar { zone, earliest: @month_at(now) }
 }
