@@ -2,33 +2,41 @@
 import time { YearMonth }
 import tzdata
 
-// `earliest` is the month that it was when the zone was last changed. Without it, a move westward
-// on the first of a month would reopen the month before.
-pub data Calendar { zone: Text = "UTC", earliest: YearMonth = YearMonth { year: 1970, month: 1 } }
+// `moved_at` is when the zone was last changed, and `earliest` is the month that it was then.
+// Without those, a move westward on the first of a month would reopen the month before.
+pub data Calendar {
+  zone: Text = "UTC",
+  earliest: YearMonth = YearMonth { year: 1970, month: 1 },
+  moved_at: Moment = Moment.epoch(),
+}
 
 pub fn Calendar.month_at(self, now: Moment) -> YearMonth {
-  // Whatever the zone and the clock say, the months before `earliest` stay finished.
-  claim result >= @earliest
+  // From the move on, whatever the zone says, the months before `earliest` stay finished.
+  claim if now >= @moved_at { result >= @earliest }
 
   zone = tzdata.load(@zone) else panic("only a known zone is saved")
   month = zone.to_local(now).date.year_month()
-  if @earliest.months_until(month) < 0 { @earliest } else { month }
+  if now >= @moved_at and @earliest.months_until(month) < 0 { @earliest } else { month }
 }
 
 // Returns none if there's no such zone.
 pub fn Calendar.moved_to(self, zone: Str, now: Moment) -> Calendar? {
   claim (result is none) == (tzdata.load(zone) is none)
   claim if result is some(moved) {
-    moved.zone == zone and every later: Moment { moved.month_at(later) >= @month_at(now) }
+    moved.zone == zone and every later: Moment {
+      if later >= now { moved.month_at(later) >= @month_at(now) }
+    }
   }
 
   // If `now` came from a fast clock that's then put right, the office is in its true month.
   claim if result is some(moved) and tzdata.load(zone) is some(loaded) {
     every earlier: Moment {
-      if earlier < now { moved.month_at(earlier) == loaded.to_local(earlier).date.year_month() }
+      if earlier < now {
+        moved.month_at(earlier) == loaded.to_local(earlier).date.year_month()
+      }
     }
   }
 
   if tzdata.load(zone) is none { return none }
-  Calendar { zone, earliest: @month_at(now) }
+  Calendar { zone, earliest: @month_at(now), moved_at: now }
 }

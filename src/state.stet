@@ -112,7 +112,9 @@ pub State is saved_state.Stored {
     proved require kept_calendar
 
     // An earlier month would be reopened, and a later one would cut this month short.
-    month_stays = same_calendar or after.calendar.earliest == before.calendar.month_at(tx.now)
+    month_stays = same_calendar
+      or (after.calendar.moved_at == tx.now
+        and after.calendar.earliest == before.calendar.month_at(tx.now))
     kept_month_stays = tx.keeps_rule("a new calendar starts from the current month", month_stays)
     proved require kept_month_stays
 
