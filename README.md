@@ -21,12 +21,13 @@ For every mutation, including any that's added later (src/state.stet). These are
 - No team or name is erased, nobody is on a closed team, and no open team is given the name of another that's open.
 - The time when someone was first let in is saved, and stays if they change teams, or leave and return.
 
-For the mutations that the page calls (src/notes.stet, src/people.stet):
+For the mutations that the page calls (src/notes.stet, people.stet, teams.stet):
 
 - A note is accepted exactly when it's between two different people who are both on teams. It's saved with the recipient and the words that were sent.
 - A rewording is accepted exactly when it comes from the note's author, who can still read the wall and has seen the note's latest words. So is a deletion, if the note is from the current month. Each takes effect, and none of the three touches any other note.
 - Changing a role, or renaming an admin, takes an admin. Doing either by an invitation is only tested.
-- Disabling someone takes them off their team, and enabling them doesn't put them back.
+- A move puts just that person on just that team, and never a disabled account. That a move is accepted, and placing someone by an invitation, are only tested.
+- Disabling someone or withdrawing their invitation takes them off their team, and enabling them doesn't put them back.
 
 For any answer that the server gives, whatever is saved (src/scoring.stet, ranking.stet, flows.stet, colleagues.stet, overlooked.stet):
 

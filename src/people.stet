@@ -99,6 +99,8 @@ Invitation is backend.Change {
 // Removes someone who hasn't accepted, which ends their link and frees their address. Their name
 // stays, since they may have been thanked already.
 export mutation withdraw(staff: Staff, edit db: State, edit tx: Tx, id: Text) {
+  claim if succeeds { db.saved_seat(id) is none }
+
   members.withdraw_invitation(edit tx, id, members.as_staff(staff), database)
   db.unseat(id)
 }

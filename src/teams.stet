@@ -62,6 +62,22 @@ export mutation move(
   from: Text?,
   to: Text?,
 ) {
+  // A seat is what opens the office to someone, and `State.rules` lets a manager give one to
+  // anybody.
+  claim if succeeds {
+    (old tx).members.get(id) is some(moved) and not moved.disabled
+  }
+
+  claim if succeeds {
+    (old db).saved_seat(id)?.team_id == from and db.saved_seat(id)?.team_id == to
+  }
+
+  claim if succeeds {
+    every other: Text {
+      other == id or db.saved_seat(other) == (old db).saved_seat(other)
+    }
+  }
+
   member = tx.members.get(id) else fail calls.not_found("There's no such person.")
   if member.disabled { fail calls.invalid("That account has been disabled.") }
   if db.team_id_of(as_manager(manager), id) != from {
