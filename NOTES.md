@@ -4,10 +4,12 @@
 The brief is silent on these. Each says what the app does until the owner decides otherwise.
 
 - **May a manager take down someone else's note?** No. "Nobody can edit another person's note" is read to cover deleting it too, so there's no moderation.
+- **Should there be a limit on how many notes someone writes?** There's none. A colleague with a script can bury the wall and slow that month's screens and new notes, by about 1 ms for each 1,000 notes. Disabling them stops it, but their notes stay. The alternatives are a daily limit, or moderation.
 - **Which note counts, if someone changes teams and thanks the same colleague again that month?** The first. Otherwise one friend could stand for several teams.
 - **May a finished month's ranking change?** No. So a note can be deleted only in the month that it was written in, though its author can still reword it later.
 - **Should time off a team count as time without thanks?** It does, so someone who is back from a long leave may head the list. The alternative is to subtract the time that they were away.
 - **Should a month stay finished if the server's clock is set back into it?** It doesn't: the app follows the clock. Otherwise one note written while the clock ran fast would hold the office in a future month. So a note that's written under a wrong clock keeps that date and month, and can't be deleted while it's another month. If it's dated in the future, its recipient's wait stays at 0 days until then, or until their next note. The alternative is to refuse new notes while the clock is in an earlier month than the last note.
+- **Should inviting someone again only resend the link?** It also replaces their name and role with those in the form, and their team if one is chosen. "Decide later" leaves them on the team that they were invited onto.
 
 ## Rules that always hold
 Who may see and do what:

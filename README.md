@@ -46,14 +46,17 @@ For what's private (src/access.stet, src/privacy.stet):
 
 - They take Stet's word for its store, for who is signed in, and that a later note gets a later id. They say nothing of a call that panics, or of how long one takes.
 - "The current month" is whatever src/calendar.stet makes of the server's clock. If that clock is set back past the start of a month, the month before reopens.
+- A person is an account. If a manager puts two of someone's accounts on teams, one can thank the other.
 - The rules in src/state.stet are about changes. Of the rows that another release saved, a start only checks that nobody is on a closed team.
 
 ## What's only tested
 
 - Which month it is in the office's time zone, and that no zone's change of clocks goes back a month before 2056.
-- That the ranking, the diagram and the list of waits are given at all, and not refused. Also the names in them, the team that someone is ranked under, the order of ties and flows, and telling an author that their note is a repeat. src/model.tests compares the server with a plain list of notes, through drawn histories of notes, moves, new months and crashes.
-- The wall and its filters, which months a colleague's page lists, the diagram's shapes, and everything else on the page.
+- That the ranking, the diagram and the list of waits are given at all, and not refused. Also the names in them, the team that someone is ranked under, the order of ties and flows, and telling an author that their note is a repeat. src/model.tests compares the server with a plain list of notes, through drawn histories of notes, moves, new months, clocks that are set back and crashes.
+- The wall and its filters, which months can be stepped to, which a colleague's page lists, the diagram's shapes, and everything else on the page.
 - That visitors learn nothing, and that only managers get email addresses, the names of those who are waiting for a team, and the list of who has gone without thanks. Since everyone reads the wall, a patient colleague could work out much of that list.
+- Which names count as the same, for teams and for namesakes.
+- That a colleague's screens keep up with a very large office, and with the longest search (src/scale.tests).
 - That a note is saved, and just once, through lost replies, crashes and people acting at the same time.
 
 ## Reading the code
