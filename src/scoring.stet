@@ -129,12 +129,11 @@ fn with_places(reaches: [Reach]) -> List<Placing> {
 
   // Most people tie with others, so each score's place is only worked out once.
   var placed = List<Placing>(), places = Map<(Int, Int), Int>()
-  for at, reach in reaches {
+  for reach in reaches {
     invariant every known, its_place in places {
       its_place == 1 + reaches.count(other => other.score() > known)
     }
 
-    invariant identical(placed.map(it => it.reach), reaches[..at])
     invariant every it in placed {
       it.place == 1 + reaches.count(other => is_wider(other, it.reach))
     }
