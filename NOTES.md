@@ -3,12 +3,7 @@
 ## Open questions
 The brief is silent on these. Each says what the app does until the owner decides otherwise.
 
-- **May a manager take down someone else's note?** No. "Nobody can edit another person's note" is read to cover deleting it too, so there's no moderation.
 - **Should there be a limit on how many notes someone writes?** There's none. A colleague with a script can bury the wall and slow that month's screens and new notes, by about 1 ms for each 1,000 notes. Disabling them stops it, but their notes stay. The alternatives are a daily limit, or moderation.
-- **Which note counts, if someone changes teams and thanks the same colleague again that month?** The first. Otherwise one friend could stand for several teams.
-- **May a finished month's ranking change?** No. So a note can be deleted only in the month that it was written in, though its author can still reword it later.
-- **Should time off a team count as time without thanks?** It does, so someone who is back from a long leave may head the list. The alternative is to subtract the time that they were away.
-- **Should a month stay finished if the server's clock is set back into it?** It doesn't: the app follows the clock. Otherwise one note written while the clock ran fast would hold the office in a future month. So a note that's written under a wrong clock keeps that date and month, and can't be deleted while it's another month. If it's dated in the future, its recipient's wait stays at 0 days until then, or until their next note. The alternative is to refuse new notes while the clock is in an earlier month than the last note.
 - **Should inviting someone again only resend the link?** It also replaces their name and role with those in the form, and their team if one is chosen. "Decide later" leaves them on the team that they were invited onto.
 
 ## Rules that always hold
@@ -24,16 +19,16 @@ Notes:
 
 - Nobody thanks themselves.
 - Nobody writes a note in another person's name.
-- Nobody edits or deletes another person's note, not even an admin.
+- Nobody edits or deletes another person's note. Not even a manager or an admin can take one down.
 - A note is credited to the teams that both people were on when it was written, and stays so.
 - Only a note's words can change. Its people, teams, date and month can't.
-- No note is added to a finished month, or deleted from one.
+- A finished month's ranking is final. No note is added to that month, or deleted from it, though its author can still reword one.
 
 Rankings:
 
 - People are ranked by how many other teams thanked them that month, and then by how many different people did.
 - Repeated thanks from one colleague count once a month, in the ranking and in the diagram.
-- One colleague never brings someone more than one team.
+- One colleague never brings someone more than one team. If they change teams and thank the same person again that month, the first note counts.
 
 Teams:
 
@@ -48,6 +43,8 @@ Teams:
 - If the note that counted is deleted, its author's next note to that person that month counts instead.
 - In the diagram, help runs from the thanked person's team to the author's. Help within a team isn't drawn.
 - Months follow the office's time zone, which is UTC until a manager sets it. Changing it moves no note to another month, and reopens no finished month. A move east ends the month at once, if it's already over there.
+- The app follows the server's clock, so setting that back into a finished month reopens it. A note that's written under a wrong clock keeps that date and month, and can't be deleted while it's another month. If it's dated in the future, its recipient's wait stays at 0 days until then, or until their next note.
+- Time off a team counts as time without thanks, so someone who is back from a long leave may head the list.
 - Time without thanks runs from a person's last note, or from when they were first let in if they have none. Changing teams, leaving and returning, or rewording a note doesn't restart it, a deleted note doesn't count, and it's never less than 0 days.
 - A colleague who is taken off their team can't reword or delete their notes until they're on one again.
 - A note has 1 to 500 characters.
