@@ -29,3 +29,34 @@ fn are_other_months_untouched(before: State, after: State, now: Moment) -> Bool 
     else => true
   })
 }
+
+fn are_authors_within_limit(before: State, after: State, now: saved_state.ChangeTime) -> Bool {
+  after.notes.all_new_values(
+    before.notes,
+    note => note.credit.author_id,
+    id => after.recent_note_count(id, now) <= max_recent_notes,
+  )
+}
+
+const max_recent_notes = 50
+
+// Counts someone's notes from the last 24 hours. One that's dated in the future isn't among them,
+// or else a clock that once ran fast could silence its author until that date.
+fn State.recent_note_count(self, author_id: Str, now: saved_state.ChangeTime) -> Int {
+  spec recent = @written_lately(author_id, now)
+  claim result == recent.size()
+
+  spec var uncounted = recent
+  var count = 0
+  for row in @notes.all_with_key(it => it.author, author_id) {
+    invariant count + uncounted.size() == recent.size()
+    invariant every id: Text {
+      uncounted.has(id) == (recent.has(id) and _rest.rows_left().has(id))
+    }
+
+    if now - 24h < row.value().written_at <= now { count += 1 }
+    spec uncounted = uncounted.without(row.key())
+  }
+
+  count
+}

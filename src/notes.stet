@@ -22,7 +22,8 @@ export mutation write(
     == ((old db).is_insider(user)
       and old tx.user_id != recipient_id
       and (old db).saved_seat(old tx.user_id) is not none
-      and (old db).saved_seat(recipient_id) is not none)
+      and (old db).saved_seat(recipient_id) is not none
+      and (old db).written_lately(old tx.user_id, old tx.now).size() < 50)
   claim if succeeds {
     any id: Text {
       (old db).saved_note(id) is none

@@ -41,11 +41,16 @@ pub data Note {
   is_edited: Bool = false,
 }
 
-pub data NoteIndexes { month: store.Index<time.Date>, recipient: store.Index<Text> }
+pub data NoteIndexes {
+  month: store.Index<time.Date>,
+  recipient: store.Index<Text>,
+  author: store.Index<Text>,
+}
 
 pub NoteIndexes is store.Indexes<Text, Note> {
   fn add_keys(edit self, _id: Text, note: Note) {
     @month.add(note.month.first_day())
     @recipient.add(note.credit.recipient_id)
+    @author.add(note.credit.author_id)
   }
 }

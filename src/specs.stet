@@ -11,6 +11,14 @@ pub spec fn State.saved_credits(self, month: YearMonth) -> [Credit] {
   @notes.entries().filter(entry => entry.1.month == month).map(entry => entry.1.credit)
 }
 
+// The notes that someone wrote less than 24 hours before `now`, and not after it.
+pub spec fn State.written_lately(self, author_id: Str, now: Moment) -> SpecMap<Text, Note> {
+  @notes.contents().filter((_, note) => {
+    age = now.micros() - note.written_at.micros()
+    note.credit.author_id == author_id and 0 <= age < 86_400_000_000
+  })
+}
+
 // Whether `at` is the time of the last note to this person, or none if there's no note to them.
 pub spec fn State.is_last_thanks(self, person_id: Str, at: Moment?) -> Bool {
   if at is none {

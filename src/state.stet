@@ -83,6 +83,10 @@ pub State is saved_state.Stored {
     kept_this_month = tx.keeps_rule("only this month gains or loses a note", this_month)
     proved require kept_this_month
 
+    within_limit = are_authors_within_limit(before, after, tx.now)
+    kept_within_limit = tx.keeps_rule("no new note takes its author over the limit", within_limit)
+    proved require kept_within_limit
+
     is_manager = tx.role >= Role.manager.rank()
 
     is_joining = names.all_changes(before.names, (id, was, _) => id == tx.user_id and was is none)

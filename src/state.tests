@@ -166,6 +166,13 @@ test "a note's teams, time and month can't be made up, or changed afterward" {
   expect not is_allowed("ann", db => db.notes.put(each("new", "recent"), false_note))
 }
 
+test "no new note takes its author over the limit" {
+  added = each(48, 49)  // The sample has two of Ann's.
+  expect is_allowed("ann", db => {
+    for n in 0..added { db.notes.put("{n}", ann_to_bo) }
+  }) == (added == 48)
+}
+
 test "a finished month's note can be reworded, but not deleted" {
   reworded = Note { ..ann_to_bo, month: last_month, text: "Many thanks" }
   expect is_allowed("ann", db => db.notes.put("old", reworded))
