@@ -3,7 +3,6 @@
 ## Open questions
 The brief is silent on these. Each says what the app does until the owner decides otherwise.
 
-- **Should there be a limit on how many notes someone writes?** There's none. A colleague with a script can bury the wall and slow that month's screens and new notes, by about 1 ms for each 1,000 notes. Disabling them stops it, but their notes stay. The alternatives are a daily limit, or moderation.
 - **Should inviting someone again only resend the link?** It also replaces their name and role with those in the form, and their team if one is chosen. "Decide later" leaves them on the team that they were invited onto.
 
 ## Rules that always hold
@@ -23,6 +22,7 @@ Notes:
 - A note is credited to the teams that both people were on when it was written, and stays so.
 - Only a note's words can change. Its people, teams, date and month can't.
 - A finished month's ranking is final. No note is added to that month, or deleted from it, though its author can still reword one.
+- No note is accepted from someone who already has 50 on the wall from the last 24 hours, even when they send several at once. Below that, the limit refuses nothing.
 
 Rankings:
 
@@ -48,6 +48,7 @@ Teams:
 - Time without thanks runs from a person's last note, or from when they were first let in if they have none. Changing teams, leaving and returning, or rewording a note doesn't restart it, a deleted note doesn't count, and it's never less than 0 days.
 - A colleague who is taken off their team can't reword or delete their notes until they're on one again.
 - A note has 1 to 500 characters.
+- The limit of 50 notes is the same for every role. A note counts toward it until it's exactly 24 hours old, even if it's a repeat, but not once it's deleted or while it's dated in the future. No new month, team, time zone or restart resets it, and it never stops a rewording or a deletion. A refused note's words stay in the form.
 - If something has been entered in a dialog, Escape or a click outside asks before discarding it. Cancel doesn't.
 - No two open teams have the same name, whatever its case, extra spaces or invisible characters. A team that's renamed shows its new name on old notes too.
 - In the form for thanks, teammates whose names look alike are numbered, with the oldest account first.

@@ -16,6 +16,7 @@ For every mutation, including any that's added later (src/state.stet). These are
 
 - Nobody thanks themselves, and only its author writes, edits or deletes a note.
 - A new note has the current time and the teams that both people are on. Its people, teams, time and month never change.
+- No new note leaves its author with more than 50 on the wall from the last 24 hours.
 - A note is only added to, or deleted from, the current month, and no change of time zone takes that month back.
 - Only a manager or an admin changes the teams, who is on them, the time zone, or the name of someone who has joined.
 - No team or name is erased, nobody is on a closed team, and no open team is given the name of another that's open.
@@ -23,7 +24,7 @@ For every mutation, including any that's added later (src/state.stet). These are
 
 For the mutations that the page calls (src/notes.stet, people.stet, teams.stet):
 
-- A note is accepted exactly when it's between two different people who are both on teams. It's saved with the recipient and the words that were sent.
+- A note is accepted exactly when it's between two different people who are both on teams, and its author has fewer than 50 on the wall from the last 24 hours. It's saved with the recipient and the words that were sent.
 - A rewording is accepted exactly when it comes from the note's author, who can still read the wall and has seen the note's latest words. So is a deletion, if the note is from the current month. Each takes effect, and none of the three touches any other note.
 - Changing a role, or renaming an admin, takes an admin. Doing either by an invitation is only tested.
 - A move puts just that person on just that team, and never a disabled account. That a move is accepted, and placing someone by an invitation, are only tested.

@@ -8,7 +8,7 @@ import ./wall { words_on }
 
 with scenarios
 
-fn fill_in_thanks(tab: BrowserTab, label: Str, text: Str) {
+pub fn fill_in_thanks(tab: BrowserTab, label: Str, text: Str) {
   tab.type("Who helped you?", label.first_bytes(2))
   tab.click(role(:option, label))
   tab.type("What did they do?", text)

@@ -215,8 +215,18 @@ fn State.credit_for(self, author_id: Str, recipient_id: Str) -> Credit {
 
 pub fn State.write_note(edit self, edit tx: saved_state.Tx, recipient_id: Str, text: NoteText) {
   credit = @credit_for(tx.user_id, recipient_id)
+  if @recent_note_count(tx.user_id, tx.now) >= max_recent_notes {
+    fail calls.invalid(
+      "You've written {max_recent_notes} notes in the last 24 hours. Try again later."
+    )
+  }
+
   note = Note { credit, written_at: tx.now, month: @calendar.month_at(tx.now), text }
-  @notes.insert(tx.new_id(), note)
+  id = tx.new_id()
+  spec recent = @written_lately(tx.user_id, tx.now).with_entry(id, note)
+  @notes.insert(id, note)
+  prove @written_lately(tx.user_id, tx.now) == recent
+  prove @written_lately(tx.user_id, tx.now).size() <= max_recent_notes
 }
 
 pub fn State.reword_note(edit self, id: Str, text: NoteText) {

@@ -3,21 +3,29 @@
 import http.cookiejar
 import json
 import os
+import re
 import subprocess
 import time
 import urllib.request
 import uuid
 
 TEAMS, PEOPLE, NOTES = 20, 300, 3000
+WRITERS = NOTES // 50  # Each writes as many as the limit allows.
 URL = os.environ["URL"]
 EMAIL, PASSWORD = "admin@example.com", "a-password-for-this-test"
-browser = urllib.request.build_opener(
-    urllib.request.ProxyHandler({}),
-    urllib.request.HTTPCookieProcessor(http.cookiejar.CookieJar()),
-)
 
 
-def call(route, **arguments):
+def new_browser():
+    return urllib.request.build_opener(
+        urllib.request.ProxyHandler({}),
+        urllib.request.HTTPCookieProcessor(http.cookiejar.CookieJar()),
+    )
+
+
+admin = new_browser()
+
+
+def call(route, browser=admin, **arguments):
     headers = {"content-type": "application/json", "idempotency-key": str(uuid.uuid4())}
     request = urllib.request.Request(f"{URL}/_calls/{route}", json.dumps(arguments).encode(), headers)
     with browser.open(request, timeout=60) as reply:
@@ -27,26 +35,52 @@ def call(route, **arguments):
 def wait_for_server():
     for _ in range(300):
         try:
-            return browser.open(f"{URL}/healthz", timeout=5).close()
+            return admin.open(f"{URL}/healthz", timeout=5).close()
         except OSError:
             time.sleep(0.1)
     raise SystemExit("The server didn't start.")
 
 
+def mailed_codes(count):
+    for _ in range(600):
+        with open("server.log") as printed:
+            codes = re.findall(r"/reset#([\w.-]+)[^\w.-]", printed.read())
+        if len(codes) == count:
+            return codes
+        time.sleep(0.1)
+    raise SystemExit("The invitations weren't mailed.")
+
+
+def hire_writers(team):
+    emails = [f"w{n}@example.com" for n in range(WRITERS)]
+    for n, email in enumerate(emails):
+        call("people/invite", name=f"Writer {n}", email=email, role="colleague", team_id=team)
+    for code in mailed_codes(WRITERS):
+        call("reset/set_password", new_browser(), code=code, password=PASSWORD)
+
+    writers = [new_browser() for _ in emails]
+    for writer, email in zip(writers, emails):
+        call("account/sign_in", writer, email=email, password=PASSWORD)
+    return writers
+
+
 def fill_office():
-    """The admin thanks everyone many times over, and changes teams after each round."""
+    """Everyone is thanked many times over by one writer, who changes teams after each round."""
     call("account/sign_in", email=EMAIL, password=PASSWORD)
     teams = [call("teams/add", details={"name": f"Team {n}", "color": "teal"}) for n in range(TEAMS)]
+    writers = hire_writers(teams[0])
     for n in range(PEOPLE):
         person = {"name": f"Person {n}", "email": f"p{n}@example.com", "role": "colleague"}
         call("people/invite", **person, team_id=teams[n % TEAMS])
 
-    my_id, my_team = call("account/me")["id"], None
-    for team in teams[: NOTES // PEOPLE]:
-        call("teams/move", **{"id": my_id, "from": my_team, "to": team})
-        my_team = team
-        for choice in call("colleagues/thankable"):
-            call("notes/write", recipient_id=choice["id"], text="é" * 500)
+    ids = [person["id"] for person in call("people/list") if person["name"].startswith("Person")]
+    for n, writer in enumerate(writers):
+        my_id, my_team = call("account/me", writer)["id"], teams[0]
+        for team in teams[: NOTES // PEOPLE]:
+            call("teams/move", **{"id": my_id, "from": my_team, "to": team})
+            my_team = team
+            for recipient_id in ids[n::WRITERS]:
+                call("notes/write", writer, recipient_id=recipient_id, text="é" * 500)
 
 
 def timed(route, **arguments):
@@ -65,7 +99,7 @@ def check_screens():
     month = timed("flows/for_month")
     assert [flow["count"] for flow in month["flows"]] == [teammates] * (TEAMS - 1)
     assert month["repeat_count"] == NOTES - PEOPLE
-    assert timed("overlooked/list")[0]["person"]["name"] == "Admin"
+    assert timed("overlooked/list")[0]["person"]["name"] == "Writer 0"
     assert timed("wall/page", filter={"search": "nowhere"})["cards"] == []
 
 
