@@ -4,7 +4,8 @@ import server/scenarios { anonymous, checkpoint }
 import ./account { mailed_code, signed_in }
 import ./main { play }
 import ./office { Office }
-import ./people
+import ./people { invited }
+import ./roles { Role }
 import ./reset
 
 with scenarios
@@ -30,5 +31,37 @@ test "filling in the form again only sends a new link" with test_tabs {
     anonymous().send(Server.reset.set_password(mailed_code("cy", since), "a-password"))
     expect roster(office) == ["Admin, admin, none", "Cy Okafor, manager, Sales"]
     expect signed_in("cy").send(Server.account.me()).is_manager
+  })
+}
+
+type Placement = undecided | design | sales
+
+fn Placement.team_id(self, office: Office) -> Text? {
+  match self {
+    :undecided => none
+    :design => office.design
+    :sales => office.sales
+  }
+}
+
+test "no second invitation changes anyone, whoever sends it and whatever it says" (
+  first: (Role, Placement),
+  second: (Role, Placement),
+  is_from_admin: Bool,
+  is_in_capitals: Bool,
+) {
+  set_time_limit(2m)
+  play(() => {
+    office = Office()
+    (sender, _) = invited("Mo", if is_from_admin { :admin } else { :manager })
+    office.admin.send(
+      Server.people.invite("Cy Okafor", "cy@example.com", first.0, first.1.team_id(office))
+    )
+    before = office.admin.send(Server.people.list())
+
+    email = if is_in_capitals { "CY@Example.com" } else { "cy@example.com" }
+    reply = sender.post_call(Server.people.invite("Cy", email, second.0, second.1.team_id(office)))
+    expect office.admin.send(Server.people.list()) == before
+    expect reply.status() == if is_from_admin or first.0 is :colleague { 200 } else { 403 }
   })
 }

@@ -88,6 +88,15 @@ data Invitation { name: UserName, email: Text, role: Role, team_id: Text? }
 
 Invitation is backend.Change {
   fn save(self, staff: Staff, edit db: State, edit tx: Tx) {
+    // Whoever the office already knows keeps their name, team and role.
+    claim every id: Text {
+      if (old db).names.row(id) is some(name) {
+        db.names.row(id) == name and db.saved_seat(id) == (old db).saved_seat(id)
+      }
+    }
+
+    claim before members.set_role(_, id, _, _, _) { (old db).names.row(id) is none }
+
     if @role is not :colleague { roles.check_at_least(staff.role, :admin) }
     member = password_reset.invite(edit tx, @email, members.as_staff(staff), database)
     members.set_role(edit tx, member.id, @role.rank(), members.as_staff(staff), database)
