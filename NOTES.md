@@ -1,9 +1,7 @@
 # Notes
 
 ## Open questions
-The brief is silent on these. Each says what the app does until the owner decides otherwise.
-
-- **Should inviting someone again only resend the link?** It also replaces their name and role with those in the form, and their team if one is chosen. "Decide later" leaves them on the team that they were invited onto.
+None.
 
 ## Rules that always hold
 Who may see and do what:
@@ -13,6 +11,7 @@ Who may see and do what:
 - Everyone on a team reads the wall, the rankings and the diagram, and can thank anyone else on a team.
 - Only a manager sets up teams, sorts people into them, corrects names, sets the office's time zone, sees email addresses, and sees who has gone longest without thanks. A manager needs no team to read, but needs one to thank or be thanked.
 - An admin is a manager who also gives out roles.
+- Sending an invitation again never changes anyone's name, role or team.
 
 Notes:
 
@@ -54,5 +53,6 @@ Teams:
 - In the form for thanks, teammates whose names look alike are numbered, with the oldest account first.
 - Colleagues can't rename themselves, and only an admin can rename an admin.
 - Someone who is invited onto a team can be thanked before they accept.
+- Inviting an address whose invitation is still waiting, or has expired, only sends a new link, which ends the old one. The page says that the name, role and team were left as they were.
 - Only an empty team can be closed.
 - Disabling someone takes them off their team, so they can't be thanked. Their notes and past places stay. If they're enabled again, they wait for a team.

@@ -35,7 +35,7 @@ test "the form offers everyone else on a team, and tells namesakes apart" with t
   play(() => {
     office = Office()
     (ann, _) = (hire("Ann", office.sales), hire("Bo", office.design))
-    office.admin.send(Server.people.invite("Bo", "bo2@example.com", :colleague, office.design))
+    _ = office.admin.send(Server.people.invite("Bo", "bo2@example.com", :colleague, office.design))
     expect (ann.client.send(Server.colleagues.thankable()) else []).map(choice => choice.label)
       == ["Bo (Design)", "Bo (Design) #2"]
     tab = ann.client.open_tab("/")
@@ -50,7 +50,7 @@ test "namesakes are told apart, even if a phone put a space after one's name" wi
   play(() => {
     office = Office()
     (ann, _) = (hire("Ann", office.sales), hire("Bo", office.design))
-    office.admin.send(Server.people.invite("Bo ", "bo2@example.com", :colleague, office.design))
+    _ = office.admin.send(Server.people.invite("Bo ", "bo2@example.com", :colleague, office.design))
     tab = ann.client.open_tab("/")
     tab.type("Who helped you?", "Bo")
     expect tab.texts(css("[role=option]")) == ["Bo (Design)", "Bo (Design) #2"]

@@ -18,7 +18,9 @@ fn roster(office: Office) -> List<Text> {
 test "filling in the form again only sends a new link" with test_tabs {
   play(() => {
     office = Office()
-    office.admin.send(Server.people.invite("Cy Okafor", "cy@example.com", :manager, office.sales))
+    _ = office.admin.send(
+      Server.people.invite("Cy Okafor", "cy@example.com", :manager, office.sales)
+    )
     tab = office.admin.open_tab("/people")
     tab.click("Invite someone")
     tab.type("Their name", "Cy")
@@ -27,6 +29,7 @@ test "filling in the form again only sends a new link" with test_tabs {
     since = checkpoint()
     tab.click("Invite")
     expect tab.count(css("dialog")) == 0
+    expect tab.has_text(css(".toast"), "Their name, role and team were left as they were.")
 
     anonymous().send(Server.reset.set_password(mailed_code("cy", since), "a-password"))
     expect roster(office) == ["Admin, admin, none", "Cy Okafor, manager, Sales"]
@@ -54,7 +57,7 @@ test "no second invitation changes anyone, whoever sends it and whatever it says
   play(() => {
     office = Office()
     (sender, _) = invited("Mo", if is_from_admin { :admin } else { :manager })
-    office.admin.send(
+    _ = office.admin.send(
       Server.people.invite("Cy Okafor", "cy@example.com", first.0, first.1.team_id(office))
     )
     before = office.admin.send(Server.people.list())

@@ -23,7 +23,9 @@ test "names that only differ in their spacing or in unseen characters count as t
   play(() => {
     office = Office()
     (ann, _) = (hire("Ann", office.sales), hire("Jo Lee", office.design))
-    office.admin.send(Server.people.invite(lookalike, "jo@example.com", :colleague, office.design))
+    _ = office.admin.send(
+      Server.people.invite(lookalike, "jo@example.com", :colleague, office.design)
+    )
     expect ann.client.send(Server.colleagues.thankable())?.count(it => it.label.ends_with(" #2"))
       == 1
 

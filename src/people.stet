@@ -70,7 +70,11 @@ export query waiting_count(staff: Staff) -> Int {
   everyone(staff).count(it => it.role is :colleague and it.team is none and not it.is_disabled)
 }
 
-// Adds a member, and mails them a link. Until they've used it, inviting them again sends a new one.
+pub type Invited = added | resent
+
+// Adds a member, and mails them a link. Until they've used it, inviting them again only sends a new
+// one.
+//
 // Checking the mail settings needs a port, which a transaction can't use. So this returns `After`,
 // and Invitation's `save` is the transaction.
 export mutation invite(
@@ -79,7 +83,7 @@ export mutation invite(
   email: Text,
   role: Role,
   team_id: Text? = none,
-) -> After<Invitation, ()> {
+) -> After<Invitation, Invited> {
   account_mail.check_can_send()
   After(Invitation { name, email, role, team_id })
 }
@@ -87,7 +91,7 @@ export mutation invite(
 data Invitation { name: UserName, email: Text, role: Role, team_id: Text? }
 
 Invitation is backend.Change {
-  fn save(self, staff: Staff, edit db: State, edit tx: Tx) {
+  fn save(self, staff: Staff, edit db: State, edit tx: Tx) -> Invited {
     // Whoever the office already knows keeps their name, team and role.
     claim every id: Text {
       if (old db).names.row(id) is some(name) {
@@ -97,11 +101,14 @@ Invitation is backend.Change {
 
     claim before members.set_role(_, id, _, _, _) { (old db).names.row(id) is none }
 
-    if @role is not :colleague { roles.check_at_least(staff.role, :admin) }
     member = password_reset.invite(edit tx, @email, members.as_staff(staff), database)
+    if db.names.has(member.id) { return :resent }
+
+    if @role is not :colleague { roles.check_at_least(staff.role, :admin) }
     members.set_role(edit tx, member.id, @role.rank(), members.as_staff(staff), database)
     db.names.put(member.id, @name)
     if @team_id is some(team_id) { db.seat(member.id, team_id, tx.now) }
+    :added
   }
 }
 

@@ -13,7 +13,7 @@ import ./notes
 pub fn invited(name: Str, role: Role = :colleague, team_id: Text? = none) -> (TestClient, Text) {
   (admin, since) = (signed_in("admin"), checkpoint())
   mailbox = name.lower_ascii().replace(" ", ".")
-  admin.send(Server.people.invite(name, "{mailbox}@example.com", role, team_id))
+  _ = admin.send(Server.people.invite(name, "{mailbox}@example.com", role, team_id))
   anonymous().send(Server.reset.set_password(mailed_code(mailbox, since), "a-password"))
   (signed_in(mailbox), id_of(admin, mailbox))
 }
@@ -34,6 +34,7 @@ test "an admin invites someone as a manager, demotes them, and disables them"
     tab.type("Their email", "ann@example.com")
     tab.type("Their role", "Manager")
     tab.click("Invite")
+    expect tab.count(css(".toast")) == 0
     anonymous().send(Server.reset.set_password(mailed_code("ann", since), "a-password"))
 
     ann = signed_in("ann")
@@ -106,7 +107,7 @@ test "a note outlives the withdrawal of its recipient's invitation" with scenari
   play(() => {
     office = Office()
     ann = hire("Ann", office.sales)
-    office.admin.send(Server.people.invite("Bo", "bo@example.com", :colleague, office.design))
+    _ = office.admin.send(Server.people.invite("Bo", "bo@example.com", :colleague, office.design))
     bo_id = id_of(office.admin, "bo")
     _ = ann.client.send(Server.notes.write(bo_id, "Thanks"))
     office.admin.send(Server.people.withdraw(bo_id))
@@ -119,7 +120,7 @@ test "inviting someone again doesn't put a disabled account on a team" with scen
   play(() => {
     office = Office()
     inviting = Server.people.invite("Bo", "bo@example.com", :colleague, office.design)
-    office.admin.send(inviting)
+    _ = office.admin.send(inviting)
     office.admin.send(Server.people.set_disabled(id_of(office.admin, "bo"), true))
     _ = office.admin.post_call(inviting)
     expect office.admin.send(Server.people.list()).all(it => not it.is_disabled or it.team is none)
@@ -129,7 +130,7 @@ test "inviting someone again doesn't put a disabled account on a team" with scen
 test "a manager can't rename or demote an invited admin by inviting them again" with scenarios {
   play(() => {
     ((ann, _), admin) = (invited("ann", :manager), signed_in("admin"))
-    admin.send(Server.people.invite("Bo", "bo@example.com", :admin))
+    _ = admin.send(Server.people.invite("Bo", "bo@example.com", :admin))
     before = admin.send(Server.people.list())
     expect ann.send(Server.people.invite("Nobody", "bo@example.com", :colleague)) fails e
       and e.kind is :forbidden

@@ -1,5 +1,6 @@
 // The dialogs in which a manager invites someone, or corrects their name.
 import editing { Draft }
+import widgets/toasts
 import ../../src/people { Person }
 import ../../src/roles { Role }
 import ../../src/teams { TeamTag }
@@ -17,7 +18,13 @@ pub view InviteDialog(open_teams: List<TeamTag>, is_admin: Bool, on.close) {
     <form
       id="invitation"
       on.submit={
-        await Server.people.invite(form)
+        if await Server.people.invite(form) == :resent {
+          toasts.show(
+            "They were already invited, so a new link is on its way. Their name, role and team were left as they were.",
+            duration: 10s,
+          )
+        }
+
         await on.close()
       }
     >
