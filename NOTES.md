@@ -54,5 +54,6 @@ Teams:
 - Colleagues can't rename themselves, and only an admin can rename an admin.
 - Someone who is invited onto a team can be thanked before they accept.
 - Inviting an address whose invitation is still waiting, or has expired, only sends a new link, which ends the old one. The page says that the name, role and team were left as they were.
+- "Resend invitation", under People, does the same. It's only offered where it would work: a manager can't do it for another manager or an admin, and nobody can for an account that's disabled or has joined.
 - Only an empty team can be closed.
 - Disabling someone takes them off their team, so they can't be thanked. Their notes and past places stay. If they're enabled again, they wait for a team.

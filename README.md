@@ -27,7 +27,7 @@ For the mutations that the page calls (src/notes.stet, people.stet, teams.stet):
 - A note is accepted exactly when it's between two different people who are both on teams, and its author has fewer than 50 on the wall from the last 24 hours. It's saved with the recipient and the words that were sent.
 - A rewording is accepted exactly when it comes from the note's author, who can still read the wall and has seen the note's latest words. So is a deletion, if the note is from the current month. Each takes effect, and none of the three touches any other note.
 - Changing a role, or renaming an admin, takes an admin. That giving a role by an invitation does too is only tested.
-- An invitation never changes the name or team of an account that already has a name, and never sets its role. That Stet finds the same account again by its address, keeps its role and mails a new link is only tested.
+- Inviting someone, or resending their invitation, never changes the name or team of an account that already has a name, and never sets its role. That Stet finds the same account again by its address, keeps its role and mails a new link is only tested.
 - A move puts just that person on just that team, and never a disabled account. That a move is accepted, and placing someone by an invitation, are only tested.
 - Disabling someone or withdrawing their invitation takes them off their team, and enabling them doesn't put them back.
 

@@ -110,6 +110,7 @@ test "nobody outside the office can tell that a note was written" with scenarios
 const only_for_admins = """
   /_calls/people/* except /_calls/people/list /_calls/people/invite /_calls/people/withdraw
   /_calls/people/set_disabled /_calls/people/rename /_calls/people/waiting_count
+  /_calls/people/resend
   """
 
 const only_for_the_office =

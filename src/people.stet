@@ -40,6 +40,7 @@ pub data Person {
   is_disabled: Bool,
   may_rename: Bool,
   may_change: Bool,
+  may_resend: Bool,
 }
 
 pub Person is fields.Fields
@@ -57,12 +58,17 @@ fn everyone(staff: Staff) -> List<Person> {
     is_invited: member.invited,
     is_disabled: member.disabled,
     may_rename: member.role <= staff.role,
-    may_change: member.role < staff.role
-      or (member.role == staff.role and staff.role >= Role.admin.rank() and member.id != staff.id),
+    may_change: may_change(staff, member),
+    may_resend: may_change(staff, member) and member.invited and not member.disabled,
   })
 
   text_order.sort_by(edit listed, person => person.name)
   listed
+}
+
+fn may_change(staff: Staff, member: members.Member) -> Bool {
+  member.role < staff.role
+    or (member.role == staff.role and staff.role >= Role.admin.rank() and member.id != staff.id)
 }
 
 // How many people can see nothing until a manager places them.
@@ -109,6 +115,26 @@ Invitation is backend.Change {
     db.names.put(member.id, @name)
     if @team_id is some(team_id) { db.seat(member.id, team_id, tx.now) }
     :added
+  }
+}
+
+// This goes by id, so that a screen that's out of date can't bring back a withdrawn invitation.
+export mutation resend(_: Staff, id: Text) -> After<Resending, ()> {
+  account_mail.check_can_send()
+  After(Resending { id })
+}
+
+data Resending { id: Text }
+
+Resending is backend.Change {
+  fn save(self, staff: Staff, edit db: State, edit tx: Tx) {
+    claim identical(db, old db)
+    claim members.set_role never called
+
+    member = tx.members.get(@id) else fail calls.not_found("There's no such person.")
+    if member.disabled { fail calls.invalid("That account has been disabled.") }
+    if not member.invited { fail calls.invalid("They've already joined.") }
+    _ = password_reset.invite(edit tx, member.name, members.as_staff(staff), database)
   }
 }
 

@@ -13,18 +13,19 @@ pub table role_title(role: Role) -> Str {
   :admin     => "Admin"
 }
 
+pub fn announce_new_link() {
+  toasts.show(
+    "Their invitation has been sent again, with a new link. Their name, role and team were left as they were.",
+    duration: 8s,
+  )
+}
+
 pub view InviteDialog(open_teams: List<TeamTag>, is_admin: Bool, on.close) {
   <FormDialog label="Invitation" form_id="invitation" on.close={on.close()}>
     <form
       id="invitation"
       on.submit={
-        if await Server.people.invite(form) == :resent {
-          toasts.show(
-            "They were already invited, so a new link is on its way. Their name, role and team were left as they were.",
-            duration: 10s,
-          )
-        }
-
+        if await Server.people.invite(form) == :resent { announce_new_link() }
         await on.close()
       }
     >

@@ -10,7 +10,7 @@ import ../../src/people { Person }
 import ../../src/roles { Role }
 import ../../src/teams { TeamTag }
 import ./layout { Shell }
-import ./people_forms { InviteDialog, RenameDialog, role_title }
+import ./people_forms { InviteDialog, RenameDialog, announce_new_link, role_title }
 import ./tags { TeamBadge }
 
 view PeopleScreen() at "/people" in Shell {
@@ -96,6 +96,13 @@ view PersonMenu(person: Person, open_teams: List<TeamTag>, is_admin: Bool) {
     }
   }
 
+  action resend() {
+    skip if running
+
+    await Server.people.resend(person.id)
+    announce_new_link()
+  }
+
   <menus.Menu class="ghost icon small" aria-label="Change {person.email}">
     view label() { <Icon name={icons.ellipsis}/> }
     if not person.is_disabled and not open_teams.is_empty() {
@@ -113,6 +120,9 @@ view PersonMenu(person: Person, open_teams: List<TeamTag>, is_admin: Bool) {
     }
     if person.may_rename {
       <menus.MenuItem on.click={@is_renaming = true}>"Rename"</menus.MenuItem>
+    }
+    if person.may_resend {
+      <menus.MenuItem on.click={resend()}>"Resend invitation"</menus.MenuItem>
     }
     if person.may_change {
       <AccountItems person={person} is_admin={is_admin} on.disable={disable()}/>
