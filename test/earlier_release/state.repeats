@@ -1,0 +1,1 @@
+bAQж¦\§4“;3=$$3иаh5’Оo НњРkБr—ґVјЧт
