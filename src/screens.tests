@@ -1,8 +1,8 @@
 // What has to be true of every screen.
-import test_tabs
+import test_tabs { css }
 import server/scenarios
 import ./main { play }
-import ./office { Office }
+import ./office { Office, hire }
 
 with scenarios, test_tabs
 
@@ -11,5 +11,20 @@ test "the bar leads back to the wall" {
     tab = Office().admin.open_tab("/ranking")
     tab.click("Wall")
     expect tab.address() == "/" and tab.attribute("Wall", "aria-current") == "page"
+  })
+}
+
+const addresses: List<Text> = [
+  "/", "/ranking", "/diagram", "/overlooked", "/teams", "/people", "/account",
+]
+
+test "every link has an address" {
+  play(() => {
+    office = Office()
+    (ann, bo) = (hire("Ann", office.sales), hire("Bo", office.design))
+    for _ in 0..25 { ann.thank(bo) }  // enough for a second page
+    for address in addresses + ["/colleagues/{bo.id}"] {
+      expect office.admin.open_tab(address).texts(css("a:not([href])")) == []
+    }
   })
 }
