@@ -1,7 +1,10 @@
 // Notes and names that have nothing to see.
-import server/scenarios
+import calls { Edit }
+import json
+import server/scenarios { Reply, TestClient, anonymous }
 import ./main { play }
-import ./office { Office, hire }
+import ./notes
+import ./office { Office, Worker, hire }
 import ./ranking
 
 with scenarios
@@ -13,5 +16,78 @@ test "a note of only a zero-width space doesn't win first place" {
     expect ann.thank(bo, "\u{200b}") fails e
       and e.message == "Say what they did for you, in up to 500 characters."
     expect ann.client.send(Server.ranking.for_month()).rows.is_empty()
+  })
+}
+
+// Sends `text` to each place where a note or a name is entered. The calls are written as JSON,
+// since an empty text doesn't fit their types.
+fn enter_everywhere(office: Office, ann: Worker, text: Str) -> List<(Int, Text)> {
+  card = ann.wall()[0]
+  requests: List<(TestClient, Str, Str)> = [
+    (ann.client, "notes/write", `{"recipient_id":"$BO","text":$TEXT}`),
+    (ann.client, "notes/reword", `{"id":"$NOTE","text":{"was":"First","now":$TEXT}}`),
+    (office.admin, "teams/add", `{"details":{"name":$TEXT,"color":"pink"}}`),
+    (
+      office.admin,
+      "teams/change",
+      `{"id":"$TEAM","details":{"was":{"name":"Design","color":"pink"},"now":{"name":$TEXT,"color":"pink"}}}`,
+    ),
+    (
+      anonymous(),
+      "account/join",
+      `{"name":$TEXT,"email":"cy@example.com","password":"a-password"}`,
+    ),
+    (office.admin, "people/invite", `{"name":$TEXT,"email":"di@example.com","role":"colleague"}`),
+    (office.admin, "people/rename", `{"id":"$BO","name":{"was":"Bo","now":$TEXT}}`),
+  ]
+  requests.map(((client, route, form)) => {
+    body = form
+      .replace("$BO", card.recipient.id)
+      .replace("$NOTE", card.id)
+      .replace("$TEAM", office.design)
+      .replace("$TEXT", json.encode(Text(text)))
+    reply =
+      client.with_header("idempotency-key", "{Random.below(1 << 50)}").post("/_calls/{route}", body)
+    (reply.status(), reply.body)
+  })
+}
+
+fn check_refused_as_empty(text: Str) {
+  play(() => {
+    office = Office()
+    ann = hire("Ann", office.sales)
+    ann.thank(hire("Bo", office.design), "First")
+    replies = enter_everywhere(office, ann, text)
+    expect replies.map(reply => reply.0) == [400; 7]
+    expect replies == enter_everywhere(office, ann, "")
+  })
+}
+
+const unseen: List<Text> = [
+  " ", "\n", "\u{a0}", "\u{2028}", "\u{3000}",  // white space
+  "\u{0}", "\u{1b}", "\u{7f}", "\u{9f}",        // control characters
+  "\u{ad}", "\u{200b}", "\u{200d}", "\u{2060}", "\u{3164}", "\u{fe0f}", "\u{feff}", "\u{e0041}",
+]
+
+type Unseen = Int where 0 <= it < 17
+type Blank = List<Unseen> where 1 <= it.size <= 30
+
+test "any mix of unseen characters is refused everywhere, just as an empty text is" (drawn: Blank) {
+  check_refused_as_empty(drawn.map(at => unseen[at]).join(""))
+}
+
+test "so are the blanks that people have entered" {
+  check_refused_as_empty(each("\u{200b}", "\u{0}", "\u{200e} \u{2060}"))
+}
+
+test "a note that has something to see is saved as it was sent" {
+  text = each("👩‍👩‍👧", "Thanks\u{200b}", "\u{0} a", "\u{2800}")
+  play(() => {
+    office = Office()
+    (ann, bo) = (hire("Ann", office.sales), hire("Bo", office.design))
+    ann.thank(bo, "First")
+    _ = ann.client.send(Server.notes.reword(ann.wall()[0].id, Edit.of("First", text)))
+    ann.thank(bo, text)
+    expect ann.wall().map(card => Text(card.text)) == [Text(text), Text(text)]
   })
 }

@@ -10,6 +10,7 @@ import server/backend { Staff, User }
 import server/members
 import server/saved_state
 import server/store
+import ./blanks
 import ./calendar { Calendar }
 import ./lookalikes
 import ./roles { Role }
@@ -86,6 +87,12 @@ pub State is saved_state.Stored {
     within_limit = are_authors_within_limit(before, after, tx.now)
     kept_within_limit = tx.keeps_rule("no new note takes its author over the limit", within_limit)
     proved require kept_within_limit
+
+    visible = notes.all_new_values(before.notes, note => note.text, text => blanks.is_visible(text))
+      and names.all_new_values(before.names, name => name, name => blanks.is_visible(name))
+      and teams.all_new_values(before.teams, team => team.name, name => blanks.is_visible(name))
+    kept_visible = tx.keeps_rule("no note or name is made blank", visible)
+    proved require kept_visible
 
     is_manager = tx.role >= Role.manager.rank()
 
