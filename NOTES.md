@@ -34,6 +34,10 @@ Teams:
 - A team is never erased, so old notes can always name it.
 - Nobody is on a team that's closed.
 
+Saved data:
+
+- Whatever an office has already saved still opens, with every note and ranking as before.
+
 ## Other rules
 - A team is "other" if it wasn't the thanked person's team when the note was written. Teammates count as people, but not as a team.
 - People who tie share a place, as in 1, 1, 3. Someone who wasn't thanked that month isn't listed.
@@ -47,6 +51,8 @@ Teams:
 - Time without thanks runs from a person's last note, or from when they were first let in if they have none. Changing teams, leaving and returning, or rewording a note doesn't restart it, a deleted note doesn't count, and it's never less than 0 days.
 - A colleague who is taken off their team can't reword or delete their notes until they're on one again.
 - A note has 1 to 500 characters.
+- Wherever a note or a name is entered or changed, it needs a character that isn't white space, a control character, or one of the invisible ones that comparing names ignores. Otherwise it's refused as an empty one is. Accepted text is saved as typed.
+- A blank note or name that's already saved stays, and counts as before, until someone corrects it. Such a team can still change its color, or be closed.
 - The limit of 50 notes is the same for every role. A note counts toward it until it's exactly 24 hours old, even if it's a repeat, but not once it's deleted or while it's dated in the future. No new month, team, time zone or restart resets it, and it never stops a rewording or a deletion. A refused note's words stay in the form.
 - If something has been entered in a dialog, Escape or a click outside asks before discarding it. Cancel doesn't.
 - No two open teams have the same name, whatever its case, extra spaces or invisible characters. A team that's renamed shows its new name on old notes too.

@@ -2,6 +2,8 @@
 
 A thank-you wall for an office. Colleagues post notes about the favors that they've been done. Each month, people are ranked by how many other teams thanked them, and then by how many different people did, so two friends gain little by trading compliments. A diagram shows which teams help which, and managers also see who has gone longest without thanks. NOTES.md has the rules.
 
+A note or a name is refused as blank if it has only white space, control characters and invisible characters (Unicode's default ignorable ones, such as U+200B). Other characters that merely look blank, such as the empty Braille pattern U+2800, are allowed.
+
 ## Starting it
 
     ADMIN_EMAIL=you@example.com ADMIN_PASSWORD=a-long-password stet run
@@ -19,13 +21,14 @@ For every mutation, including any that's added later (src/state.stet). These are
 - No new note leaves its author with more than 50 on the wall from the last 24 hours.
 - A note is only added to, or deleted from, the current month, and no change of time zone takes that month back.
 - Only a manager or an admin changes the teams, who is on them, the time zone, or the name of someone who has joined.
+- No blank note or name is added, and none is changed to a blank. Those that an earlier release saved stay.
 - No team or name is erased, nobody is on a closed team, and no open team is given the name of another that's open.
 - The time when someone was first let in is saved, and stays if they change teams, or leave and return.
 
 For the mutations that the page calls (src/notes.stet, people.stet, teams.stet):
 
-- A note is accepted exactly when it's between two different people who are both on teams, and its author has fewer than 50 on the wall from the last 24 hours. It's saved with the recipient and the words that were sent.
-- A rewording is accepted exactly when it comes from the note's author, who can still read the wall and has seen the note's latest words. So is a deletion, if the note is from the current month. Each takes effect, and none of the three touches any other note.
+- A note is accepted exactly when it isn't blank, it's between two different people who are both on teams, and its author has fewer than 50 on the wall from the last 24 hours. It's saved with the recipient and the words that were sent.
+- A rewording that isn't blank is accepted exactly when it comes from the note's author, who can still read the wall and has seen the note's latest words. So is a deletion, if the note is from the current month. Each takes effect, and none of the three touches any other note.
 - Changing a role, or renaming an admin, takes an admin. That giving a role by an invitation does too is only tested.
 - Inviting someone, or resending their invitation, never changes the name or team of an account that already has a name, and never sets its role. That Stet finds the same account again by its address, keeps its role and mails a new link is only tested.
 - A move puts just that person on just that team, and never a disabled account. That a move is accepted, and placing someone by an invitation, are only tested.
@@ -58,6 +61,8 @@ For what's private (src/access.stet, src/privacy.stet):
 - The wall and its filters, which months can be stepped to, which a colleague's page lists, the diagram's shapes, and everything else on the page.
 - That visitors learn nothing, and that only managers get email addresses, the names of those who are waiting for a team, and the list of who has gone without thanks. Since everyone reads the wall, a patient colleague could work out much of that list.
 - Which names count as the same, for teams and for namesakes.
+- Which characters count as blank, and that a blank is refused just as an empty text is.
+- That data from an earlier release opens, with its floods and blanks (src/earlier_release.tests).
 - That a colleague's screens keep up with a very large office, and with the longest search (src/scale.tests).
 - That a note is saved, and just once, through lost replies, crashes and people acting at the same time.
 

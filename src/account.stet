@@ -3,6 +3,7 @@ import calls
 import server/backend { Password, Session, User }
 import ../share/joining { anyone_may_join }
 import ./account_mail
+import ./blanks
 import ./roles { Role }
 import ./rows { UserName }
 import ./state { database, State }
@@ -35,6 +36,7 @@ export mutation join(
 ) by anyone {
   safe to repeat
 
+  blanks.check_user_name(name, "name")
   if not anyone_may_join { fail calls.forbidden("You need an invitation to join.") }
   account_mail.check_can_send()
   backend.sign_up_with_code(edit session, email, password, code, database, (draft, user) => {

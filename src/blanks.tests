@@ -1,20 +1,25 @@
 // Notes and names that have nothing to see.
 import calls { Edit }
 import json
+import test_tabs { css, open_tab }
 import server/scenarios { Reply, TestClient, anonymous }
 import ./main { play }
 import ./notes
 import ./office { Office, Worker, hire }
+import ./people { invited }
 import ./ranking
 
 with scenarios
+
+const no_note = "Say what they did for you, in up to 500 characters."
+const no_name = "Enter a name of up to 100 characters."
+const no_team_name = "Enter a name of up to 30 characters."
 
 test "a note of only a zero-width space doesn't win first place" {
   play(() => {
     office = Office()
     (ann, bo) = (hire("Ann", office.sales), hire("Bo", office.design))
-    expect ann.thank(bo, "\u{200b}") fails e
-      and e.message == "Say what they did for you, in up to 500 characters."
+    expect ann.thank(bo, "\u{200b}") fails e and e.message == no_note
     expect ann.client.send(Server.ranking.for_month()).rows.is_empty()
   })
 }
@@ -48,7 +53,9 @@ fn enter_everywhere(office: Office, ann: Worker, text: Str) -> List<(Int, Text)>
       .replace("$TEXT", json.encode(Text(text)))
     reply =
       client.with_header("idempotency-key", "{Random.below(1 << 50)}").post("/_calls/{route}", body)
-    (reply.status(), reply.body)
+
+    // Stet calls an edit's field "text.now", and a form knows it as "text".
+    (reply.status(), reply.body.replace(".now", ""))
   })
 }
 
@@ -89,5 +96,42 @@ test "a note that has something to see is saved as it was sent" {
     _ = ann.client.send(Server.notes.reword(ann.wall()[0].id, Edit.of("First", text)))
     ann.thank(bo, text)
     expect ann.wall().map(card => Text(card.text)) == [Text(text), Text(text)]
+  })
+}
+
+test "each form says what's needed in place of a blank" with test_tabs {
+  set_time_limit(2m)
+  (address, clicks, field, button, message): (Str, List<Str>, Str, Str, Str) = each(
+    ("/overlooked", ["Thank Bo"], "What did they do?", "Post thanks", no_note),
+    ("/", ["Change your note to Bo", "Edit"], "Your note", "Save", no_note),
+    ("/teams", ["New team"], "Team name", "Add team", no_team_name),
+    ("/teams", ["Edit Sales"], "Team name", "Save", no_team_name),
+    ("/people", ["Invite someone"], "Their name", "Invite", no_name),
+    ("/people", ["Change bo@example.com", "Rename"], "Their name", "Save", no_name),
+  )
+  play(() => {
+    office = Office()
+    (client, id) = invited("Ann", :manager, office.sales)
+    Worker { id, client }.thank(hire("Bo", office.design))
+    tab = client.open_tab(address)
+    for target in clicks { tab.click(target) }
+    if tab.is_visible("Their email") { tab.type("Their email", "cy@example.com") }
+    tab.type(field, "\u{200b}")
+    tab.click(button)
+    expect tab.texts(css(".field-error, .form-error")) == [Text(message)]
+    expect tab.value(field) == "\u{200b}"
+  })
+}
+
+test "so does the form for joining, before it asks for a code" with test_tabs {
+  play(() => {
+    tab = open_tab("/")
+    tab.click("Create an account")
+    tab.type("Email", "cy@example.com")
+    tab.type("Name", "\u{200b}")
+    tab.type("Password", "a-password")
+    tab.click("Join")
+    expect tab.texts(css(".field-error")) == [Text(no_name)]
+    expect not tab.is_visible("Code")
   })
 }

@@ -2,6 +2,7 @@
 // refused every call or saved nothing, so each claims just when it's accepted, and what it saves.
 import calls { Edit, Seen }
 import server/backend { Tx, User }
+import ./blanks
 import ./rows { Note, NoteText }
 import ./state { State }
 
@@ -20,6 +21,7 @@ export mutation write(
 ) -> Posted {
   claim succeeds
     == ((old db).is_insider(user)
+      and blanks.is_visible(text)
       and old tx.user_id != recipient_id
       and (old db).saved_seat(old tx.user_id) is not none
       and (old db).saved_seat(recipient_id) is not none
@@ -36,6 +38,7 @@ export mutation write(
   }
 
   so_far = db.credits_in(db.viewer(user), db.calendar.month_at(tx.now))
+  blanks.check_note(text, "text")
   db.write_note(edit tx, recipient_id, text)
   is_repeat = so_far.any(it => it.author_id == user.id and it.recipient_id == recipient_id)
   if is_repeat { :repeat } else { :counted }
@@ -53,7 +56,8 @@ export mutation reword(
     == ((old db).is_insider(user)
       and (old db).saved_note(id) is some(was)
       and was.credit.author_id == old tx.user_id
-      and text.over(was.text) returns _)
+      and text.over(was.text) returns words
+      and blanks.is_visible(words))
   claim if succeeds and (old db).saved_note(id) is some(was) {
     result == text.over(was.text)
       and db.saved_note(id)
@@ -63,6 +67,7 @@ export mutation reword(
 
   saved = db.own_note(db.viewer(user), tx, id)
   new_text = text.over(saved.text)
+  blanks.check_note(new_text, "text")
   if new_text != saved.text { db.reword_note(id, new_text) }
   new_text
 }

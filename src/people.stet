@@ -12,6 +12,7 @@ import server/members
 import server/password_reset
 import ./account
 import ./account_mail
+import ./blanks
 import ./roles
 import ./roles { Role }
 import ./rows { UserName }
@@ -107,6 +108,7 @@ Invitation is backend.Change {
 
     claim before members.set_role(_, id, _, _, _) { (old db).names.row(id) is none }
 
+    blanks.check_user_name(@name, "name")
     member = password_reset.invite(edit tx, @email, members.as_staff(staff), database)
     if db.names.has(member.id) { return :resent }
 
@@ -162,6 +164,7 @@ export mutation rename(
   member = tx.members.get(id) else fail calls.not_found("There's no such person.")
   if member.role > staff.role { fail calls.forbidden("Only an admin can rename an admin.") }
   new_name = name.over(account.name_of(db, id))
+  blanks.check_user_name(new_name, "name")
   db.names.put(id, new_name)
   new_name
 }

@@ -2,6 +2,7 @@
 import calls { Edit, Seen }
 import extra/text_order
 import server/backend { Staff, Tx, User }
+import ./blanks
 import ./lookalikes
 import ./rows { Color, Team, TeamName }
 import ./state { State, Viewer, as_manager }
@@ -27,6 +28,7 @@ export query list(user: User, db: State) -> List<TeamTag> {
 }
 
 export mutation add(manager: Staff, edit db: State, edit tx: Tx, details: TeamDetails) -> Text {
+  blanks.check_team_name(details.name, "details.name")
   id = tx.new_id()
   check_name_is_free(db, as_manager(manager), id, details.name)
   db.add_team(id, Team { name: details.name, color: details.color })
@@ -42,6 +44,7 @@ export mutation change(
   viewer = as_manager(manager)
   saved = db.team(viewer, id)
   changed = details.over(TeamDetails { name: saved.name, color: saved.color })
+  if changed.name != saved.name { blanks.check_team_name(changed.name, "details.name") }
   check_name_is_free(db, viewer, id, changed.name)
   db.relabel_team(id, changed.name, changed.color)
   changed
@@ -88,6 +91,12 @@ export mutation move(
 }
 
 fn check_name_is_free(db: State, viewer: Viewer, team_id: Str, name: Str) {
+  claim if succeeds {
+    every (id, team) in db.open_teams(viewer) {
+      id == team_id or lookalikes.key_of(team.name) != lookalikes.key_of(name)
+    }
+  }
+
   for (id, team) in db.open_teams(viewer) {
     if id != team_id and lookalikes.key_of(team.name) == lookalikes.key_of(name) {
       fail calls.invalid("There's already a team called {team.name}.", field: "name")
