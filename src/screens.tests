@@ -3,8 +3,8 @@ import calls { Edit }
 import test_tabs { css }
 import server/scenarios
 import ./main { play }
-import ./office { Office, hire }
-import ./people
+import ./office { Office, Worker, add_team, hire }
+import ./people { invited }
 
 with scenarios, test_tabs
 
@@ -42,5 +42,33 @@ test "a long surname fits a phone, in the heading of a colleague's page" {
     tab.resize(390, 800)
     expect tab.texts(css("h1")) == [Text(name)]
     expect not tab.overflows_horizontally(css("html, main, hgroup, h1"))
+  })
+}
+
+test "the longest names make no screen or dialog scroll sideways" {
+  set_time_limit(2m)
+  width = each(390, 1280)
+  play(() => {
+    office = Office()
+    (client, id) = invited("Ann", :manager, office.sales)
+    (ann, bo) = (Worker { id, client }, hire("Bo", add_team(office.admin, "W".repeat(30))))
+    _ = office.admin.send(Server.people.rename(bo.id, Edit.of("Bo", "W".repeat(100))))
+    ann.thank(bo)
+    bo.thank(ann)
+    tab = ann.client.open_tab("/")
+    tab.resize(width, 800)
+    var too_wide = List<Text>()
+    for address in addresses + ["/colleagues/{bo.id}"] {
+      tab.visit(address)
+      if tab.overflows_horizontally(css("html, .note, .summary")) { too_wide.push(address) }
+    }
+
+    expect too_wide == []
+    tab.click(css("main header button"))
+    expect not tab.overflows_horizontally(css("dialog"))
+    tab.visit("/people")
+    tab.click("Change bo@example.com")
+    tab.click("Disable")
+    expect not tab.overflows_horizontally(css("dialog"))
   })
 }
