@@ -7,6 +7,7 @@
   --font-heading: "Iowan Old Style", Charter, "Bitstream Charter", Georgia, serif;
 }
 
+dialog { overflow-wrap: anywhere }
 .stats { margin-bottom: 2rem }
 .named { display: flex; align-items: center; gap: .625rem }
 .named b { font-weight: 500 }

@@ -42,6 +42,7 @@ test "a long surname fits a phone, in the heading of a colleague's page" {
     tab.resize(390, 800)
     expect tab.texts(css("h1")) == [Text(name)]
     expect not tab.overflows_horizontally(css("html, main, hgroup, h1"))
+    expect tab.bounding_box("Thank {name}").height < 80.0  // It isn't squeezed in beside the name.
   })
 }
 

@@ -8,8 +8,11 @@
   color: var(--team-ink);
   font-size: .75rem;
   font-weight: 500;
-  white-space: nowrap;
+  overflow-wrap: anywhere;
 }
+
+/* A table would squeeze its column, where it could scroll. */
+:global(td) .team-badge { white-space: nowrap }
 
 .team-badge::before {
   content: "";

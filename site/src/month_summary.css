@@ -1,0 +1,2 @@
+b { overflow-wrap: anywhere }
+small { flex: none }
