@@ -1,9 +1,9 @@
 // These scenes call the server directly, as anyone could.
 import tasks
-import server/scenarios { anonymous, kill, start, wait }
-import ./account { joined }
+import server/scenarios { anonymous, kill, move_clock, start, wait }
+import ./account { joined, signed_in }
 import ./main { play }
-import ./office { Office, hire }
+import ./office { Office, Worker, hire }
 import ./people { id_of }
 import ./wall
 import ./teams
@@ -85,6 +85,26 @@ test "once the office's month is over, a note can be reworded but not deleted" {
     expect card.may_delete and not ann.wall()[0].may_delete
     expect ann.client.send(deleting(card)) fails e and e.message.contains("ranking is final")
     _ = ann.client.send(Server.notes.reword(card.id, Edit.of(card.text, "Reworded")))
+  })
+}
+
+test "notes from a later month can be reworded but not deleted yet, and don't stop a new one" {
+  play(() => {
+    office = Office()
+    (id, bo) = (copy hire("Ann", office.sales).id, hire("Bo", office.design))
+    move_clock(24h * 366)
+    var ann = Worker { id, client: signed_in("ann") }
+    for _ in 0..50 { ann.thank(bo) }
+    move_clock(-24h * 366)
+
+    ann.client = signed_in("ann")
+    card = ann.wall()[0]
+    expect ann.client.send(deleting(card)) fails e
+      and e.message
+        == "This note is dated in a later month, so it can't be deleted yet. You can still reword it."
+    _ = ann.client.send(Server.notes.reword(card.id, Edit.of(card.text, "Reworded")))
+    ann.thank(bo, "New")
+    expect ann.wall()[..2].map(it => Text(it.text)) == ["New", "Reworded"]
   })
 }
 
