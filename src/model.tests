@@ -201,6 +201,11 @@ fn Model.may_change(self, who: Who, at: Int) -> Bool {
   @notes[at].author == who and @teams[who] is not none
 }
 
+// The reason to give someone who may not change a note.
+fn Model.why_not(self, who: Who) -> Text {
+  if @teams[who] is none { "put you on a team" } else { "Only the person who wrote" }
+}
+
 fn Scene.reword(edit self, who: Who, newer_count: Int) {
   card = copy cards_of(@office.admin).get(newer_count) else return
   (at, text) = (@model.notes.size - 1 - newer_count, "{card.text}!")
@@ -209,7 +214,9 @@ fn Scene.reword(edit self, who: Who, newer_count: Int) {
     expect @workers[who].client.send(rewording) == text
     @model.notes[at].text = text
   } else {
-    expect @workers[who].client.send(rewording) fails e and e.kind is :forbidden
+    expect @workers[who].client.send(rewording) fails e
+      and e.kind is :forbidden
+      and e.message.contains(@model.why_not(who))
   }
 }
 
@@ -217,9 +224,19 @@ fn Scene.delete(edit self, who: Who, newer_count: Int) {
   card = copy cards_of(@office.admin).get(newer_count) else return
   at = @model.notes.size - 1 - newer_count
   if not @model.may_change(who, at) {
-    expect @workers[who].client.send(deleting(card)) fails e and e.kind is :forbidden
+    expect @workers[who].client.send(deleting(card)) fails e
+      and e.kind is :forbidden
+      and e.message.contains(@model.why_not(who))
   } else if month_of(@model.notes[at].day) != month_of(@model.day) {
-    expect @workers[who].client.send(deleting(card)) fails e and e.kind is :invalid
+    reason = if @model.notes[at].day < @model.day {
+      "ranking is final"
+    } else {
+      "dated in a later month"
+    }
+
+    expect @workers[who].client.send(deleting(card)) fails e
+      and e.kind is :invalid
+      and e.message.contains(reason)
   } else {
     @workers[who].client.send(deleting(card))
     @model.notes.remove(at)
