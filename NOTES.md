@@ -46,7 +46,7 @@ Saved data:
 - If the note that counted is deleted, its author's next note to that person that month counts instead.
 - In the diagram, help runs from the thanked person's team to the author's. Help within a team isn't drawn.
 - Months follow the office's time zone, which is UTC until a manager sets it. Changing it moves no note to another month, and reopens no finished month. A move east ends the month at once, if it's already over there.
-- The app follows the server's clock, so setting that back into a finished month reopens it. A note that's written under a wrong clock keeps that date and month, and can't be deleted while it's another month. If it's dated in the future, its recipient's wait stays at 0 days until then, or until their next note.
+- The app follows the server's clock, so setting that back into a finished month reopens it. A note that's written under a wrong clock keeps that date and month, and can't be deleted while it's another month. The refusal says whether that month is final or still to come. If it's dated in the future, its recipient's wait stays at 0 days until then, or until their next note.
 - Time off a team counts as time without thanks, so someone who is back from a long leave may head the list.
 - Time without thanks runs from a person's last note, or from when they were first let in if they have none. Changing teams, leaving and returning, or rewording a note doesn't restart it, a deleted note doesn't count, and it's never less than 0 days.
 - A colleague who is taken off their team can't reword or delete their notes until they're on one again.

@@ -85,7 +85,14 @@ export mutation delete(user: User, edit db: State, edit tx: Tx, seen: Seen<Wordi
 
   id = seen.value.id
   saved = db.own_note(db.viewer(user), tx, id)
-  if saved.month != db.calendar.month_at(tx.now) {
+  this_month = db.calendar.month_at(tx.now)
+  if saved.month > this_month {
+    fail calls.invalid(
+      "This note is dated in a later month, so it can't be deleted yet. You can still reword it."
+    )
+  }
+
+  if saved.month != this_month {
     fail calls.invalid("That month's ranking is final, so the note stays. You can still reword it.")
   }
 
