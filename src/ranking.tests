@@ -30,7 +30,8 @@ test "the ranking goes by teams, then people, and ignores repeats" with test_tab
     tab = di.client.open_tab("/")
     expect tab.is_visible("You've been thanked by 3 people, and reached 1 other team.")
     expect tab.texts(css(".summary b")) == ["Cy", "Di", "Ann", "Bo"]
-    expect tab.texts(css(".summary small")) == ["2 teams", "1 team", "1 team", "1 team"]
+    expect tab.texts(css(".summary small"))
+      == ["2 teams, 2 people", "1 team, 3 people", "1 team, 1 person", "1 team, 1 person"]
     tab.click("Ranking")
     expect column(tab, 1) == ["1", "2", "3", "3", "5"]
     expect column(tab, 2, "b") == ["Cy", "Di", "Ann", "Bo", "Ed"]

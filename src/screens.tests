@@ -31,18 +31,23 @@ test "every link has an address" {
   })
 }
 
-test "a long surname fits a phone, in the heading of a colleague's page" {
+test "a long surname fits the heading of a colleague's page on a phone, and the wall's summary" {
   name = "Hubert Wolfeschlegelsteinhausenbergerdorff"
   play(() => {
     office = Office()
     (ann, bo) = (hire("Ann", office.sales), hire("Bo", office.design))
     _ = office.admin.send(Server.people.rename(bo.id, Edit.of("Bo", name)))
     ann.thank(bo)
+    hire("Di", office.sales).thank(bo)
     tab = ann.client.open_tab("/colleagues/{bo.id}")
     tab.resize(390, 800)
     expect tab.texts(css("h1")) == [Text(name)]
     expect not tab.overflows_horizontally(css("html, main, hgroup, h1"))
     expect tab.bounding_box("Thank {name}").height < 80.0  // It isn't squeezed in beside the name.
+
+    tab.resize(1280, 800)
+    tab.click("Wall")
+    expect tab.texts(css(".summary b, .summary small")) == [Text(name), "1 team, 2 people"]
   })
 }
 

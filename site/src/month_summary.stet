@@ -21,7 +21,10 @@ pub view MonthSummary(current: Ranking, my_id: Str) {
       <div class="named">
         <PlaceMark place={row.place}/>
         <b>{row.person.name}</b>
-        <small class="muted end">{row.other_teams.size.with_noun("team", "teams")}</small>
+        <small class="muted end">
+          "{row.other_teams.size.with_noun("team", "teams")}, "
+          {row.people_count.with_noun("person", "people")}
+        </small>
       </div>
     }
     <a href="/ranking">"See the whole ranking"</a>
