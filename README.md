@@ -57,7 +57,7 @@ For what's private (src/access.stet, src/privacy.stet):
 ## What's only tested
 
 - Which month it is in the office's time zone, and that no zone's change of clocks goes back a month before 2056.
-- That the ranking, the diagram and the list of waits are given at all, and not refused. Also the names in them, the team that someone is ranked under, the order of ties and flows, and telling an author that their note is a repeat. src/model.tests compares the server with a plain list of notes, through drawn histories of notes, moves, new months, clocks that are set back and crashes.
+- That the ranking, the diagram and the list of waits are given at all, and not refused. Also the names in them, the team that someone is ranked under, the order of ties and flows, and telling an author that their note is a repeat. src/model.tests compares the server with a plain list of notes, through drawn histories of notes, floods, moves, new months, clocks that are set back and crashes.
 - The wall and its filters, which months can be stepped to, which a colleague's page lists, the diagram's shapes, and everything else on the page.
 - That visitors learn nothing, and that only managers get email addresses, the names of those who are waiting for a team, and the list of who has gone without thanks. Since everyone reads the wall, a patient colleague could work out much of that list.
 - Which names count as the same, for teams and for namesakes.

@@ -24,6 +24,7 @@ type Which = Int where 0 <= it < 3
 // A note is picked by how many newer ones there are.
 type Step =
   | thank(author: Who, recipient: Who)
+  | flood(author: Who, recipient: Who)
   | reword(by: Who, note: Which)
   | delete(by: Who, note: Which)
   | move(Who, Which?)
@@ -126,7 +127,14 @@ fn Model.waits(self) -> List<(Int, Text)> {
   rows.sorted()
 }
 
-fn cards_of(reader: TestClient) -> List<Card> { reader.send(Server.wall.page(Filter {})).cards }
+fn cards_of(reader: TestClient) -> List<Card> {
+  var cards = List<Card>(), before = ""
+  loop {
+    page = reader.send(Server.wall.page(Filter {}, before))
+    cards.extend(page.cards)
+    before = page.next else return cards
+  }
+}
 
 fn check_month(model: Model, reader: TestClient, month: YearMonth) {
   found = reader.send(Server.ranking.for_month(month))
@@ -189,6 +197,12 @@ fn Scene.thank(edit self, author: Who, to: Who) {
   ) else {
     expect client.send(writing) fails e
       and e.kind == if @model.teams[author] is none { :forbidden } else { :invalid }
+    return
+  }
+
+  // Each step takes a moment, so yesterday's notes are just over 24 hours old.
+  if @model.notes.count(it => it.author == author and it.day == @model.day) >= 50 {
+    expect client.send(writing) fails e and e.message.starts_with("You've written 50 notes")
     return
   }
 
@@ -281,6 +295,7 @@ fn play_steps(steps: [Step]) {
     for step in steps {
       match step {
         :thank(author, to) => scene.thank(author, to)
+        :flood(author, to) => for _ in 0..51 { scene.thank(author, to) }
         :reword(who, note) => scene.reword(who, note)
         :delete(who, note) => scene.delete(who, note)
         :move(who, to) => scene.move(who, to)
@@ -321,4 +336,13 @@ test "they agree over more months than a colleague's page lists, in any order" w
   var steps: List<Step> = [:clock_back_a_month, :thank(0, 1), :next_month]
   for _ in 0..5 { steps.extend([:next_month, :thank(3, 1)]) }
   play_steps(steps)
+}
+
+test "they agree on the limit, through a deletion, a crash and a clock that comes round again"
+    with scenarios {
+  set_time_limit(2m)
+  play_steps([
+    :flood(0, 1), :delete(0, 0), :thank(0, 2), :crash, :thank(0, 3), :clock_back_a_month,
+    :thank(0, 3), :delete(0, 1), :next_month, :thank(0, 3), :next_day, :thank(0, 3),
+  ])
 }
