@@ -42,6 +42,8 @@ Saved data:
 - A team is "other" if it wasn't the thanked person's team when the note was written. Teammates count as people, but not as a team.
 - People who tie share a place, as in 1, 1, 3. Someone who wasn't thanked that month isn't listed.
 - The ranking shows each person under the team that they were on when they were last thanked that month.
+- The wall's summary shows each leader's number of other teams and of people.
+- A long name wraps, so that no page scrolls sideways. A table may still scroll within its own box.
 - A colleague's page lists the last six months in which they were thanked. Someone with no team and no thanks has no page.
 - If the note that counted is deleted, its author's next note to that person that month counts instead.
 - In the diagram, help runs from the thanked person's team to the author's. Help within a team isn't drawn.

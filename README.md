@@ -62,6 +62,7 @@ For what's private (src/access.stet, src/privacy.stet):
 - That visitors learn nothing, and that only managers get email addresses, the names of those who are waiting for a team, and the list of who has gone without thanks. Since everyone reads the wall, a patient colleague could work out much of that list.
 - Which names count as the same, for teams and for namesakes.
 - Which characters count as blank, and that a blank is refused just as an empty text is.
+- Who is offered "Resend invitation", and the reason that's given when a note can't be deleted.
 - That data from an earlier release opens, with its floods and blanks (src/earlier_release.tests).
 - That a colleague's screens keep up with a very large office, and with the longest search (src/scale.tests).
 - That a note is saved, and just once, through lost replies, crashes and people acting at the same time.

@@ -230,6 +230,8 @@ pub fn State.write_note(edit self, edit tx: saved_state.Tx, recipient_id: Str, t
 
   note = Note { credit, written_at: tx.now, month: @calendar.month_at(tx.now), text }
   id = tx.new_id()
+
+  // For the rule about the limit: the author's recent notes gain just this one.
   spec recent = @written_lately(tx.user_id, tx.now).with_entry(id, note)
   @notes.insert(id, note)
   prove @written_lately(tx.user_id, tx.now) == recent
