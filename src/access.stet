@@ -1,4 +1,4 @@
-// Who may see and do what. The teams, seats and notes are private, so queries and mutations get
+// Who may see and do what. Every table but the names is private, so queries and mutations get
 // their rows from these functions, and don't test the caller themselves.
 part of state
 
@@ -37,13 +37,21 @@ pub fn State.team_id_of(self, _viewer: Viewer, person_id: Str) -> Text? {
 }
 
 // ## Notes
-// Every viewer may read every note, but only its author may change it.
+// Every viewer may read every note that isn't hidden, but only its author may change it.
 
-pub fn State.all_notes(self, _viewer: Viewer) -> store.Iter<Text, Note> {
-  from self
-  claim not result.has_started
-
-  @notes.all()
+// Goes through the notes that the viewer may read, newest first. `to_item` is also given the reason
+// why a note is hidden, which can only be one of the viewer's own.
+pub fn State.page_of_notes<Item: Owned, E>(
+  self,
+  viewer: Viewer,
+  before: Str,
+  size: Int,
+  to_item: fn(Text, Note, Reason?) -> Item? fails E,
+) -> store.Page<Item> fails E {
+  @notes.all().reversed().page<Item>(before, size, (id, note) => {
+    hidden_for = @hidings.get(id)?.reason
+    if hidden_for is none or viewer.wrote(note) { to_item(id, note, hidden_for) } else { none }
+  })
 }
 
 pub fn State.notes_to(
@@ -137,5 +145,49 @@ pub fn State.own_note(self, _viewer: Viewer, tx: saved_state.Tx, id: Str) -> Not
     fail calls.forbidden("Only the person who wrote a note can change it.")
   }
 
+  if @hidings.has(id) {
+    fail calls.invalid("A manager has hidden this note, so it can't be changed.")
+  }
+
   note
+}
+
+fn State.note_on_wall(self, id: Str) -> Note {
+  if not @hidings.has(id) and @notes.get(id) is some(note) { return note }
+  fail calls.not_found("That note is no longer on the wall.")
+}
+
+// ## Hiding
+// A manager has none of these powers over a note that they wrote.
+
+pub fn State.note_to_hide(self, _manager: Staff, tx: saved_state.Tx, id: Str) -> Note {
+  note = @note_on_wall(id)
+  if note.credit.author_id == tx.user_id {
+    fail calls.forbidden("Only another manager can hide a note that you wrote.")
+  }
+
+  note
+}
+
+pub fn State.hiding_to_undo(self, _manager: Staff, tx: saved_state.Tx, note_id: Str) -> Hiding {
+  (some(hiding), some(note)) = (@hidings.get(note_id), @notes.get(note_id))
+    else fail calls.not_found("That note isn't hidden.")
+  if note.credit.author_id == tx.user_id {
+    fail calls.forbidden("Only another manager can restore a note that you wrote.")
+  }
+
+  hiding
+}
+
+// Gives the latest hidden first, each with its note's id.
+pub fn State.page_of_hidings(
+  self,
+  manager: Staff,
+  before: Str,
+  size: Int,
+) -> store.Page<(Text, Note, Hiding)> {
+  @hidings.all_by(it => it.order).reversed().page(before, size, (id, hiding) => {
+    note = @notes.get(id) else panic("a hidden note can't be deleted")
+    if note.credit.author_id != manager.id { some((copy id, note, copy hiding)) } else { none }
+  })
 }

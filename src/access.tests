@@ -1,15 +1,17 @@
 import calls { Edit }
 import server/access_test { Customer }
-import server/scenarios { TestClient, anonymous }
+import server/scenarios { Reply, TestClient, anonymous }
 import server/two_worlds
 import ./account { joined, signed_in }
 import ./main { play }
-import ./office { Office, add_team, hire }
+import ./hiding { hidden_notes, hiding_of, restoring }
+import ./office { Cast, Office, Worker, add_team, hire }
 import ./people { id_of, invited }
 import ./time_zone
 import ./teams
 import ./notes { deleting }
 import ./colleagues
+import ./wall { Card, Filter }
 
 // This fails if a user can see or change what's another's, or use what's only for staff. It finds
 // each export by itself. If the app is meant to share
@@ -106,6 +108,36 @@ test "nobody outside the office can tell that a note was written" with scenarios
   })
 }
 
+test "no colleague but its author can tell what a hidden note says" with scenarios {
+  set_time_limit(5m)
+  two_worlds.run(play, worlds => {
+    Cast { ann, bo, cy, mo, .. } = Cast()
+    ann.thank(bo, "Thanks")
+    card = ann.wall()[0]
+    _ = worlds.secretly_either(
+      owner: ann.client,
+      outsiders: [copy bo.client, copy cy.client],
+      () => reword_and_hide(ann, mo, card, "Thanks for nothing"),
+      () => reword_and_hide(ann, mo, card, "No thanks to you"),
+    )
+
+    // A right guess mustn't get another answer than a wrong one.
+    guess = Card { ..card, text: "Thanks for nothing" }
+    for outsider in [copy bo.client, copy cy.client] {
+      _ = outsider.post_call(Server.wall.page(Filter { search: guess.text }))
+      _ = outsider.post_call(Server.notes.reword(card.id, Edit.of(guess.text, "Mine")))
+      _ = outsider.post_call(deleting(guess))
+      _ = outsider.post_call(hiding_of(guess))
+      try_changing_zone(outsider)
+    }
+  })
+}
+
+fn reword_and_hide(author: Worker, manager: Worker, card: Card, text: Str) -> Reply {
+  _ = author.client.send(Server.notes.reword(card.id, Edit.of(card.text, text)))
+  manager.client.post_call(hiding_of(Card { ..card, text }))
+}
+
 // List what a lower role may use after `except`, so that a route that's added later is refused too.
 const only_for_admins = """
   /_calls/people/* except /_calls/people/list /_calls/people/invite /_calls/people/withdraw
@@ -128,12 +160,15 @@ fn set_up_users(name: Str) -> Customer {
   _ = admin.send(Server.time_zone.change(Edit.of("UTC", "UTC")))
   admin.send(Server.teams.move(user.id, team_id, team_id))
   friend = hire("friend-{name}", team_id)
-  for _ in 0..2 { user.thank(friend) }
+  for _ in 0..4 { user.thank(friend) }
   user.client.send(deleting(user.wall()[0]))
+  for _ in 0..2 { admin.send(hiding_of(user.wall()[0])) }
+  admin.send(restoring(hidden_notes(admin)[0]))
   Customer {
     people: [user.client],
     staff: [copy admin, copy clerk],  // They may see every user's data.
     staff_only: [
+      "/_calls/hiding/*",
       "/_calls/overlooked/*",
       "/_calls/people/*",
       "/_calls/teams/* except /_calls/teams/list",

@@ -1,5 +1,5 @@
-// Notes and names that have nothing to see. Their types in rows.stet can't rule these out, since
-// earlier releases saved some, which still have to be read, shown and corrected.
+// Notes, names and reasons that have nothing to see. Their types in rows.stet can't rule these out,
+// since earlier releases saved some, which still have to be read, shown and corrected.
 import calls
 import unicode
 
@@ -22,6 +22,10 @@ pub fn check_user_name(name: Str, field: Str) {
 
 pub fn check_team_name(name: Str, field: Str) {
   check_visible(name, field, "Enter a name of up to 30 characters.")
+}
+
+pub fn check_reason(reason: Str) {
+  check_visible(reason, "reason", "Give a reason, in up to 200 characters.")
 }
 
 fn check_visible(text: Str, field: Str, message: Str) {

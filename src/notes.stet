@@ -6,7 +6,7 @@ import ./blanks
 import ./rows { Note, NoteText }
 import ./state { State }
 
-// What an author saw of a note when they chose to delete it.
+// What someone saw of a note when they chose to delete, report or hide it.
 pub data Wording { id: Text, text: NoteText }
 
 // A repeat goes on the wall like any other note, but adds nothing to the ranking.
@@ -56,6 +56,7 @@ export mutation reword(
     == ((old db).is_insider(user)
       and (old db).saved_note(id) is some(was)
       and was.credit.author_id == old tx.user_id
+      and (old db).saved_hiding(id) is none
       and text.over(was.text) returns words
       and blanks.is_visible(words))
   claim if succeeds and (old db).saved_note(id) is some(was) {
@@ -77,6 +78,7 @@ export mutation delete(user: User, edit db: State, edit tx: Tx, seen: Seen<Wordi
     == ((old db).is_insider(user)
       and (old db).saved_note(seen.value.id) is some(was)
       and was.credit.author_id == old tx.user_id
+      and (old db).saved_hiding(seen.value.id) is none
       and was.month == (old db).calendar.month_at(old tx.now)
       and was.text == seen.value.text)
   claim if succeeds {

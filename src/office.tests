@@ -30,6 +30,21 @@ pub fn hire(name: Str, team_id: Str) -> Worker {
   Worker { id, client }
 }
 
+// Ann is in Sales, Bo in Design and Cy in Support. Mo is a manager on no team.
+pub data Cast { office: Office, ann: Worker, bo: Worker, cy: Worker, mo: Worker }
+
+pub fn Cast.new() -> Cast {
+  office = Office()
+  (client, id) = invited("Mo", :manager)
+  Cast {
+    ann: hire("Ann", office.sales),
+    bo: hire("Bo", office.design),
+    cy: hire("Cy", office.support),
+    mo: Worker { id, client },
+    office,
+  }
+}
+
 pub fn Worker.thank(self, other: Worker, text: NoteText = "Thanks for your help.") {
   _ = @client.send(Server.notes.write(other.id, text))
 }

@@ -5,6 +5,7 @@ import ./account
 import ./account_mail
 import ./colleagues
 import ./flows
+import ./hiding
 import ./notes
 import ./overlooked
 import ./people
@@ -27,6 +28,7 @@ pub fn add(edit router: backend.Router) {
   account.add_routes(edit router)
   colleagues.add_routes(edit router)
   flows.add_routes(edit router)
+  hiding.add_routes(edit router)
   notes.add_routes(edit router)
   overlooked.add_routes(edit router)
   people.add_routes(edit router)

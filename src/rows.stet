@@ -54,3 +54,17 @@ pub NoteIndexes is store.Indexes<Text, Note> {
     @author.add(note.credit.author_id)
   }
 }
+
+pub type Reason = Text
+  where not unicode.trim(it).is_empty() and it.char_count() <= 200,
+    "Give a reason, in up to 200 characters."
+
+// Why a note is off the wall. Each hiding gets a new `id`, which puts them in order even if the
+// clock is set back.
+pub data Hiding { id: Text, manager_id: Text, hidden_at: Moment, reason: Reason }
+
+pub data HidingIndexes { order: store.Index<Text> }
+
+pub HidingIndexes is store.Indexes<Text, Hiding> {
+  fn add_keys(edit self, _note_id: Text, hiding: Hiding) { @order.add(hiding.id) }
+}

@@ -3,6 +3,7 @@
 part of state
 
 pub spec fn State.saved_note(self, id: Str) -> Note? { @notes.row(id) }
+pub spec fn State.saved_hiding(self, note_id: Str) -> Hiding? { @hidings.row(note_id) }
 pub spec fn State.saved_seat(self, person_id: Str) -> Seat? { @seats.row(person_id) }
 pub spec fn State.seated_ids(self) -> [Text] { @seats.entries().map(entry => entry.0) }
 

@@ -1,6 +1,7 @@
 // What the server saves, and the rules that every change has to follow. access.stet says who may
 // see and do what.
 part access
+part moderation_rules
 part note_rules
 part specs
 
@@ -15,7 +16,8 @@ import ./calendar { Calendar }
 import ./lookalikes
 import ./roles { Role }
 import ./rows {
-  Color, Credit, Note, NoteIndexes, NoteText, Seat, SeatIndexes, Team, TeamName, UserName,
+  Color, Credit, Hiding, HidingIndexes, Note, NoteIndexes, NoteText, Reason, Seat, SeatIndexes,
+  Team, TeamName, UserName,
 }
 
 pub type State {
@@ -33,6 +35,9 @@ pub type State {
 
   // By id, which puts them in the order that they were written.
   notes: store.Table<Text, Note, store.InMemory, NoteIndexes> = store.Table(),
+
+  // By note id. A hidden note stays in `notes`, which only its author can change.
+  hidings: store.Table<Text, Hiding, store.InMemory, HidingIndexes> = store.Table(),
 }
 
 pub State is store.Tables
@@ -58,7 +63,7 @@ pub State is saved_state.Stored {
   // This runs after every change, and nothing is saved if a rule is broken. Each `proved require`
   // has `stet prove` show that no mutation can break that rule.
   fn rules(before: State, after: State, edit tx: saved_state.Tx) {
-    State { calendar: _, names, teams, seats, away, notes } = after
+    State { calendar: _, names, teams, seats, away, notes, hidings } = after
 
     nobody_self = notes.all_new_values(
       before.notes,
@@ -88,13 +93,30 @@ pub State is saved_state.Stored {
     kept_within_limit = tx.keeps_rule("no new note takes its author over the limit", within_limit)
     proved require kept_within_limit
 
+    untouched = notes.all_changes(before.notes, (id, _, _) => not before.hidings.has(id))
+    kept_untouched = tx.keeps_rule("a hidden note isn't reworded or deleted", untouched)
+    proved require kept_untouched
+
     visible = notes.all_new_values(before.notes, note => note.text, text => blanks.is_visible(text))
       and names.all_new_values(before.names, name => name, name => blanks.is_visible(name))
       and teams.all_new_values(before.teams, team => team.name, name => blanks.is_visible(name))
-    kept_visible = tx.keeps_rule("no note or name is made blank", visible)
+      and hidings.all_new_values(before.hidings, it => it.reason, text => blanks.is_visible(text))
+    kept_visible = tx.keeps_rule("no note, name or reason is made blank", visible)
     proved require kept_visible
 
     is_manager = tx.role >= Role.manager.rank()
+
+    by_another = hidings.all_changes(before.hidings, (id, _, _) => {
+      is_manager and before.notes.get(id) is some(note) and note.credit.author_id != tx.user_id
+    })
+
+    kept_by_another =
+      tx.keeps_rule("only a manager who didn't write a note hides or restores it", by_another)
+    proved require kept_by_another
+
+    true_hidings = are_hidings_truthful(before, after, tx.user_id, tx.now)
+    kept_true_hidings = tx.keeps_rule("a hiding says who and when, and stays so", true_hidings)
+    proved require kept_true_hidings
 
     is_joining = names.all_changes(before.names, (id, was, _) => id == tx.user_id and was is none)
     kept_names =
@@ -243,3 +265,9 @@ pub fn State.reword_note(edit self, id: Str, text: NoteText) {
 }
 
 pub fn State.remove_note(edit self, id: Str) { @notes.remove(id) }
+
+pub fn State.hide_note(edit self, edit tx: saved_state.Tx, id: Str, reason: Reason) {
+  @hidings.insert(id, Hiding { id: tx.new_id(), manager_id: tx.user_id, hidden_at: tx.now, reason })
+}
+
+pub fn State.restore_note(edit self, id: Str) { @hidings.remove(id) }

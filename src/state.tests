@@ -22,6 +22,12 @@ const ann_to_bo = Note {
 
 const last_month = YearMonth { year: 1969, month: 12 }
 
+const by_boss = Hiding { id: "1", manager_id: "boss", hidden_at: Moment.epoch(), reason: "Unkind" }
+
+fn note_by(author_id: Str) -> Note {
+  Note { ..ann_to_bo, credit: Credit { ..ann_to_bo.credit, author_id } }
+}
+
 fn sample_state() -> State {
   var sample = State {}
   sample.names.insert("bo", "Bo")
@@ -34,6 +40,12 @@ fn sample_state() -> State {
   sample.away.insert("cy", Moment.epoch() - 24h)
   sample.notes.insert("recent", ann_to_bo)
   sample.notes.insert("old", Note { ..ann_to_bo, month: last_month })
+  sample.notes.insert("boss's", Note { ..note_by("boss"), month: last_month })
+  for author in ["cy", "boss"] {
+    sample.notes.insert("{author}'s hidden", Note { ..note_by(author), month: last_month })
+    sample.hidings.insert("{author}'s hidden", by_boss)
+  }
+
   sample
 }
 
@@ -193,4 +205,28 @@ test "no note or name is made blank" {
   for id in ["new", "sales"] {
     expect is_allowed("boss", db => db.teams.put(id, Team { ..sales, name: text })) == is_right
   }
+}
+
+test "only a manager who didn't write a note hides or restores it" {
+  user = each("ann", "bo", "cy", "boss")
+  hiding = Hiding { ..by_boss, manager_id: user }
+  expect is_allowed(user, db => db.hidings.put("old", hiding)) == (user == "boss")
+  expect is_allowed(user, db => db.hidings.remove("cy's hidden")) == (user == "boss")
+  expect not is_allowed(user, db => db.hidings.put(each("boss's", "unknown"), hiding))
+  expect not is_allowed(user, db => db.hidings.remove("boss's hidden"))
+}
+
+test "a hiding says who, when and why, and stays so" {
+  false_hiding = each(
+    Hiding { ..by_boss, manager_id: "bo" },
+    Hiding { ..by_boss, hidden_at: Moment.epoch() + 1h },
+    Hiding { ..by_boss, reason: "\u{200b}" },
+  )
+  expect not is_allowed("boss", db => db.hidings.put("old", false_hiding))
+  expect not is_allowed("boss", db => db.hidings.put("cy's hidden", Hiding { ..by_boss, id: "2" }))
+}
+
+test "a hidden note isn't reworded" {
+  id = each("boss's", "boss's hidden")
+  expect is_allowed("boss", db => db.reword_note(id, "Sorry")) == (id == "boss's")
 }

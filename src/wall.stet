@@ -3,13 +3,14 @@ import text_search
 import time { YearMonth }
 import server/backend { Now, User }
 import ./account
-import ./rows { Note, NoteText }
+import ./rows { Note, NoteText, Reason }
 import ./state { State, Viewer }
 import ./teams { TeamTag }
 
 // One of a note's two people, with the team that they were on when it was written.
 pub data Party { id: Text, name: Text, team: TeamTag }
 
+// Only its author gets the card of a hidden note, which has the manager's reason in `hidden_for`.
 pub data Card {
   key id: Text,
   text: NoteText,
@@ -17,6 +18,7 @@ pub data Card {
   recipient: Party,
   written_at: Moment,
   is_edited: Bool,
+  hidden_for: Reason?,
   may_edit: Bool,
   may_delete: Bool,
 }
@@ -33,14 +35,27 @@ pub data Filter {
 // `next` is what to pass as `before` for the following page, if there is one.
 pub data WallPage { cards: List<Card>, next: Text? }
 
-const page_size = 24
+pub const page_size = 24
 
 // Gives the newest notes first.
 export query page(user: User, db: State, now: Now, filter: Filter, before: Text = "") -> WallPage {
+  // Each card has its own note's words, and a hidden one is only under its author's "From you".
+  claim if succeeds {
+    every card in result.cards {
+      db.saved_note(card.id) is some(note)
+        and card.text == note.text
+        and card.hidden_for == db.saved_hiding(card.id)?.reason
+        and (db.saved_hiding(card.id) is none
+          or (filter.is_from_me and note.credit.author_id == user.id))
+    }
+  }
+
   (viewer, this_month) = (db.viewer(user), db.calendar.month_at(now))
   folded = Filter { ..filter, search: text_search.fold(filter.search.trim()) }
-  found = db.all_notes(viewer).reversed().page<Card>(before, page_size, (id, note) => {
-    if folded.accepts(db, viewer, note) { card_for(db, viewer, this_month, id, note) } else { none }
+  found = db.page_of_notes<Card>(viewer, before, page_size, (id, note, hidden_for) => {
+    if hidden_for is not none and not filter.is_from_me { return none }
+    if not folded.accepts(db, viewer, note) { return none }
+    card_for(db, viewer, this_month, id, note, hidden_for)
   })
 
   WallPage { cards: found.items, next: found.next }
@@ -62,8 +77,16 @@ fn searched_text(db: State, note: Note) -> Text {
   "{author}\n{recipient}\n{note.text}"
 }
 
-fn card_for(db: State, viewer: Viewer, this_month: YearMonth, id: Str, note: Note) -> Card {
+fn card_for(
+  db: State,
+  viewer: Viewer,
+  this_month: YearMonth,
+  id: Str,
+  note: Note,
+  hidden_for: Reason?,
+) -> Card {
   credit = note.credit
+  may_edit = viewer.wrote(note) and hidden_for is none
   Card {
     id,
     text: note.text,
@@ -71,8 +94,9 @@ fn card_for(db: State, viewer: Viewer, this_month: YearMonth, id: Str, note: Not
     recipient: party(db, viewer, credit.recipient_id, credit.recipient_team),
     written_at: note.written_at,
     is_edited: note.is_edited,
-    may_edit: viewer.wrote(note),
-    may_delete: viewer.wrote(note) and note.month == this_month,
+    hidden_for,
+    may_edit,
+    may_delete: may_edit and note.month == this_month,
   }
 }
 

@@ -1,0 +1,63 @@
+// Taking a note off the wall, and putting it back, which only a manager does.
+import calls { Seen }
+import server/backend { Staff, Tx }
+import ./account
+import ./blanks
+import ./notes { Wording }
+import ./rows { NoteText, Reason }
+import ./state { State, as_manager }
+import ./wall { Party }
+
+export mutation hide(
+  manager: Staff,
+  edit db: State,
+  edit tx: Tx,
+  seen: Seen<Wording>,
+  reason: Reason,
+) {
+  id = seen.value.id
+  note = db.note_to_hide(manager, tx, id)
+  seen.check_unchanged(Wording { id, text: note.text })
+  blanks.check_reason(reason)
+  db.hide_note(edit tx, id, reason)
+}
+
+// `hiding_id` keeps a screen that's out of date from undoing a later hiding of the same note.
+pub data Occasion { note_id: Text, hiding_id: Text }
+
+export mutation restore(manager: Staff, edit db: State, edit tx: Tx, seen: Seen<Occasion>) {
+  note_id = seen.value.note_id
+  hiding = db.hiding_to_undo(manager, tx, note_id)
+  seen.check_unchanged(Occasion { note_id, hiding_id: hiding.id })
+  db.restore_note(note_id)
+}
+
+pub data HiddenNote {
+  occasion: Occasion,
+  author: Party,
+  recipient: Party,
+  text: NoteText,
+  hidden_by: Text,
+  hidden_at: Moment,
+  reason: Reason,
+}
+
+// `next` is what to pass as `before` for the following page, if there is one.
+pub data HiddenPage { items: List<HiddenNote>, next: Text? }
+
+// Gives the latest hidden first.
+export query page(manager: Staff, db: State, before: Text = "") -> HiddenPage {
+  viewer = as_manager(manager)
+  found = db.page_of_hidings(manager, before, wall.page_size)
+  items = found.items.map(((note_id, note, hiding)) => HiddenNote {
+    occasion: Occasion { note_id, hiding_id: hiding.id },
+    author: wall.party(db, viewer, note.credit.author_id, note.credit.author_team),
+    recipient: wall.party(db, viewer, note.credit.recipient_id, note.credit.recipient_team),
+    text: note.text,
+    hidden_by: account.name_of(db, hiding.manager_id),
+    hidden_at: hiding.hidden_at,
+    reason: hiding.reason,
+  })
+
+  HiddenPage { items, next: found.next }
+}
