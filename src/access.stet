@@ -54,7 +54,7 @@ pub fn State.page_of_notes<Item: Owned, E>(
   })
 }
 
-pub fn State.notes_to(
+fn State.notes_to(
   self,
   _viewer: Viewer,
   person_id: Str,
@@ -65,14 +65,25 @@ pub fn State.notes_to(
   @notes.all_with_key(it => it.recipient, person_id)
 }
 
+// The months whose rankings have this person, latest first.
+pub fn State.months_thanked(self, viewer: Viewer, person_id: Str) -> List<YearMonth> {
+  var months = Set<YearMonth>()
+  for row in @notes_to(viewer, person_id) {
+    if not @left_out.has(row.key()) { months.add(row.value().month) }
+  }
+
+  months.keys().sorted().reversed()
+}
+
 pub fn State.last_thanked(self, viewer: Viewer, person_id: Str) -> Moment? {
   claim @is_last_thanks(person_id, result)
 
   spec indexed = @notes.rows_with(it => it.recipient, person_id)
   for row in @notes_to(viewer, person_id).reversed() {
+    if @hidings.has(row.key()) { continue }
     prove @is_note_to(row.key(), person_id) and @notes.row(row.key()) == row.value()
     prove every other: Text {
-      if indexed.has(other) { other <= row.key() }
+      if indexed.has(other) and not @hidings.has(other) { other <= row.key() }
     }
 
     return row.value().written_at
@@ -82,10 +93,10 @@ pub fn State.last_thanked(self, viewer: Viewer, person_id: Str) -> Moment? {
 }
 
 pub fn State.has_notes_before(self, _viewer: Viewer, month: YearMonth) -> Bool {
-  not @notes.all_by(it => it.month).before(month.first_day()).limit(1).keys().is_empty()
+  @notes.all_by(it => it.month).before(month.first_day()).any(row => not @left_out.has(row.key()))
 }
 
-// Who thanked whom in one month, oldest first.
+// Who thanked whom in one month, oldest first, apart from the notes that it leaves out.
 pub fn State.credits_in(self, _viewer: Viewer, month: YearMonth) -> List<Credit> {
   claim identical(result, @saved_credits(month))
 
@@ -95,9 +106,12 @@ pub fn State.credits_in(self, _viewer: Viewer, month: YearMonth) -> List<Credit>
   var credits = List<Credit>()
   for row in @notes.all_with_key(it => it.month, month.first_day()) {
     invariant identical(credits, found.map(entry => entry.1.credit))
-    invariant every entry in found { @notes.row(entry.0) == entry.1 and entry.1.month == month }
+    invariant every entry in found {
+      @notes.row(entry.0) == entry.1 and entry.1.month == month and not @is_left_out(entry.0)
+    }
+
     invariant every id: Text {
-      if indexed.has(id) {
+      if indexed.has(id) and not @is_left_out(id) {
         _rest.rows_left().has(id) or any entry in found { entry.0 == id }
       }
     }
@@ -112,12 +126,14 @@ pub fn State.credits_in(self, _viewer: Viewer, month: YearMonth) -> List<Credit>
       every i in 0..j { found[i].0 < found[j].0 }
     }
 
+    if @left_out.has(row.key()) { continue }
     credits.push(row.value().credit)
     spec found = found + [(row.key(), row.value())]
   }
 
   // The index has all of the month's notes, and both lists go by id, so they're the same list.
-  spec wanted = @notes.entries().filter(entry => entry.1.month == month)
+  spec wanted =
+    @notes.entries().filter(entry => entry.1.month == month and not @is_left_out(entry.0))
   prove every id: Text {
     if @notes.row(id) is some(note) and note.month == month { indexed.has(id) }
   }

@@ -58,11 +58,13 @@ export query profile(user: User, db: State, id: Text) -> Profile {
 
   viewer = db.viewer(user)
   team = teams.team_of(db, viewer, id)
-  var thanked_in =
-    Set.of(db.notes_to(viewer, id).map(row => row.value().month)).keys().sorted().reversed()
+  var thanked_in = db.months_thanked(viewer, id)
 
-  // Only managers know who is waiting to be let in.
-  if team is none and thanked_in.is_empty() { fail calls.not_found("They aren't on a team.") }
+  // Only managers know who is waiting to be let in. A note that was restored after its month ended
+  // is in no ranking, but the wall links to this page from it.
+  if team is none and thanked_in.is_empty() and db.last_thanked(viewer, id) is none {
+    fail calls.not_found("They aren't on a team.")
+  }
 
   thanked_in.truncate(max_results)
   Profile {

@@ -29,7 +29,7 @@ export mutation restore(manager: Staff, edit db: State, edit tx: Tx, seen: Seen<
   note_id = seen.value.note_id
   hiding = db.hiding_to_undo(manager, tx, note_id)
   seen.check_unchanged(Occasion { note_id, hiding_id: hiding.id })
-  db.restore_note(note_id)
+  db.restore_note(note_id, tx.now)
 }
 
 pub data HiddenNote {

@@ -4,12 +4,16 @@ part of state
 
 pub spec fn State.saved_note(self, id: Str) -> Note? { @notes.row(id) }
 pub spec fn State.saved_hiding(self, note_id: Str) -> Hiding? { @hidings.row(note_id) }
+pub spec fn State.is_left_out(self, note_id: Str) -> Bool { @left_out.row(note_id) is not none }
 pub spec fn State.saved_seat(self, person_id: Str) -> Seat? { @seats.row(person_id) }
 pub spec fn State.seated_ids(self) -> [Text] { @seats.entries().map(entry => entry.0) }
 
-// Who thanked whom in one month, in the order of the notes' ids, which is oldest first.
+// Who thanked whom in one month, in the order of the notes' ids, which is oldest first. The notes
+// that it leaves out, for being hidden, aren't among them.
 pub spec fn State.saved_credits(self, month: YearMonth) -> [Credit] {
-  @notes.entries().filter(entry => entry.1.month == month).map(entry => entry.1.credit)
+  @notes.entries()
+    .filter(entry => entry.1.month == month and not @is_left_out(entry.0))
+    .map(entry => entry.1.credit)
 }
 
 // The notes that someone wrote less than 24 hours before `now`, and not after it.
@@ -21,6 +25,7 @@ pub spec fn State.written_lately(self, author_id: Str, now: Moment) -> SpecMap<T
 }
 
 // Whether `at` is the time of the last note to this person, or none if there's no note to them.
+// A hidden note isn't one.
 pub spec fn State.is_last_thanks(self, person_id: Str, at: Moment?) -> Bool {
   if at is none {
     return every id: Text { not @is_note_to(id, person_id) }
@@ -34,7 +39,9 @@ pub spec fn State.is_last_thanks(self, person_id: Str, at: Moment?) -> Bool {
 }
 
 spec fn State.is_note_to(self, id: Str, person_id: Str) -> Bool {
-  @notes.row(id) is some(note) and note.credit.recipient_id == person_id
+  @notes.row(id) is some(note)
+    and note.credit.recipient_id == person_id
+    and @hidings.row(id) is none
 }
 
 pub spec fn State.is_insider(self, user: User) -> Bool {

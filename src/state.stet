@@ -38,6 +38,10 @@ pub type State {
 
   // By note id. A hidden note stays in `notes`, which only its author can change.
   hidings: store.Table<Text, Hiding, store.InMemory, HidingIndexes> = store.Table(),
+
+  // The ids of the notes that their month's figures treat as deleted. These are the hidden ones
+  // until that month is finished, and from then on, those that were hidden when it ended.
+  left_out: store.Table<Text, ()> = store.Table(),
 }
 
 pub State is store.Tables
@@ -63,7 +67,7 @@ pub State is saved_state.Stored {
   // This runs after every change, and nothing is saved if a rule is broken. Each `proved require`
   // has `stet prove` show that no mutation can break that rule.
   fn rules(before: State, after: State, edit tx: saved_state.Tx) {
-    State { calendar: _, names, teams, seats, away, notes, hidings } = after
+    State { calendar: _, names, teams, seats, away, notes, hidings, left_out } = after
 
     nobody_self = notes.all_new_values(
       before.notes,
@@ -117,6 +121,21 @@ pub State is saved_state.Stored {
     true_hidings = are_hidings_truthful(before, after, tx.user_id, tx.now)
     kept_true_hidings = tx.keeps_rule("a hiding says who and when, and stays so", true_hidings)
     proved require kept_true_hidings
+
+    follows = hidings.all_changes(before.hidings, (id, _, _) => {
+      before.is_final(id, tx.now) or left_out.has(id) == hidings.has(id)
+    })
+      and left_out.all_changes(before.left_out, (id, _, _) => {
+        left_out.has(id) == hidings.has(id) and hidings.has(id) != before.hidings.has(id)
+      })
+
+    kept_follows = tx.keeps_rule("an unfinished month leaves out just its hidden notes", follows)
+    proved require kept_follows
+
+    stays_final =
+      left_out.all_changes(before.left_out, (id, _, _) => not before.is_final(id, tx.now))
+    kept_final = tx.keeps_rule("a finished month keeps the notes that it counted", stays_final)
+    proved require kept_final
 
     is_joining = names.all_changes(before.names, (id, was, _) => id == tx.user_id and was is none)
     kept_names =
@@ -175,6 +194,11 @@ pub State is saved_state.Stored {
 
 fn State.is_open(self, team_id: Str) -> Bool { @teams.get(team_id)?.is_closed == false }
 fn State.is_empty(self, team_id: Str) -> Bool { @seats.count_by(it => it.team, team_id) == 0 }
+
+// Whether a note's month is finished.
+fn State.is_final(self, note_id: Str, now: Moment) -> Bool {
+  @notes.get(note_id) is some(note) and note.month < @calendar.month_at(now)
+}
 
 fn State.let_in_at(self, person_id: Str) -> Moment? {
   if @seats.get(person_id) is some(seat) { seat.since } else { @away.get(person_id) }
@@ -268,6 +292,10 @@ pub fn State.remove_note(edit self, id: Str) { @notes.remove(id) }
 
 pub fn State.hide_note(edit self, edit tx: saved_state.Tx, id: Str, reason: Reason) {
   @hidings.insert(id, Hiding { id: tx.new_id(), manager_id: tx.user_id, hidden_at: tx.now, reason })
+  if not @is_final(id, tx.now) { @left_out.put(id, ()) }
 }
 
-pub fn State.restore_note(edit self, id: Str) { @hidings.remove(id) }
+pub fn State.restore_note(edit self, id: Str, now: Moment) {
+  @hidings.remove(id)
+  if not @is_final(id, now) { @left_out.remove(id) }
+}

@@ -46,6 +46,11 @@ fn sample_state() -> State {
     sample.hidings.insert("{author}'s hidden", by_boss)
   }
 
+  sample.notes.insert("hidden lately", note_by("cy"))
+  sample.hidings.insert("hidden lately", by_boss)
+  sample.left_out.insert("hidden lately", ())
+  sample.left_out.insert("cy's hidden", ())
+
   sample
 }
 
@@ -226,7 +231,33 @@ test "a hiding says who, when and why, and stays so" {
   expect not is_allowed("boss", db => db.hidings.put("cy's hidden", Hiding { ..by_boss, id: "2" }))
 }
 
-test "a hidden note isn't reworded" {
+test "a hidden note isn't reworded or deleted" {
   id = each("boss's", "boss's hidden")
   expect is_allowed("boss", db => db.reword_note(id, "Sorry")) == (id == "boss's")
+  expect not is_allowed("cy", db => db.remove_note("hidden lately"))
+}
+
+test "an unfinished month leaves out just its hidden notes" {
+  (hides, leaves_out) = (each(false, true), each(false, true))
+  expect is_allowed("boss", db => {
+    if hides { db.hidings.put("recent", by_boss) }
+    if leaves_out { db.left_out.put("recent", ()) }
+  }) == (hides == leaves_out)
+
+  expect is_allowed("boss", db => {
+    if not hides { db.hidings.remove("hidden lately") }
+    if not leaves_out { db.left_out.remove("hidden lately") }
+  }) == (hides == leaves_out)
+}
+
+test "a finished month keeps the notes that it counted" {
+  expect not is_allowed("boss", db => {
+    db.hidings.put("old", by_boss)
+    db.left_out.put("old", ())
+  })
+
+  expect not is_allowed("boss", db => {
+    db.hidings.remove("cy's hidden")
+    db.left_out.remove("cy's hidden")
+  })
 }
