@@ -173,8 +173,38 @@ fn State.note_on_wall(self, id: Str) -> Note {
   fail calls.not_found("That note is no longer on the wall.")
 }
 
-// ## Hiding
-// A manager has none of these powers over a note that they wrote.
+// ## Reports and hidden notes
+// Only managers see these, and a manager neither sees nor decides anything about their own notes.
+
+pub fn State.note_to_report(self, _viewer: Viewer, tx: saved_state.Tx, id: Str) -> Note {
+  note = @note_on_wall(id)
+  if note.credit.author_id == tx.user_id { fail calls.forbidden("You can't report your own note.") }
+  note
+}
+
+pub fn State.report_count(self, manager: Staff) -> Int {
+  @reports.size() - @reports.count_by(it => it.author, manager.id)
+}
+
+// Gives the oldest first, each with its id, and with its note's words today unless that's deleted.
+pub fn State.page_of_reports(
+  self,
+  manager: Staff,
+  after: Str,
+  size: Int,
+) -> store.Page<(Text, Report, NoteText?)> {
+  @reports.all().page(after, size, (id, report) => {
+    if report.credit.author_id == manager.id { return none }
+    some((copy id, copy report, @notes.get(report.note_id)?.text))
+  })
+}
+
+// The note's author gets the same answer as if there were no such report.
+pub fn State.check_may_dismiss(self, _manager: Staff, tx: saved_state.Tx, id: Str) {
+  if @reports.get(id) is not some(report) or report.credit.author_id == tx.user_id {
+    fail calls.not_found("That report isn't open.")
+  }
+}
 
 pub fn State.note_to_hide(self, _manager: Staff, tx: saved_state.Tx, id: Str) -> Note {
   note = @note_on_wall(id)

@@ -7,6 +7,7 @@ import ./main { play }
 import ./hiding { hidden_notes, hiding_of, restoring }
 import ./office { Cast, Office, Worker, add_team, hire }
 import ./people { id_of, invited }
+import ./reports { open_reports, reporting }
 import ./time_zone
 import ./teams
 import ./notes { deleting }
@@ -27,6 +28,7 @@ test "each route keeps users apart" with scenarios {
     :shared("/_calls/flows/*"),
     :shared("/_calls/wall/*"),
     :shared("/_calls/notes/write"),
+    :shared("/_calls/reports/add"),
   ])
 }
 
@@ -127,6 +129,7 @@ test "no colleague but its author can tell what a hidden note says" with scenari
       _ = outsider.post_call(Server.wall.page(Filter { search: guess.text }))
       _ = outsider.post_call(Server.notes.reword(card.id, Edit.of(guess.text, "Mine")))
       _ = outsider.post_call(deleting(guess))
+      _ = outsider.post_call(reporting(guess))
       _ = outsider.post_call(hiding_of(guess))
       try_changing_zone(outsider)
     }
@@ -136,6 +139,28 @@ test "no colleague but its author can tell what a hidden note says" with scenari
 fn reword_and_hide(author: Worker, manager: Worker, card: Card, text: Str) -> Reply {
   _ = author.client.send(Server.notes.reword(card.id, Edit.of(card.text, text)))
   manager.client.post_call(hiding_of(Card { ..card, text }))
+}
+
+test "neither a colleague nor the manager who wrote a note can tell who reported it"
+    with scenarios {
+  set_time_limit(5m)
+  two_worlds.run(play, worlds => {
+    Cast { office, ann, bo, cy, mo } = Cast()
+    office.admin.send(Server.teams.move(mo.id, none, office.sales))
+    mo.thank(bo)
+    card = mo.wall()[0]
+    _ = worlds.secretly_either(
+      owner: office.admin,
+      outsiders: [copy mo.client, copy ann.client],
+      () => bo.client.post_call(reporting(card)),
+      () => cy.client.post_call(reporting(card)),
+    )
+
+    for outsider in [copy mo.client, copy ann.client] {
+      _ = outsider.post_call(Server.people.withdraw(bo.id))
+      try_changing_zone(outsider)
+    }
+  })
 }
 
 // List what a lower role may use after `except`, so that a route that's added later is refused too.
@@ -164,6 +189,9 @@ fn set_up_users(name: Str) -> Customer {
   user.client.send(deleting(user.wall()[0]))
   for _ in 0..2 { admin.send(hiding_of(user.wall()[0])) }
   admin.send(restoring(hidden_notes(admin)[0]))
+  for _ in 0..2 { friend.thank(user) }
+  for card in user.wall()[..2] { user.client.send(reporting(card)) }
+  admin.send(Server.reports.dismiss(open_reports(admin)[0].id))
   Customer {
     people: [user.client],
     staff: [copy admin, copy clerk],  // They may see every user's data.
@@ -171,6 +199,7 @@ fn set_up_users(name: Str) -> Customer {
       "/_calls/hiding/*",
       "/_calls/overlooked/*",
       "/_calls/people/*",
+      "/_calls/reports/* except /_calls/reports/add",
       "/_calls/teams/* except /_calls/teams/list",
       "/_calls/time_zone/*",
     ],

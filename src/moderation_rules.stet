@@ -2,6 +2,19 @@
 // change with the one after it.
 part of state
 
+fn are_reports_truthful(before: State, after: State, user_id: Str, now: Moment) -> Bool {
+  after.reports.all_changes(before.reports, (_, was, new_report) => {
+    report = new_report else return true
+    note = before.notes.get(report.note_id) else return false
+    was is none
+      and report.reporter_id == user_id
+      and report.reported_at == now
+      and report.credit == note.credit
+      and report.text == note.text
+      and note.credit.author_id != user_id
+  })
+}
+
 fn are_hidings_truthful(before: State, after: State, user_id: Str, now: Moment) -> Bool {
   after.hidings.all_changes(before.hidings, (_, was, new_hiding) => {
     hiding = new_hiding else return true

@@ -8,7 +8,8 @@ import ./colleagues
 import ./flows
 import ./notes { Wording }
 import ./ranking
-import ./rows { NoteText }
+import ./reports
+import ./rows { NoteText, Reason }
 import ./state { State }
 import ./teams
 import ./wall { Filter }
@@ -25,6 +26,7 @@ pub type Call =
   | write(recipient_id: Text, text: NoteText)
   | reword(id: Text, text: Edit<NoteText>)
   | delete(seen: Seen<Wording>)
+  | report(seen: Seen<Wording>, reason: Reason)
 
 fn make(call: Call, user: User, edit db: State, edit tx: Tx, now: Now) {
   // Email addresses are kept with the accounts, so none of these queries can show one. That doesn't
@@ -41,6 +43,7 @@ fn make(call: Call, user: User, edit db: State, edit tx: Tx, now: Now) {
     :write(recipient_id, text) => _ = notes.write(user, edit db, edit tx, recipient_id, text)
     :reword(id, text) => _ = notes.reword(user, edit db, edit tx, id, text)
     :delete(seen) => notes.delete(user, edit db, edit tx, seen)
+    :report(seen, reason) => reports.add(user, edit db, edit tx, seen, reason)
   }
 }
 

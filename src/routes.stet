@@ -10,6 +10,7 @@ import ./notes
 import ./overlooked
 import ./people
 import ./ranking
+import ./reports
 import ./reset
 import ./state { database }
 import ./teams
@@ -33,6 +34,7 @@ pub fn add(edit router: backend.Router) {
   overlooked.add_routes(edit router)
   people.add_routes(edit router)
   ranking.add_routes(edit router)
+  reports.add_routes(edit router)
   reset.add_routes(edit router)
   teams.add_routes(edit router)
   time_zone.add_routes(edit router)

@@ -59,6 +59,30 @@ pub type Reason = Text
   where not unicode.trim(it).is_empty() and it.char_count() <= 200,
     "Give a reason, in up to 200 characters."
 
+// `credit` and `text` are the note's when it was reported, since it may be reworded or deleted.
+pub data Report {
+  note_id: Text,
+  credit: Credit,
+  text: NoteText,
+  reporter_id: Text,
+  reported_at: Moment,
+  reason: Reason,
+}
+
+pub data ReportIndexes {
+  note: store.Index<Text>,
+  author: store.Index<Text>,
+  note_and_reporter: store.Index<(Text, Text)>,
+}
+
+pub ReportIndexes is store.Indexes<Text, Report> {
+  fn add_keys(edit self, _id: Text, report: Report) {
+    @note.add(report.note_id)
+    @author.add(report.credit.author_id)
+    @note_and_reporter.add((report.note_id, report.reporter_id))
+  }
+}
+
 // Why a note is off the wall. Each hiding gets a new `id`, which puts them in order even if the
 // clock is set back.
 pub data Hiding { id: Text, manager_id: Text, hidden_at: Moment, reason: Reason }

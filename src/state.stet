@@ -16,8 +16,8 @@ import ./calendar { Calendar }
 import ./lookalikes
 import ./roles { Role }
 import ./rows {
-  Color, Credit, Hiding, HidingIndexes, Note, NoteIndexes, NoteText, Reason, Seat, SeatIndexes,
-  Team, TeamName, UserName,
+  Color, Credit, Hiding, HidingIndexes, Note, NoteIndexes, NoteText, Reason, Report, ReportIndexes,
+  Seat, SeatIndexes, Team, TeamName, UserName,
 }
 
 pub type State {
@@ -35,6 +35,9 @@ pub type State {
 
   // By id, which puts them in the order that they were written.
   notes: store.Table<Text, Note, store.InMemory, NoteIndexes> = store.Table(),
+
+  // The open ones, by id, which puts them in the order that they were made.
+  reports: store.Table<Text, Report, store.InMemory, ReportIndexes> = store.Table(),
 
   // By note id. A hidden note stays in `notes`, which only its author can change.
   hidings: store.Table<Text, Hiding, store.InMemory, HidingIndexes> = store.Table(),
@@ -67,7 +70,7 @@ pub State is saved_state.Stored {
   // This runs after every change, and nothing is saved if a rule is broken. Each `proved require`
   // has `stet prove` show that no mutation can break that rule.
   fn rules(before: State, after: State, edit tx: saved_state.Tx) {
-    State { calendar: _, names, teams, seats, away, notes, hidings, left_out } = after
+    State { calendar: _, names, teams, seats, away, notes, reports, hidings, left_out } = after
 
     nobody_self = notes.all_new_values(
       before.notes,
@@ -104,11 +107,41 @@ pub State is saved_state.Stored {
     visible = notes.all_new_values(before.notes, note => note.text, text => blanks.is_visible(text))
       and names.all_new_values(before.names, name => name, name => blanks.is_visible(name))
       and teams.all_new_values(before.teams, team => team.name, name => blanks.is_visible(name))
+      and reports.all_new_values(before.reports, it => it.reason, text => blanks.is_visible(text))
       and hidings.all_new_values(before.hidings, it => it.reason, text => blanks.is_visible(text))
     kept_visible = tx.keeps_rule("no note, name or reason is made blank", visible)
     proved require kept_visible
 
     is_manager = tx.role >= Role.manager.rank()
+
+    true_reports = are_reports_truthful(before, after, tx.user_id, tx.now)
+    kept_true_reports =
+      tx.keeps_rule("a report has who, when and another's note, and stays so", true_reports)
+    proved require kept_true_reports
+
+    one_each = reports.all_new_values(
+      before.reports,
+      report => (report.note_id, report.reporter_id),
+      pair => reports.count_by(it => it.note_and_reporter, pair) <= 1,
+    )
+    kept_one_each = tx.keeps_rule("a person has one open report on a note", one_each)
+    proved require kept_one_each
+
+    closed_by_another = reports.all_old_rows(
+      before.reports,
+      report => is_manager and report.credit.author_id != tx.user_id,
+    )
+    kept_closed_by_another =
+      tx.keeps_rule("only a manager who didn't write a note closes its report", closed_by_another)
+    proved require kept_closed_by_another
+
+    none_open = reports.all_new_values(before.reports, it => it.note_id, id => not hidings.has(id))
+      and hidings.all_changes(before.hidings, (id, _, _) => {
+        not hidings.has(id) or reports.count_by(it => it.note, id) == 0
+      })
+
+    kept_none_open = tx.keeps_rule("a hidden note has no open report", none_open)
+    proved require kept_none_open
 
     by_another = hidings.all_changes(before.hidings, (id, _, _) => {
       is_manager and before.notes.get(id) is some(note) and note.credit.author_id != tx.user_id
@@ -290,7 +323,31 @@ pub fn State.reword_note(edit self, id: Str, text: NoteText) {
 
 pub fn State.remove_note(edit self, id: Str) { @notes.remove(id) }
 
+pub fn State.report_note(
+  edit self,
+  edit tx: saved_state.Tx,
+  note_id: Str,
+  note: Note,
+  reason: Reason,
+) {
+  if @reports.count_by(it => it.note_and_reporter, (note_id, tx.user_id)) > 0 {
+    fail calls.invalid("You've already reported this note.")
+  }
+
+  @reports.insert(tx.new_id(), Report {
+    note_id,
+    credit: note.credit,
+    text: note.text,
+    reporter_id: tx.user_id,
+    reported_at: tx.now,
+    reason,
+  })
+}
+
+pub fn State.close_report(edit self, id: Str) { @reports.remove(id) }
+
 pub fn State.hide_note(edit self, edit tx: saved_state.Tx, id: Str, reason: Reason) {
+  for report_id in @reports.all_with_key(it => it.note, id).keys() { @reports.remove(report_id) }
   @hidings.insert(id, Hiding { id: tx.new_id(), manager_id: tx.user_id, hidden_at: tx.now, reason })
   if not @is_final(id, tx.now) { @left_out.put(id, ()) }
 }

@@ -24,6 +24,15 @@ const last_month = YearMonth { year: 1969, month: 12 }
 
 const by_boss = Hiding { id: "1", manager_id: "boss", hidden_at: Moment.epoch(), reason: "Unkind" }
 
+const bo_reports = Report {
+  note_id: "recent",
+  credit: ann_to_bo.credit,
+  text: ann_to_bo.text,
+  reporter_id: "bo",
+  reported_at: Moment.epoch(),
+  reason: "Unkind",
+}
+
 fn note_by(author_id: Str) -> Note {
   Note { ..ann_to_bo, credit: Credit { ..ann_to_bo.credit, author_id } }
 }
@@ -45,6 +54,12 @@ fn sample_state() -> State {
     sample.notes.insert("{author}'s hidden", Note { ..note_by(author), month: last_month })
     sample.hidings.insert("{author}'s hidden", by_boss)
   }
+
+  sample.notes.insert("reported", note_by("cy"))
+  on_cys = Report { ..bo_reports, note_id: "reported", credit: note_by("cy").credit }
+  sample.reports.insert("on cy's", on_cys)
+  on_deleted = Report { ..bo_reports, note_id: "deleted", credit: note_by("boss").credit }
+  sample.reports.insert("on boss's", on_deleted)
 
   sample.notes.insert("hidden lately", note_by("cy"))
   sample.hidings.insert("hidden lately", by_boss)
@@ -260,4 +275,49 @@ test "a finished month keeps the notes that it counted" {
     db.hidings.remove("cy's hidden")
     db.left_out.remove("cy's hidden")
   })
+}
+
+test "a report has who, when, why and another's note, and stays so" {
+  expect is_allowed("bo", db => db.reports.put("new", bo_reports))
+  false_report = each(
+    Report { ..bo_reports, reporter_id: "cy" },
+    Report { ..bo_reports, reported_at: Moment.epoch() + 1h },
+    Report { ..bo_reports, reason: "\u{200b}" },
+    Report { ..bo_reports, note_id: "unknown" },
+    Report { ..bo_reports, text: "Made up" },
+    Report { ..bo_reports, credit: note_by("cy").credit },
+  )
+  expect not is_allowed("bo", db => db.reports.put("new", false_report))
+  expect not is_allowed("ann", db => db.reports.put("new", Report {
+    ..bo_reports,
+    reporter_id: "ann",
+  }))
+
+  expect not is_allowed("boss", db => db.reports.put("on cy's", Report {
+    ..bo_reports,
+    reporter_id: "boss",
+  }))
+}
+
+test "a person has one open report on a note" {
+  reporter_id = each("ann", "bo")
+  again = Report { ..bo_reports, note_id: "reported", credit: note_by("cy").credit, reporter_id }
+  expect is_allowed(reporter_id, db => db.reports.put("new", again)) == (reporter_id == "ann")
+}
+
+test "only a manager who didn't write a note closes its report" {
+  user = each("bo", "cy", "boss")
+  expect is_allowed(user, db => db.close_report("on cy's")) == (user == "boss")
+  expect not is_allowed(user, db => db.close_report("on boss's"))
+}
+
+test "a hidden note has no open report" {
+  on_hidden = Report { ..bo_reports, note_id: "cy's hidden", credit: note_by("cy").credit }
+  expect not is_allowed("bo", db => db.reports.put("new", on_hidden))
+  closes = each(false, true)
+  expect is_allowed("boss", db => {
+    db.hidings.put("reported", by_boss)
+    db.left_out.put("reported", ())
+    if closes { db.close_report("on cy's") }
+  }) == closes
 }

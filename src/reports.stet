@@ -1,0 +1,58 @@
+// Reporting a note, which any reader can do, and the managers' list of open reports.
+import calls { Seen }
+import server/backend { Staff, Tx, User }
+import ./account
+import ./blanks
+import ./notes { Wording }
+import ./rows { NoteText, Reason }
+import ./state { State, as_manager }
+import ./wall { Party }
+
+export mutation add(user: User, edit db: State, edit tx: Tx, seen: Seen<Wording>, reason: Reason) {
+  id = seen.value.id
+  note = db.note_to_report(db.viewer(user), tx, id)
+  seen.check_unchanged(Wording { id, text: note.text })
+  blanks.check_reason(reason)
+  db.report_note(edit tx, id, note, reason)
+}
+
+// A report never changes, so its id says all that the manager saw.
+export mutation dismiss(manager: Staff, edit db: State, edit tx: Tx, id: Text) {
+  db.check_may_dismiss(manager, tx, id)
+  db.close_report(id)
+}
+
+export query open_count(manager: Staff, db: State) -> Int { db.report_count(manager) }
+
+// `today` is none if the note has been deleted.
+pub data OpenReport {
+  key id: Text,
+  reporter: Text,
+  reported_at: Moment,
+  reason: Reason,
+  author: Party,
+  recipient: Party,
+  reported_text: NoteText,
+  today: Wording?,
+}
+
+// `next` is what to pass as `after` for the following page, if there is one.
+pub data ReportPage { items: List<OpenReport>, next: Text? }
+
+// Gives the oldest first.
+export query page(manager: Staff, db: State, after: Text = "") -> ReportPage {
+  viewer = as_manager(manager)
+  found = db.page_of_reports(manager, after, wall.page_size)
+  items = found.items.map(((id, report, words_today)) => OpenReport {
+    id,
+    reporter: account.name_of(db, report.reporter_id),
+    reported_at: report.reported_at,
+    reason: report.reason,
+    author: wall.party(db, viewer, report.credit.author_id, report.credit.author_team),
+    recipient: wall.party(db, viewer, report.credit.recipient_id, report.credit.recipient_team),
+    reported_text: report.text,
+    today: words_today.map(text => Wording { id: report.note_id, text }),
+  })
+
+  ReportPage { items, next: found.next }
+}
