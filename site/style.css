@@ -15,6 +15,16 @@ a.person { color: inherit; text-decoration: none }
 a.person:hover { color: var(--primary-text) }
 .badges { display: flex; flex-wrap: wrap; gap: .25rem }
 
+/* A note's words, away from the wall. */
+.quoted {
+  max-height: 12rem;
+  margin: 0;
+  overflow-y: auto;
+  color: inherit;
+  font: 1.0625rem/1.5 var(--font-heading);
+  white-space: pre-line;
+}
+
 /* Each of a team's possible colors is a class, which sets a mark, a paper and an ink. */
 .coral { --hue: 32 }
 .amber { --hue: 78 }

@@ -4,7 +4,7 @@ part of state
 
 // A caller who may read about the office. Only this module can make one, so a query can't skip the
 // check.
-pub check Viewer { pub readonly id: Text }
+pub check Viewer { pub readonly id: Text, is_manager: Bool }
 
 // Anyone can make an account, so having one isn't enough.
 pub fn State.viewer(self, user: User) -> Viewer {
@@ -14,10 +14,10 @@ pub fn State.viewer(self, user: User) -> Viewer {
     fail calls.forbidden("A manager needs to put you on a team first.").with_code("no_team")
   }
 
-  Viewer { id: user.id }
+  Viewer { id: user.id, is_manager: user.role >= Role.manager.rank() }
 }
 
-pub fn as_manager(manager: Staff) -> Viewer { Viewer { id: manager.id } }
+pub fn as_manager(manager: Staff) -> Viewer { Viewer { id: manager.id, is_manager: true } }
 
 // ## Teams
 
@@ -175,6 +175,8 @@ fn State.note_on_wall(self, id: Str) -> Note {
 
 // ## Reports and hidden notes
 // Only managers see these, and a manager neither sees nor decides anything about their own notes.
+
+pub fn Viewer.may_hide(self, note: Note) -> Bool { @is_manager and not @wrote(note) }
 
 pub fn State.note_to_report(self, _viewer: Viewer, tx: saved_state.Tx, id: Str) -> Note {
   note = @note_on_wall(id)

@@ -13,6 +13,7 @@ with scenarios
 
 const no_note = "Say what they did for you, in up to 500 characters."
 const no_name = "Enter a name of up to 100 characters."
+const no_reason = "Give a reason, in up to 200 characters."
 const no_team_name = "Enter a name of up to 30 characters."
 
 test "a note of only a zero-width space doesn't win first place" {
@@ -104,6 +105,8 @@ test "each form says what's needed in place of a blank" with test_tabs {
   (address, clicks, field, button, message): (Str, List<Str>, Str, Str, Str) = each(
     ("/overlooked", ["Thank Bo"], "What did they do?", "Post thanks", no_note),
     ("/", ["Change your note to Bo", "Edit"], "Your note", "Save", no_note),
+    ("/", ["Options for Bo's note to Ann", "Report"], "Reason", "Report note", no_reason),
+    ("/", ["Options for Bo's note to Ann", "Hide"], "Reason", "Hide note", no_reason),
     ("/teams", ["New team"], "Team name", "Add team", no_team_name),
     ("/teams", ["Edit Sales"], "Team name", "Save", no_team_name),
     ("/people", ["Invite someone"], "Their name", "Invite", no_name),
@@ -112,7 +115,9 @@ test "each form says what's needed in place of a blank" with test_tabs {
   play(() => {
     office = Office()
     (client, id) = invited("Ann", :manager, office.sales)
-    Worker { id, client }.thank(hire("Bo", office.design))
+    (ann, bo) = (Worker { id, client }, hire("Bo", office.design))
+    ann.thank(bo)
+    bo.thank(ann)
     tab = client.open_tab(address)
     for target in clicks { tab.click(target) }
     if tab.is_visible("Their email") { tab.type("Their email", "cy@example.com") }

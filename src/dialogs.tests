@@ -29,6 +29,8 @@ test "every dialog asks before it discards typing, and only if there is some" {
   set_time_limit(2m)
   (address, clicks, field): (Str, List<Str>, Str) = each(
     ("/overlooked", ["Thank Bo"], "What did they do?"),
+    ("/", ["Options for Cy's note to Bo", "Report"], "Reason"),
+    ("/", ["Options for Cy's note to Bo", "Hide"], "Reason"),
     ("/people", ["Invite someone"], "Their email"),
     ("/people", ["Change bo@example.com", "Rename"], "Their name"),
     ("/teams", ["New team"], "Team name"),
@@ -36,7 +38,7 @@ test "every dialog asks before it discards typing, and only if there is some" {
   )
   play(() => {
     office = Office()
-    _ = hire("Bo", office.design)
+    hire("Cy", office.support).thank(hire("Bo", office.design))
     tab = invited("Ann", :manager, office.sales).0.open_tab(address)
     for target in clicks { tab.click(target) }
     tab.press("escape")

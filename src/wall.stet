@@ -21,6 +21,8 @@ pub data Card {
   hidden_for: Reason?,
   may_edit: Bool,
   may_delete: Bool,
+  may_report: Bool,
+  may_hide: Bool,
 }
 
 // A note has to match each part that's set. Either of its teams can match `team_id`.
@@ -97,6 +99,8 @@ fn card_for(
     hidden_for,
     may_edit,
     may_delete: may_edit and note.month == this_month,
+    may_report: not viewer.wrote(note),
+    may_hide: viewer.may_hide(note),
   }
 }
 

@@ -1,7 +1,10 @@
+import calls { Edit }
 import test_tabs { BrowserTab, css }
 import server/scenarios { becomes_true, wait }
 import ./main { play }
-import ./office { Office, hire }
+import ./office { Cast, Office, hire }
+import ./reports { open_reports, reporting }
+import ./notes
 
 with scenarios
 
@@ -19,7 +22,9 @@ test "the wall shows who thanked whom, newest first, as notes arrive" with test_
     expect tab.texts(css(".note h3")) == ["Ann", "Bo"]
     expect tab.texts(css(".note .team-badge")) == ["Sales", "Design"]
     expect tab.texts(css(".note .from")) == ["From Bo in Design", "From Ann in Sales"]
-    expect tab.count(css(".note button")) == 0
+    expect tab.count(css(".note button")) == 2
+    tab.click("Options for Ann's note to Bo")
+    expect tab.texts(css("[role=menuitem]")) == ["Report", "Hide"]
   })
 }
 
@@ -85,5 +90,62 @@ test "an author rewords a note, but not to a blank, and then deletes it" with te
     tab.click("Delete")
     tab.click("Delete it")
     expect words_on(tab).is_empty()
+  })
+}
+
+test "a colleague reports another's note from its menu, just once" with test_tabs {
+  play(() => {
+    Cast { ann, bo, mo, .. } = Cast()
+    ann.thank(bo, "Thanks for nothing")
+    tab = bo.client.open_tab("/")
+    for _ in 0..2 {
+      tab.click("Options for Ann's note to Bo")
+      expect tab.texts(css("[role=menuitem]")) == ["Report"]
+      tab.click("Report")
+      tab.type("Reason", "It's sarcastic")
+      tab.click("Report note")
+    }
+
+    expect tab.is_visible("You've already reported this note.")
+    expect words_on(tab) == ["Thanks for nothing"]
+    expect open_reports(mo.client).map(it => "{it.reporter}: {it.reason}") == ["Bo: It's sarcastic"]
+  })
+}
+
+test "a manager hides a note from its menu, and its author finds it under From you" with test_tabs {
+  play(() => {
+    Cast { ann, bo, mo, .. } = Cast()
+    ann.thank(bo, "Thanks for nothing")
+    bo.client.send(reporting(bo.wall()[0]))
+    (tab, own) = (mo.client.open_tab("/colleagues/{bo.id}"), ann.client.open_tab("/"))
+    tab.click("Options for Ann's note to Bo")
+    tab.click("Hide")
+    tab.type("Reason", "Unkind")
+    tab.click("Hide note")
+    expect tab.is_visible("No notes yet.") and tab.count(css("dialog")) == 0
+    expect tab.is_visible("The note is hidden. You can restore it under Reports.")
+
+    expect becomes_true(15s, () => words_on(own).is_empty())
+    own.click("From you")
+    expect words_on(own) == ["Thanks for nothing"] and own.count(css(".note button")) == 0
+    expect own.texts(css(".hidden-for")) == ["Hidden by a manager Unkind"]
+    expect not own.received_text().contains("sarcastic")
+  })
+}
+
+test "if a note is reworded while its dialog is open, a second press goes ahead" with test_tabs {
+  play(() => {
+    Cast { ann, bo, mo, .. } = Cast()
+    ann.thank(bo, "Before")
+    tab = mo.client.open_tab("/")
+    tab.click("Options for Ann's note to Bo")
+    tab.click("Hide")
+    tab.type("Reason", "Unkind")
+    _ = ann.client.send(Server.notes.reword(ann.wall()[0].id, Edit.of("Before", "After")))
+    expect becomes_true(15s, () => tab.texts(css("dialog .quoted")) == ["After"])
+    tab.click("Hide note")
+    expect ann.wall().size == 1 and tab.value("Reason") == "Unkind"
+    tab.click("Hide note")
+    expect ann.wall().is_empty()
   })
 }

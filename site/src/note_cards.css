@@ -16,6 +16,8 @@
   overflow-wrap: anywhere;
 }
 
+.note:has(.hidden-for) { border: 1px dashed var(--input); background: none }
+
 .to { display: flex; align-items: center; gap: .625rem }
 
 .to > div {

@@ -8,6 +8,7 @@ import widgets/menus
 import widgets/relative_time { RelativeTime }
 import ../../src/notes { Wording }
 import ../../src/wall { Card }
+import ./reason_forms { HideDialog, ReportDialog }
 import ./tags { TeamBadge }
 
 pub view NoteCards(cards: List<Card>, if_empty: Str) {
@@ -20,6 +21,8 @@ pub view NoteCards(cards: List<Card>, if_empty: Str) {
 view NoteCard(card: Card) {
   live decision = calls.deciding_on(Wording { id: card.id, text: card.text })
   var is_editing = false
+  var is_reporting = false
+  var is_hiding = false
 
   action delete() {
     skip if running
@@ -45,8 +48,22 @@ view NoteCard(card: Card) {
             <menus.MenuItem on.click={delete()}>"Delete"</menus.MenuItem>
           }
         </menus.Menu>
+      } else if card.may_report {
+        <menus.Menu
+          class="ghost icon small"
+          aria-label="Options for {card.author.name}'s note to {card.recipient.name}"
+        >
+          view label() { <Icon name={icons.ellipsis}/> }
+          <menus.MenuItem on.click={@is_reporting = true}>"Report"</menus.MenuItem>
+          if card.may_hide {
+            <menus.MenuItem on.click={@is_hiding = true}>"Hide"</menus.MenuItem>
+          }
+        </menus.Menu>
       }
     </div>
+    if card.hidden_for is some(reason) {
+      <p class="hidden-for"><span class="badge warning">"Hidden by a manager"</span> " {reason}"</p>
+    }
     if @is_editing {
       <NoteEditor card={card} on.close={@is_editing = false}/>
     } else {
@@ -60,6 +77,12 @@ view NoteCard(card: Card) {
       </span>
     </div>
   </article>
+  if @is_reporting {
+    <ReportDialog seen={@decision.seen} on.close={@is_reporting = false}/>
+  }
+  if @is_hiding {
+    <HideDialog seen={@decision.seen} on.close={@is_hiding = false}/>
+  }
 }
 
 view NoteEditor(card: Card, on.close) {
