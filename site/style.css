@@ -19,6 +19,8 @@ a.person:hover { color: var(--primary-text) }
 .quoted {
   max-height: 12rem;
   margin: 0;
+  padding-inline-start: .75rem;
+  border-inline-start: 3px solid var(--border);
   overflow-y: auto;
   color: inherit;
   font: 1.0625rem/1.5 var(--font-heading);

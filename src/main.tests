@@ -1,8 +1,8 @@
 // Scenes run the real main on a simulated network, disk and clock.
 import server/scenarios
-import ./account { joined }                 // so that stet eval has it
-import ./office { Office, add_team, hire }  // likewise
-import ./people { invited }                 // likewise
+import ./account { joined }                       // so that stet eval has it
+import ./office { Cast, Office, add_team, hire }  // likewise
+import ./people { invited }                       // likewise
 
 // Starts the server and runs a scene.
 pub fn play(scene: fn()) { play_with_files([], scene) }

@@ -2,9 +2,11 @@
 import calls { Edit }
 import test_tabs { css }
 import server/scenarios
+import ./hiding { hiding_of }
 import ./main { play }
 import ./office { Office, Worker, add_team, hire }
 import ./people { invited }
+import ./reports { reporting }
 
 with scenarios, test_tabs
 
@@ -17,7 +19,7 @@ test "the bar leads back to the wall" {
 }
 
 const addresses: List<Text> = [
-  "/", "/ranking", "/diagram", "/overlooked", "/teams", "/people", "/account",
+  "/", "/ranking", "/diagram", "/overlooked", "/teams", "/reports", "/people", "/account",
 ]
 
 test "every link has an address" {
@@ -61,20 +63,46 @@ test "the longest names make no screen or dialog scroll sideways" {
     _ = office.admin.send(Server.people.rename(bo.id, Edit.of("Bo", "W".repeat(100))))
     ann.thank(bo)
     bo.thank(ann)
+    for (author, other) in [(copy ann, copy bo), (copy bo, copy ann)] {
+      author.thank(other, "W".repeat(500))
+      office.admin.send(hiding_of(author.wall()[0], "W".repeat(200)))
+    }
+
+    bo.thank(ann, "W".repeat(500))
+    ann.client.send(reporting(ann.wall()[0], "W".repeat(200)))
     tab = ann.client.open_tab("/")
     tab.resize(width, 800)
     var too_wide = List<Text>()
-    for address in addresses + ["/colleagues/{bo.id}"] {
+    for address in addresses + ["/?whose=from_me", "/colleagues/{bo.id}"] {
       tab.visit(address)
-      if tab.overflows_horizontally(css("html, .note, .summary")) { too_wide.push(address) }
+      if tab.overflows_horizontally(css("html, article, .summary")) { too_wide.push(address) }
     }
 
     expect too_wide == []
     tab.click(css("main header button"))
     expect not tab.overflows_horizontally(css("dialog"))
+    tab.visit("/reports")
+    tab.click(css("article button", text: "Hide"))
+    expect not tab.overflows_horizontally(css("dialog"))
     tab.visit("/people")
     tab.click("Change bo@example.com")
     tab.click("Disable")
     expect not tab.overflows_horizontally(css("dialog"))
+  })
+}
+
+test "a manager's bar fits at any width" {
+  set_time_limit(2m)
+  play(() => {
+    tab = invited("Wilhelmina Featherstonehaugh", :manager).0.open_tab("/")
+    var too_wide = List<Int>()
+    for width in [320, 390, 641, 769, 850, 961, 1105] {
+      tab.resize(width, 800)
+      if tab.overflows_horizontally(css("html, .shell > header, header nav")) {
+        too_wide.push(width)
+      }
+    }
+
+    expect too_wide == []
   })
 }

@@ -9,6 +9,7 @@ import ./flows_screen
 import ./overlooked_screen
 import ./people_screen
 import ./ranking_screen
+import ./reports_screen
 import ./reset_screens
 import ./teams_screen
 import ./wall_screen

@@ -14,12 +14,12 @@ nav a { position: relative }
   text-align: center;
 }
 
-/* A manager's five links need most of a tablet's bar. */
-@media (width < 62rem) {
+/* A manager's six links need most of a tablet's bar. */
+@media (width < 69rem) {
   .own-name { display: none }
 }
 
-@media (40rem < width < 53rem) {
+@media (40rem < width < 60rem) {
   .brand span { display: none }
 }
 

@@ -7,6 +7,7 @@ import widgets/menus
 import widgets/toasts
 import ../../src/account { Me }
 import ../../src/people
+import ../../src/reports
 import ./sign_in { SignInAgain }
 
 // Goes around every screen.
@@ -45,6 +46,7 @@ pub view Shell(children: view()) in Layout {
         if @me.is_manager {
           <NavLink section="overlooked"><Icon name={icons.hourglass}/>"Overlooked"</NavLink>
           <NavLink section="teams"><Icon name={icons.users}/>"Teams"<WaitingCount/></NavLink>
+          <NavLink section="reports"><Icon name={icons.flag}/>"Reports"<ReportCount/></NavLink>
         }
       </nav>
       <AccountMenu me={@me}/>
@@ -67,8 +69,18 @@ view NavLink(section: Str, children: view()) {
 view WaitingCount() {
   live waiting = Server.people.waiting_count()
 
-  if @waiting is some(count) and count > 0 {
-    <span class="waiting-count">"{count}"<span class="sr-only">" waiting"</span></span>
+  <Count count={@waiting} meaning="waiting"/>
+}
+
+view ReportCount() {
+  live open = Server.reports.open_count()
+
+  <Count count={@open} meaning="open"/>
+}
+
+view Count(count: Int?, meaning: Str) {
+  if count is some(known) and known > 0 {
+    <span class="waiting-count">"{known}"<span class="sr-only">" {meaning}"</span></span>
   }
 }
 
