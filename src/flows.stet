@@ -1,5 +1,4 @@
 // Which teams helped which in a month.
-import fields
 import time { YearMonth }
 import extra/text_order
 import server/backend { Now, User }
@@ -12,10 +11,15 @@ import ./teams { TeamTag }
 // Help runs the opposite way to thanks, so `helper` is the team of the people who were thanked.
 pub data Flow { helper: TeamTag, helped: TeamTag, count: Int }
 
-pub Flow is fields.Fields
-
-// Each of the month's notes is in one of the flows, or is within a team, or is a repeat.
-pub data MonthFlows { period: Period, flows: List<Flow>, within_count: Int, repeat_count: Int }
+// Each of the month's notes is in one of the flows, or is within a team, or is a repeat. `teams`
+// has those that are open or in a flow, in order of name.
+pub data MonthFlows {
+  period: Period,
+  teams: List<TeamTag>,
+  flows: List<Flow>,
+  within_count: Int,
+  repeat_count: Int,
+}
 
 spec fn Flow.carries(self, credit: Credit) -> Bool {
   @helper.id == credit.recipient_team and @helped.id == credit.author_team
@@ -65,10 +69,24 @@ export query for_month(user: User, db: State, now: Now, month: YearMonth? = none
   flows.sort_by(flow => (-flow.count, text_order.sort_key("{flow.helper.name} {flow.helped.name}")))
   MonthFlows {
     period,
+    teams: teams_to_show(db, viewer, flows),
     flows,
     within_count: counted.count(credit => credit.author_team == credit.recipient_team),
     repeat_count: credits.size - counted.size,
   }
+}
+
+fn teams_to_show(db: State, viewer: Viewer, flows: [Flow]) -> List<TeamTag> {
+  var ids = Set.of(db.open_teams(viewer).map(((id, _)) => id))
+  for flow in flows {
+    ids.add(flow.helper.id)
+    ids.add(flow.helped.id)
+  }
+
+  // Sorting the ids first keeps a closed team before a newer one that has its name.
+  var tags = ids.keys().sorted().map(id => teams.tag_of(db, viewer, id))
+  text_order.sort_by(edit tags, tag => tag.name)
+  tags
 }
 
 fn flows_of(db: State, viewer: Viewer, counted: [Credit]) -> List<Flow> {

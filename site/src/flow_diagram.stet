@@ -24,7 +24,7 @@ pub view FlowDiagram(all_flows: List<Flow>) {
       preserveAspectRatio="none"
       style.height="{@drawing.height}px"
       role="img"
-      aria-label="Help between teams, which the table below lists"
+      aria-label="Help between teams, which the grid below shows"
     >
       for ribbon in @drawing.ribbons key (ribbon.flow.helper.id, ribbon.flow.helped.id) {
         flow = ribbon.flow

@@ -1,11 +1,10 @@
-// Which teams help which, as a diagram and as a table.
+// Which teams help which, as a diagram and as a grid.
 import time { YearMonth }
-import extra/data_table
-import ../../src/flows { Flow }
+import ../../src/flows
 import ./flow_diagram { FlowDiagram }
+import ./flow_grid { FlowGrid }
 import ./layout { Shell }
 import ./month_picker { MonthPicker, month_title }
-import ./tags { TeamBadge }
 
 view FlowsScreen(edit month: YearMonth? = none) at "/diagram" in Shell {
   live found = await Server.flows.for_month(@month)
@@ -34,30 +33,9 @@ view FlowsScreen(edit month: YearMonth? = none) at "/diagram" in Shell {
       </p>
     } else {
       <FlowDiagram all_flows={@found.flows}/>
-      <FlowTable all_flows={@found.flows}/>
+    }
+    if not @found.teams.is_empty() {
+      <FlowGrid all_teams={@found.teams} all_flows={@found.flows}/>
     }
   </main>
-}
-
-view FlowTable(all_flows: List<Flow>) {
-  live columns = [
-    data_table.column("helper.name", "Gave help"),
-    data_table.column("helped.name", "Got help"),
-    data_table.column("count", "Notes"),
-  ]
-  live table = data_table.table(all_flows, flow => "{flow.helper.id} {flow.helped.id}", @columns)
-
-  <section>
-    <h2>"Team by team"</h2>
-    <data_table.Table table={@table} label="Help between teams" cards={false}>
-      view cell(flow, field) {
-        match field {
-          "helper.name" => <TeamBadge team={flow.helper}/>
-          "helped.name" => <TeamBadge team={flow.helped}/>
-          else => "{flow.count}"
-        }
-      }
-    </data_table.Table>
-    <data_table.Footer table={@table}/>
-  </section>
 }
