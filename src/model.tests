@@ -1,16 +1,19 @@
 // Plays drawn histories on the real server and on a plain list of notes, and compares what they
 // show. The model is written from NOTES.md, and calls none of the server's code.
-import calls { Edit }
+import calls { Edit, Seen }
 import time { YearMonth }
 import server/scenarios { TestClient, kill, move_clock, start }
 import ./account { signed_in }
 import ./colleagues
 import ./flows
+import ./hiding { hidden_notes }
 import ./main { play }
-import ./notes { deleting }
+import ./notes { Wording }
 import ./office { Office, Worker, hire }
 import ./overlooked
+import ./people { invited }
 import ./ranking
+import ./reports { open_reports }
 import ./teams
 import ./wall { Card, Filter }
 
@@ -19,14 +22,21 @@ const names: List<Text> = ["Ann", "Bo", "Cy", "Di"]
 const team_names: List<Text> = ["Design", "Sales", "Support"]
 
 type Who = Int where 0 <= it < 4
+const di: Who = 3  // the only manager among them
+
 type Which = Int where 0 <= it < 3
 
-// A note is picked by how many newer ones there are.
+// A note or a report is picked by how many newer ones there are. If a step has nobody to do it, the
+// admin does.
 type Step =
   | thank(author: Who, recipient: Who)
   | flood(author: Who, recipient: Who)
   | reword(by: Who, note: Which)
   | delete(by: Who, note: Which)
+  | report(by: Who, note: Which)
+  | dismiss(by: Who?, report: Which)
+  | hide(by: Who?, note: Which)
+  | restore(by: Who?, note: Which)
   | move(Who, Which?)
   | leave_and_return(Who, Which)
   | next_day
@@ -36,24 +46,47 @@ type Step =
 
 type Steps = List<Step> where it.size <= 16
 
+// `hidings` has each day on which the note was hidden or restored, and whether it was then hidden.
 data Thanks {
+  id: Text,
   author: Who,
   author_team: Which,
   to: Who,
   to_team: Which,
   day: Int,
   text: Text = "Thanks",
+  hidings: List<(Int, Bool)> = [],
 }
 
+fn Thanks.is_hidden(self) -> Bool { @hidings.last()?.1 == true }
+
+// Whatever was done after its month doesn't matter.
+fn Thanks.counts_as_deleted(self) -> Bool {
+  @hidings.last_where(it => month_of(it.0) <= month_of(@day))?.1 == true
+}
+
+fn Thanks.seen(self) -> Seen<Wording> { Seen.of(Wording { id: @id, text: @text }) }
+
+data Complaint { by: Who, note: Thanks }
+
 // Days count from 2027-03-01, when a scene starts.
-data Model { teams: List<Which?> = [0, 0, 1, 2], notes: List<Thanks> = [], day: Int = 0 }
+data Model {
+  teams: List<Which?> = [0, 0, 1, 2],
+  notes: List<Thanks> = [],
+  reports: List<Complaint> = [],
+  hiding_order: List<Text> = [],
+  day: Int = 0,
+}
 
 fn month_of(day: Int) -> YearMonth {
   (time.Date { year: 2027, month: 3, day: 1 }.plus_days(day) else panic("too late")).year_month()
 }
 
+fn Model.in_figures(self) -> List<Thanks> { @notes.filter(note => not note.counts_as_deleted()) }
+fn Model.on_wall(self) -> List<Thanks> { @notes.filter(note => not note.is_hidden()) }
+
 fn Model.written_in(self, month: YearMonth) -> List<Thanks> {
-  @notes.filter(note => month_of(note.day) == month)
+  @in_figures().filter(note => month_of(note.day) == month)
 }
 
 fn Model.counted_in(self, month: YearMonth) -> List<Thanks> {
@@ -98,7 +131,7 @@ fn Model.ranking(self, month: YearMonth) -> List<Text> {
 
 // The last six months in which someone was thanked, with their place in each.
 fn Model.results(self, who: Int) -> List<(YearMonth, Int)> {
-  months = Set.of(@notes.filter(it => it.to == who).map(it => month_of(it.day))).keys()
+  months = Set.of(@in_figures().filter(it => it.to == who).map(it => month_of(it.day))).keys()
   var latest = months.sorted().reversed()
   latest.truncate(6)
   latest.map(month => (month, @place(month, who)))
@@ -120,17 +153,17 @@ fn Model.flows(self, month: YearMonth) -> List<(Int, Text)> {
 fn Model.waits(self) -> List<(Int, Text)> {
   var rows = List<(Int, Text)>()
   for who, name in names {
-    last = @notes.last_where(it => it.to == who)?.day else 0
+    last = @on_wall().last_where(it => it.to == who)?.day else 0
     if @teams[who] is not none { rows.push((max(0, @day - last), name)) }
   }
 
   rows.sorted()
 }
 
-fn cards_of(reader: TestClient) -> List<Card> {
+fn cards_of(reader: TestClient, filter: Filter = Filter {}) -> List<Card> {
   var cards = List<Card>(), before = ""
   loop {
-    page = reader.send(Server.wall.page(Filter {}, before))
+    page = reader.send(Server.wall.page(filter, before))
     cards.extend(page.cards)
     before = page.next else return cards
   }
@@ -138,7 +171,7 @@ fn cards_of(reader: TestClient) -> List<Card> {
 
 fn check_month(model: Model, reader: TestClient, month: YearMonth) {
   found = reader.send(Server.ranking.for_month(month))
-  has_earlier = model.notes.any(it => month_of(it.day) < month)
+  has_earlier = model.in_figures().any(it => month_of(it.day) < month)
   expect found.period.previous == if has_earlier { month.plus_months(-1) } else { none }
   expect found.period.next == if month < month_of(model.day) { month.plus_months(1) } else { none }
 
@@ -165,7 +198,7 @@ fn check_screens(model: Model, admin: TestClient, workers: [Worker]) {
 
   for who, worker in workers {
     (asking, results) = (Server.colleagues.profile(worker.id), model.results(who))
-    if model.teams[who] is none and results.is_empty() {
+    if model.teams[who] is none and results.is_empty() and model.on_wall().all(it => it.to != who) {
       expect admin.send(asking) fails e and e.kind is :not_found
     } else {
       expect admin.send(asking).results.map(it => (it.month, it.place)) == results
@@ -175,11 +208,33 @@ fn check_screens(model: Model, admin: TestClient, workers: [Worker]) {
   expect cards_of(admin).map(
     it => "{it.author.name} {it.author.team.name} {it.recipient.name} {it.recipient.team.name} {it.text}"
   )
-    == model.notes.reversed().map(
-      it => "{names[it.author]} {team_names[it.author_team]} {names[it.to]} {team_names[it.to_team]} {it.text}"
-    )
+    == model.on_wall()
+      .reversed()
+      .map(
+        it => "{names[it.author]} {team_names[it.author_team]} {names[it.to]} {team_names[it.to_team]} {it.text}"
+      )
   expect admin.send(Server.overlooked.list()).map(it => (it.days, it.person.name)).sorted()
     == model.waits()
+  check_reports(model, admin, none)
+  check_reports(model, workers[di].client, di)
+  for who, worker in workers {
+    if not model.may_read(who) or model.hiding_order.is_empty() { continue }
+    own = cards_of(worker.client, Filter { is_from_me: true })
+    expect own.map(it => (it.id, it.hidden_for is not none))
+      == model.notes.reversed().filter(it => it.author == who).map(it => (it.id, it.is_hidden()))
+  }
+}
+
+fn check_reports(model: Model, manager: TestClient, who: Who?) {
+  words_today = Map.of(model.notes, it => (it.id, it.text))
+  expect open_reports(manager)
+      .map(it => (it.reporter, Text(it.reported_text), it.today.map(today => Text(today.text))))
+    == model.reports
+      .filter(it => it.note.author != who)
+      .map(it => (names[it.by], it.note.text, words_today.get(it.note.id).map(text => Text(text))))
+  expect hidden_notes(manager).map(it => it.occasion.note_id)
+    == model.hiding_order.reversed()
+      .filter(id => model.notes.any(it => it.id == id and it.author != who))
 }
 
 data Scene { office: Office, workers: List<Worker>, model: Model = Model {} }
@@ -208,23 +263,31 @@ fn Scene.thank(edit self, author: Who, to: Who) {
 
   is_repeat = @model.written_in(month_of(@model.day)).any(it => it.author == author and it.to == to)
   expect client.send(writing) == if is_repeat { :repeat } else { :counted }
-  @model.notes.push(Thanks { author, author_team, to, to_team, day: @model.day })
+  id = @workers[author].wall()[0].id
+  @model.notes.push(Thanks { id, author, author_team, to, to_team, day: @model.day })
 }
 
-fn Model.may_change(self, who: Who, at: Int) -> Bool {
-  @notes[at].author == who and @teams[who] is not none
+fn Model.may_read(self, who: Int) -> Bool { who == di or @teams[who] is not none }
+
+fn Model.pick(self, newer_count: Int) -> Int? {
+  if newer_count < @notes.size { @notes.size - 1 - newer_count } else { none }
 }
+
+fn Model.may_change(self, who: Who, at: Int) -> Bool { @notes[at].author == who and @may_read(who) }
 
 // The reason to give someone who may not change a note.
 fn Model.why_not(self, who: Who) -> Text {
-  if @teams[who] is none { "put you on a team" } else { "Only the person who wrote" }
+  if not @may_read(who) { "put you on a team" } else { "Only the person who wrote" }
 }
 
 fn Scene.reword(edit self, who: Who, newer_count: Int) {
-  card = copy cards_of(@office.admin).get(newer_count) else return
-  (at, text) = (@model.notes.size - 1 - newer_count, "{card.text}!")
-  rewording = Server.notes.reword(card.id, Edit.of(card.text, text))
-  if @model.may_change(who, at) {
+  at = @model.pick(newer_count) else return
+  note = copy @model.notes[at]
+  text = "{note.text}!"
+  rewording = Server.notes.reword(note.id, Edit.of(note.text, text))
+  if @model.may_change(who, at) and note.is_hidden() {
+    expect @workers[who].client.send(rewording) fails e and e.message.contains("has hidden")
+  } else if @model.may_change(who, at) {
     expect @workers[who].client.send(rewording) == text
     @model.notes[at].text = text
   } else {
@@ -235,12 +298,14 @@ fn Scene.reword(edit self, who: Who, newer_count: Int) {
 }
 
 fn Scene.delete(edit self, who: Who, newer_count: Int) {
-  card = copy cards_of(@office.admin).get(newer_count) else return
-  at = @model.notes.size - 1 - newer_count
+  at = @model.pick(newer_count) else return
+  deleting = Server.notes.delete(@model.notes[at].seen())
   if not @model.may_change(who, at) {
-    expect @workers[who].client.send(deleting(card)) fails e
+    expect @workers[who].client.send(deleting) fails e
       and e.kind is :forbidden
       and e.message.contains(@model.why_not(who))
+  } else if @model.notes[at].is_hidden() {
+    expect @workers[who].client.send(deleting) fails e and e.message.contains("has hidden")
   } else if month_of(@model.notes[at].day) != month_of(@model.day) {
     reason = if @model.notes[at].day < @model.day {
       "ranking is final"
@@ -248,13 +313,61 @@ fn Scene.delete(edit self, who: Who, newer_count: Int) {
       "dated in a later month"
     }
 
-    expect @workers[who].client.send(deleting(card)) fails e
+    expect @workers[who].client.send(deleting) fails e
       and e.kind is :invalid
       and e.message.contains(reason)
   } else {
-    @workers[who].client.send(deleting(card))
+    @workers[who].client.send(deleting)
     @model.notes.remove(at)
   }
+}
+
+fn Scene.is_accepted(self, by: Who?, call: calls.ExportCall<()>) -> Bool {
+  status =
+    (if by is some(who) { @workers[who].client } else { @office.admin }).post_call(call).status()
+  expect status < 500
+  status == 200
+}
+
+fn may_decide(by: Who?, note: Thanks) -> Bool { by is none or (by == di and note.author != di) }
+
+fn Scene.report(edit self, by: Who, newer_count: Int) {
+  note = copy @model.notes[@model.pick(newer_count) else return]
+  is_allowed = @model.may_read(by)
+    and note.author != by
+    and not note.is_hidden()
+    and not @model.reports.any(it => it.by == by and it.note.id == note.id)
+  expect @is_accepted(by, Server.reports.add(note.seen(), "Unkind")) == is_allowed
+  if is_allowed { @model.reports.push(Complaint { by, note }) }
+}
+
+fn Scene.dismiss(edit self, by: Who?, newer_count: Int) {
+  at = @model.reports.size - 1 - newer_count
+  if at < 0 { return }
+  is_allowed = may_decide(by, @model.reports[at].note)
+  expect @is_accepted(by, Server.reports.dismiss(open_reports(@office.admin)[at].id)) == is_allowed
+  if is_allowed { @model.reports.remove(at) }
+}
+
+fn Scene.hide(edit self, by: Who?, newer_count: Int) {
+  at = @model.pick(newer_count) else return
+  note = copy @model.notes[at]
+  is_allowed = may_decide(by, note) and not note.is_hidden()
+  expect @is_accepted(by, Server.hiding.hide(note.seen(), "Unkind")) == is_allowed
+  if not is_allowed { return }
+  @model.notes[at].hidings.push((@model.day, true))
+  @model.hiding_order.push(note.id)
+  @model.reports.retain(it => it.note.id != note.id)
+}
+
+fn Scene.restore(edit self, by: Who?, newer_count: Int) {
+  occasion = copy hidden_notes(@office.admin).get(newer_count)?.occasion else return
+  at = @model.notes.find_where(it => it.id == occasion.note_id) else panic("it was written")
+  is_allowed = may_decide(by, @model.notes[at])
+  expect @is_accepted(by, Server.hiding.restore(Seen.of(occasion))) == is_allowed
+  if not is_allowed { return }
+  @model.notes[at].hidings.push((@model.day, false))
+  @model.hiding_order.retain(id => id != occasion.note_id)
 }
 
 fn Scene.move(edit self, who: Who, to: Which?) {
@@ -280,11 +393,12 @@ fn Scene.pass_days(edit self, days: Int) {
 fn play_steps(steps: [Step]) {
   play(() => {
     office = Office()
+    (client, id) = invited("Di", :manager, office.support)
     workers = [
       hire("Ann", office.design),
       hire("Bo", office.design),
       hire("Cy", office.sales),
-      hire("Di", office.support),
+      Worker { id, client },
     ]
     var scene = Scene { office, workers }
 
@@ -298,6 +412,10 @@ fn play_steps(steps: [Step]) {
         :flood(author, to) => for _ in 0..51 { scene.thank(author, to) }
         :reword(who, note) => scene.reword(who, note)
         :delete(who, note) => scene.delete(who, note)
+        :report(who, note) => scene.report(who, note)
+        :dismiss(who, report) => scene.dismiss(who, report)
+        :hide(who, note) => scene.hide(who, note)
+        :restore(who, note) => scene.restore(who, note)
         :move(who, to) => scene.move(who, to)
         :leave_and_return(who, to) => {
           scene.move(who, none)
@@ -344,5 +462,24 @@ test "they agree on the limit, through a deletion, a crash and a clock that come
   play_steps([
     :flood(0, 1), :delete(0, 0), :thank(0, 2), :crash, :thank(0, 3), :clock_back_a_month,
     :thank(0, 3), :delete(0, 1), :next_month, :thank(0, 3), :next_day, :thank(0, 3),
+  ])
+}
+
+test "they agree on reports and hidden notes, before and after a month ends" with scenarios {
+  set_time_limit(2m)
+  play_steps([
+    :thank(3, 1), :report(1, 0), :report(1, 0), :report(2, 1), :dismiss(3, 1), :hide(3, 0),
+    :hide(none, 0), :restore(3, 0), :reword(3, 0), :delete(3, 0), :reword(0, 1), :delete(0, 1),
+    :dismiss(3, 0), :hide(3, 1), :thank(2, 1), :crash, :next_month, :restore(none, 1), :hide(3, 0),
+    :move(1, none), :clock_back_a_month, :restore(3, 0), :hide(none, 1), :restore(none, 0),
+    :next_month,
+  ])
+}
+
+test "they agree when a month's only notes are hidden, even from an earlier month" with scenarios {
+  set_time_limit(2m)
+  play_steps([
+    :hide(3, 0), :clock_back_a_month, :hide(3, 1), :next_month, :hide(3, 2), :move(2, none),
+    :next_month, :restore(3, 2),
   ])
 }
