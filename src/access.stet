@@ -39,18 +39,28 @@ pub fn State.team_id_of(self, _viewer: Viewer, person_id: Str) -> Text? {
 // ## Notes
 // Every viewer may read every note that isn't hidden, but only its author may change it.
 
-// Goes through the notes that the viewer may read, newest first. `to_item` is also given the reason
-// why a note is hidden, which can only be one of the viewer's own.
-pub fn State.page_of_notes<Item: Owned, E>(
+// `hidden_for` is the manager's reason, if the note is hidden.
+pub data Found { id: Text, note: Note, hidden_for: Reason? }
+
+// Gives the newest first. The only hidden notes that anyone can ask for here are their own.
+pub fn State.page_of_notes(
   self,
   viewer: Viewer,
   before: Str,
   size: Int,
-  to_item: fn(Text, Note, Reason?) -> Item? fails E,
-) -> store.Page<Item> fails E {
-  @notes.all().reversed().page<Item>(before, size, (id, note) => {
+  with_own_hidden: Bool,
+  is_wanted: fn(Note) -> Bool,
+) -> store.Page<Found> {
+  claim every it in result.items {
+    @saved_note(it.id) == it.note
+      and it.hidden_for == @saved_hiding(it.id)?.reason
+      and (it.hidden_for is none or (with_own_hidden and it.note.credit.author_id == viewer.id))
+  }
+
+  @notes.all().reversed().page<Found>(before, size, (id, note) => {
     hidden_for = @hidings.get(id)?.reason
-    if hidden_for is none or viewer.wrote(note) { to_item(id, note, hidden_for) } else { none }
+    if hidden_for is not none and not (with_own_hidden and viewer.wrote(note)) { return none }
+    if is_wanted(note) { Found { id, note, hidden_for } } else { none }
   })
 }
 

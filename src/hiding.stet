@@ -5,7 +5,7 @@ import ./account
 import ./blanks
 import ./notes { Wording }
 import ./rows { NoteText, Reason }
-import ./state { State, as_manager }
+import ./state { State, as_manager, finished_months_stay }
 import ./wall { Party }
 
 export mutation hide(
@@ -15,21 +15,59 @@ export mutation hide(
   seen: Seen<Wording>,
   reason: Reason,
 ) {
+  spec note_id = seen.value.id
+  claim succeeds
+    == ((old db).saved_note(note_id) is some(was)
+      and (old db).saved_hiding(note_id) is none
+      and was.credit.author_id != old tx.user_id
+      and was.text == seen.value.text
+      and blanks.is_visible(reason))
+  claim if succeeds {
+    db.saved_hiding(note_id)?.reason == reason and db.differs_only_in_hiding(old db, note_id)
+  }
+
+  claim if succeeds {
+    every key: Text {
+      db.saved_report(key)
+        == if (old db).saved_report(key)?.note_id == note_id {
+          none
+        } else {
+          (old db).saved_report(key)
+        }
+    }
+  }
+
+  claim if succeeds { db.keeps_finished_months(old db, old tx.now) }
+
   id = seen.value.id
   note = db.note_to_hide(manager, tx, id)
   seen.check_unchanged(Wording { id, text: note.text })
   blanks.check_reason(reason)
   db.hide_note(edit tx, id, reason)
+  proof finished_months_stay(old db, db, id, tx.now)
 }
 
 // `hiding_id` keeps a screen that's out of date from undoing a later hiding of the same note.
 pub data Occasion { note_id: Text, hiding_id: Text }
 
 export mutation restore(manager: Staff, edit db: State, edit tx: Tx, seen: Seen<Occasion>) {
+  spec id = seen.value.note_id
+  claim succeeds
+    == ((old db).saved_note(id) is some(note)
+      and note.credit.author_id != old tx.user_id
+      and (old db).saved_hiding(id)?.id == seen.value.hiding_id)
+  claim if succeeds {
+    db.saved_hiding(id) is none and db.differs_only_in_hiding(old db, id)
+  }
+
+  claim every key: Text { db.saved_report(key) == (old db).saved_report(key) }
+  claim if succeeds { db.keeps_finished_months(old db, old tx.now) }
+
   note_id = seen.value.note_id
   hiding = db.hiding_to_undo(manager, tx, note_id)
   seen.check_unchanged(Occasion { note_id, hiding_id: hiding.id })
   db.restore_note(note_id, tx.now)
+  proof finished_months_stay(old db, db, note_id, tx.now)
 }
 
 pub data HiddenNote {

@@ -9,6 +9,29 @@ import ./state { State, as_manager }
 import ./wall { Party }
 
 export mutation add(user: User, edit db: State, edit tx: Tx, seen: Seen<Wording>, reason: Reason) {
+  claim succeeds
+    == ((old db).is_insider(user)
+      and (old db).saved_note(seen.value.id) is some(was)
+      and (old db).saved_hiding(seen.value.id) is none
+      and was.credit.author_id != old tx.user_id
+      and was.text == seen.value.text
+      and blanks.is_visible(reason)
+      and every id: Text {
+        if (old db).saved_report(id) is some(open) {
+          open.note_id != seen.value.id or open.reporter_id != old tx.user_id
+        }
+      })
+
+  claim if succeeds {
+    any id: Text {
+      (old db).saved_report(id) is none
+        and db.saved_report(id) is some(report)
+        and report.note_id == seen.value.id
+        and report.reason == reason
+        and db.differs_only_in_report(old db, id)
+    }
+  }
+
   id = seen.value.id
   note = db.note_to_report(db.viewer(user), tx, id)
   seen.check_unchanged(Wording { id, text: note.text })
@@ -18,6 +41,12 @@ export mutation add(user: User, edit db: State, edit tx: Tx, seen: Seen<Wording>
 
 // A report never changes, so its id says all that the manager saw.
 export mutation dismiss(manager: Staff, edit db: State, edit tx: Tx, id: Text) {
+  claim succeeds
+    == ((old db).saved_report(id) is some(report) and report.credit.author_id != old tx.user_id)
+  claim if succeeds {
+    db.saved_report(id) is none and db.differs_only_in_report(old db, id)
+  }
+
   db.check_may_dismiss(manager, tx, id)
   db.close_report(id)
 }
@@ -41,6 +70,13 @@ pub data ReportPage { items: List<OpenReport>, next: Text? }
 
 // Gives the oldest first.
 export query page(manager: Staff, db: State, after: Text = "") -> ReportPage {
+  // A manager is never shown a report on a note that they wrote.
+  claim if succeeds {
+    every it in result.items {
+      db.saved_report(it.id) is some(saved) and saved.credit.author_id != manager.id
+    }
+  }
+
   viewer = as_manager(manager)
   found = db.page_of_reports(manager, after, wall.page_size)
   items = found.items.map(((id, report, words_today)) => OpenReport {

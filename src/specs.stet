@@ -3,6 +3,7 @@
 part of state
 
 pub spec fn State.saved_note(self, id: Str) -> Note? { @notes.row(id) }
+pub spec fn State.saved_report(self, id: Str) -> Report? { @reports.row(id) }
 pub spec fn State.saved_hiding(self, note_id: Str) -> Hiding? { @hidings.row(note_id) }
 pub spec fn State.is_left_out(self, note_id: Str) -> Bool { @left_out.row(note_id) is not none }
 pub spec fn State.saved_seat(self, person_id: Str) -> Seat? { @seats.row(person_id) }
@@ -51,4 +52,49 @@ pub spec fn State.is_insider(self, user: User) -> Bool {
 // Whether nothing has changed since `was`, apart from the note with this id.
 pub spec fn State.differs_only_in_note(self, was: State, id: Str) -> Bool {
   @notes.differs_only_at(was.notes, id) and identical(self, State { ..was, notes: @notes })
+}
+
+pub spec fn State.differs_only_in_report(self, was: State, id: Str) -> Bool {
+  @reports.differs_only_at(was.reports, id) and identical(self, State { ..was, reports: @reports })
+}
+
+// Whether nothing has changed since `was`, apart from the reports, and whether this note is hidden
+// and left out.
+pub spec fn State.differs_only_in_hiding(self, was: State, id: Str) -> Bool {
+  @hidings.differs_only_at(was.hidings, id)
+    and @left_out.differs_only_at(was.left_out, id)
+    and identical(self, State { ..was, reports: @reports, hidings: @hidings, left_out: @left_out })
+}
+
+// Whether every month that's finished by `now` has the same notes to count as in `was`.
+pub spec fn State.keeps_finished_months(self, was: State, now: Moment) -> Bool {
+  every month: YearMonth {
+    if month < was.calendar.month_at(now) {
+      identical(@saved_credits(month), was.saved_credits(month))
+    }
+  }
+}
+
+// Hiding or restoring one note changes no other month than that note's.
+pub proof fn finished_months_stay(was: State, after: State, id: Str, now: Moment) {
+  require after.differs_only_in_hiding(was, id)
+  require if was.saved_note(id) is some(note) and note.month < was.calendar.month_at(now) {
+    after.is_left_out(id) == was.is_left_out(id)
+  }
+
+  claim after.keeps_finished_months(was, now)
+
+  prove every month: YearMonth {
+    if month < was.calendar.month_at(now) {
+      identical(after.saved_credits(month), was.saved_credits(month))
+    }
+  } by {
+    if month < was.calendar.month_at(now) {
+      filter_same(
+        was.notes.entries(),
+        entry => entry.1.month == month and not after.is_left_out(entry.0),
+        entry => entry.1.month == month and not was.is_left_out(entry.0),
+      )
+    }
+  }
 }

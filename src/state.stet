@@ -100,7 +100,8 @@ pub State is saved_state.Stored {
     kept_within_limit = tx.keeps_rule("no new note takes its author over the limit", within_limit)
     proved require kept_within_limit
 
-    untouched = notes.all_changes(before.notes, (id, _, _) => not before.hidings.has(id))
+    untouched =
+      notes.all_changes(before.notes, (id, was, _) => was is none or not before.hidings.has(id))
     kept_untouched = tx.keeps_rule("a hidden note isn't reworded or deleted", untouched)
     proved require kept_untouched
 
@@ -347,9 +348,40 @@ pub fn State.report_note(
 pub fn State.close_report(edit self, id: Str) { @reports.remove(id) }
 
 pub fn State.hide_note(edit self, edit tx: saved_state.Tx, id: Str, reason: Reason) {
-  for report_id in @reports.all_with_key(it => it.note, id).keys() { @reports.remove(report_id) }
+  close_reports_on(edit @reports, id, tx.user_id)
   @hidings.insert(id, Hiding { id: tx.new_id(), manager_id: tx.user_id, hidden_at: tx.now, reason })
   if not @is_final(id, tx.now) { @left_out.put(id, ()) }
+}
+
+fn close_reports_on(
+  edit reports: store.Table<Text, Report, store.InMemory, ReportIndexes>,
+  note_id: Str,
+  manager_id: Str,
+) {
+  claim every id: Text {
+    if (old reports).row(id) is some(report) and report.note_id == note_id {
+      reports.row(id) is none and report.credit.author_id != manager_id
+    } else {
+      reports.row(id) == (old reports).row(id)
+    }
+  }
+
+  claim reports.count_by(it => it.note, note_id) == 0
+
+  ids = reports.all_with_key(it => it.note, note_id).keys()
+  if ids.any(id => reports.get(id)?.credit.author_id == manager_id) {
+    panic("a report has its note's author, who can't be the one to hide it")
+  }
+
+  for done, id in ids {
+    invariant every key: Text {
+      reports.row(key) == if ids[..done].has(key) { none } else { (old reports).row(key) }
+    }
+
+    reports.remove(id)
+  }
+
+  prove every id: Text { not reports.rows_with(it => it.note, note_id).has(id) }
 }
 
 pub fn State.restore_note(edit self, id: Str, now: Moment) {

@@ -4,7 +4,7 @@ import time { YearMonth }
 import server/backend { Now, User }
 import ./account
 import ./rows { Note, NoteText, Reason }
-import ./state { State, Viewer }
+import ./state { Found, State, Viewer }
 import ./teams { TeamTag }
 
 // One of a note's two people, with the team that they were on when it was written.
@@ -54,13 +54,14 @@ export query page(user: User, db: State, now: Now, filter: Filter, before: Text 
 
   (viewer, this_month) = (db.viewer(user), db.calendar.month_at(now))
   folded = Filter { ..filter, search: text_search.fold(filter.search.trim()) }
-  found = db.page_of_notes<Card>(viewer, before, page_size, (id, note, hidden_for) => {
-    if hidden_for is not none and not filter.is_from_me { return none }
-    if not folded.accepts(db, viewer, note) { return none }
-    card_for(db, viewer, this_month, id, note, hidden_for)
-  })
-
-  WallPage { cards: found.items, next: found.next }
+  found = db.page_of_notes(
+    viewer,
+    before,
+    page_size,
+    filter.is_from_me,
+    note => folded.accepts(db, viewer, note),
+  )
+  WallPage { cards: found.items.map(it => card_for(db, viewer, this_month, it)), next: found.next }
 }
 
 // The search has to be folded already, since it may be long and this runs for every note.
@@ -79,14 +80,8 @@ fn searched_text(db: State, note: Note) -> Text {
   "{author}\n{recipient}\n{note.text}"
 }
 
-fn card_for(
-  db: State,
-  viewer: Viewer,
-  this_month: YearMonth,
-  id: Str,
-  note: Note,
-  hidden_for: Reason?,
-) -> Card {
+fn card_for(db: State, viewer: Viewer, this_month: YearMonth, found: Found) -> Card {
+  Found { id, note, hidden_for } = found
   credit = note.credit
   may_edit = viewer.wrote(note) and hidden_for is none
   Card {
