@@ -5,9 +5,11 @@ import calls { Edit, Seen }
 import test_tabs { css }
 import server/scenarios { anonymous, checkpoint, kill, move_clock, start }
 import ./account { mailed_code, signed_in }
+import ./hiding { hidden_notes, hiding_of, restoring }
 import ./main { play_with_files }
 import ./notes
 import ./ranking { column }
+import ./reports { open_reports, reporting }
 import ./reset
 import ./teams { TeamDetails }
 import ./wall { Filter, words_on }
@@ -95,5 +97,19 @@ test "a team with a blank name can still change its color, or be closed" {
     })))
 
     admin.send(Server.teams.close(Seen.of(teams.TeamTag { ..team, color: :green })))
+  })
+}
+
+test "an old note can be reported, hidden and restored, even a blank one" {
+  play_on_old_data(() => {
+    admin = signed_in("admin")
+    var page = admin.send(Server.wall.page(Filter {}))
+    while page.next is some(next) { page = admin.send(Server.wall.page(Filter {}, next)) }
+    blank = copy page.cards.last() else panic("it was saved")
+    admin.send(reporting(blank))
+    expect open_reports(admin).map(it => Text(it.reported_text)) == ["\u{200b}"]
+    admin.send(hiding_of(blank))
+    admin.send(restoring(hidden_notes(admin)[0]))
+    expect open_reports(admin).is_empty() and hidden_notes(admin).is_empty()
   })
 }

@@ -81,6 +81,7 @@ def fill_office():
             my_team = team
             for recipient_id in ids[n::WRITERS]:
                 call("notes/write", writer, recipient_id=recipient_id, text="é" * 500)
+    return writers
 
 
 def timed(route, **arguments):
@@ -103,13 +104,50 @@ def check_screens():
     assert timed("wall/page", filter={"search": "nowhere"})["cards"] == []
 
 
+def every_item(route, cursor_name, field="items", **arguments):
+    items, cursor = [], ""
+    while cursor is not None:
+        page = call(route, **arguments, **{cursor_name: cursor})
+        items += page[field]
+        cursor = page.get("next")
+    return items
+
+
+def check_hiding(writers):
+    """Every note is reported, and the newest by nearly everyone. All are hidden, then restored."""
+    cards, reason = every_item("wall/page", "before", "cards", filter={}), "é" * 200
+    seen = [{"id": card["id"], "text": card["text"]} for card in cards]
+    ranking = call("ranking/for_month")
+    for wording in seen:
+        call("reports/add", seen=wording, reason=reason)
+    for writer in writers[:-1]:
+        call("reports/add", writer, seen=seen[0], reason=reason)
+    assert timed("reports/open_count") == NOTES + WRITERS - 1
+    assert len(every_item("reports/page", "after")) == NOTES + WRITERS - 1
+
+    timed("hiding/hide", seen=seen[0], reason=reason)
+    for wording in seen[1:]:
+        call("hiding/hide", seen=wording, reason=reason)
+    assert timed("reports/page")["items"] == []
+    assert timed("wall/page", filter={})["cards"] == []
+    assert timed("ranking/for_month")["rows"] == []
+    assert all(spell.get("last_thanked") is None for spell in timed("overlooked/list"))
+
+    hidden = [note["occasion"] for note in every_item("hiding/page", "before")]
+    assert [occasion["note_id"] for occasion in hidden] == [card["id"] for card in reversed(cards)]
+    for occasion in hidden:
+        call("hiding/restore", seen=occasion)
+    assert call("ranking/for_month") == ranking
+
+
 settings = {**os.environ, "ADMIN_EMAIL": EMAIL, "ADMIN_PASSWORD": PASSWORD, "SMTP": "log"}
 with open("server.log", "w") as log:
     server = subprocess.Popen([os.environ["PROGRAM"]], env=settings, stdout=log, stderr=log)
 try:
     wait_for_server()
-    fill_office()
+    writers = fill_office()
     check_screens()
+    check_hiding(writers)
 finally:
     server.terminate()
     server.wait()
