@@ -95,6 +95,8 @@ test "hiding a note closes just its reports, restoring it reopens none, and no m
     cy.client.send(reporting(cards[0]))
     wait(1m)
     expect since.outgoing_calls("MAIL").is_empty()
+    _ = joined("di")  // This shows that a mail would have been noticed.
+    expect not since.outgoing_calls("MAIL").is_empty()
   })
 }
 
