@@ -1,8 +1,8 @@
 # Thanks Across Teams
 
-A thank-you wall for an office. Colleagues post notes about the favors that they've been done. Each month, people are ranked by how many other teams thanked them, and then by how many different people did, so two friends gain little by trading compliments. A diagram shows which teams help which, and managers also see who has gone longest without thanks. NOTES.md has the rules.
+A thank-you wall for an office. Colleagues post notes about the favors that they've been done. Each month, people are ranked by how many other teams thanked them, and then by how many different people did, so two friends gain little by trading compliments. A diagram shows which teams help which, and managers also see who has gone longest without thanks. Anyone can report a hurtful note, and a manager can hide it. NOTES.md has the rules.
 
-A note or a name is refused as blank if it has only white space, control characters and invisible characters (Unicode's default ignorable ones, such as U+200B). Other characters that merely look blank, such as the empty Braille pattern U+2800, are allowed.
+A note, a name or a reason is refused as blank if it has only white space, control characters and invisible characters (Unicode's default ignorable ones, such as U+200B). Other characters that merely look blank, such as the empty Braille pattern U+2800, are allowed.
 
 ## Starting it
 
@@ -18,17 +18,24 @@ For every mutation, including any that's added later (src/state.stet). These are
 
 - Nobody thanks themselves, and only its author writes, edits or deletes a note.
 - A new note has the current time and the teams that both people are on. Its people, teams, time and month never change.
-- No new note leaves its author with more than 50 on the wall from the last 24 hours.
+- No new note leaves its author with more than 50 from the last 24 hours, counting hidden ones.
 - A note is only added to, or deleted from, the current month, and no change of time zone takes that month back.
 - Only a manager or an admin changes the teams, who is on them, the time zone, or the name of someone who has joined.
-- No blank note or name is added, and none is changed to a blank. Those that an earlier release saved stay.
+- No blank note, name or reason is added, and none is changed to a blank. Those that an earlier release saved stay.
 - No team or name is erased, nobody is on a closed team, and no open team is given the name of another that's open.
 - The time when someone was first let in is saved, and stays if they change teams, or leave and return.
+- A new report has its sender, the time, and the words and people of a note that someone else wrote, and never changes. Nobody gets a second open report on a note.
+- Only a manager or an admin who didn't write a note closes its reports, hides it or restores it. A hiding says who did it and when, and never changes.
+- A hidden note isn't reworded, deleted or reported, and hiding leaves it no open report.
+- Until a note's month is finished, hiding leaves it out of that month's figures, and restoring puts it back. Nothing else does either, and nothing does once the month is finished.
 
-For the mutations that the page calls (src/notes.stet, people.stet, teams.stet):
+For the mutations that the page calls (src/notes.stet, reports.stet, hiding.stet, people.stet, teams.stet):
 
-- A note is accepted exactly when it isn't blank, it's between two different people who are both on teams, and its author has fewer than 50 on the wall from the last 24 hours. It's saved with the recipient and the words that were sent.
-- A rewording that isn't blank is accepted exactly when it comes from the note's author, who can still read the wall and has seen the note's latest words. So is a deletion, if the note is from the current month. Each takes effect, and none of the three touches any other note.
+- A note is accepted exactly when it isn't blank, it's between two different people who are both on teams, and its author has fewer than 50 from the last 24 hours, counting hidden ones. It's saved with the recipient and the words that were sent.
+- A rewording that isn't blank is accepted exactly when it comes from the note's author, who can still read the wall and has seen the note's latest words, and the note isn't hidden. So is a deletion, if the note is from the current month. Each takes effect, and none of the three touches any other note.
+- A report with a reason that isn't blank is accepted exactly when the note is on the wall, and its sender can read the wall, didn't write the note, has seen its latest words and has no open report on it. It's saved with that reason, and changes nothing else.
+- A manager's hiding with such a reason is accepted exactly when the note is on the wall, isn't theirs, and has the words that they saw. It closes that note's reports and no others. Their dismissal is accepted exactly when the report is open and isn't on their own note, and closes just that one. Their restoring is accepted exactly when the note isn't theirs and is still under the hiding that they saw, and it reopens no report.
+- Neither hiding nor restoring changes any note, or the notes from which a finished month's ranking and diagram are worked out.
 - Changing a role, or renaming an admin, takes an admin. That giving a role by an invitation does too is only tested.
 - Inviting someone, or resending their invitation, never changes the name or team of an account that already has a name, and never sets its role. That Stet finds the same account again by its address, keeps its role and mails a new link is only tested.
 - A move puts just that person on just that team, and never a disabled account. That a move is accepted, and placing someone by an invitation, are only tested.
@@ -36,42 +43,45 @@ For the mutations that the page calls (src/notes.stet, people.stet, teams.stet):
 
 For any answer that the server gives, whatever is saved (src/scoring.stet, ranking.stet, flows.stet, colleagues.stet, overlooked.stet):
 
-- The ranking and the diagram come from all the notes of the month that was asked for, and no others. Only the first note from one colleague to another counts.
+- The ranking and the diagram come from all the notes of the month that was asked for, apart from those that hiding has left out, and from no others. Only the first note from one colleague to another counts.
 - Everyone who was thanked is ranked once, and nobody else is. Each has exactly as many people and other teams as their counted notes do, and never more teams than people.
 - A person's place is one more than the number of people who have more teams, or as many teams and more people. The best places come first. Each month on a colleague's page has the same figures.
-- The diagram has one flow for each team that helped another, with exactly the number of counted notes between the two. The flows, the notes within a team and the repeats add up to all the month's notes.
-- The list of who has gone without thanks has everyone who is on a team, once, with the longest wait first. A wait runs from the last note to them that hasn't been deleted, or from when they were first let in if there's none.
+- The diagram has one flow for each team that helped another, with exactly the number of counted notes between the two. The flows, the notes within a team and the repeats add up to all of those notes.
+- The list of who has gone without thanks has everyone who is on a team, once, with the longest wait first. A wait runs from the last note to them that isn't deleted or hidden, or from when they were first let in if there's none.
 
-For what's private (src/access.stet, src/privacy.stet):
+For what's private (src/access.stet, privacy.stet, wall.stet, reports.stet):
 
 - The check for reading passes exactly the managers, the admins and the people on teams.
-- Anyone else who has joined gets one and the same refusal, whatever they ask and whatever is saved. This covers the nine calls listed in src/privacy.stet, so a new one has to be added there. The compiler also checks that the queries among them can't read an email address.
+- Anyone else who has joined gets one and the same refusal, whatever they ask and whatever is saved. This covers the ten calls listed in src/privacy.stet, so a new one has to be added there. The compiler also checks that the queries among them can't read an email address.
+- The wall's query, which also serves its search and colleagues' pages, gives a hidden note only to its author, under "From you", with the manager's reason. That no other request gives its words away is only tested.
+- A manager's list of reports never has one on a note that they wrote. That no other request tells an author who reported them is only tested.
 
 ### Where the proofs stop
 
 - They take Stet's word for its store, for who is signed in, and that a later note gets a later id. They say nothing of a call that panics, or of how long one takes.
-- "The current month" is whatever src/calendar.stet makes of the server's clock. If that clock is set back past the start of a month, the month before reopens.
+- "The current month" is whatever src/calendar.stet makes of the server's clock. If that clock is set back past the start of a month, the month before reopens, though what was hidden or restored after its end still changes none of its figures.
 - A person is an account. If a manager puts two of someone's accounts on teams, one can thank the other.
 - The rules in src/state.stet are about changes. Of the rows that another release saved, a start only checks that nobody is on a closed team.
 
 ## What's only tested
 
 - Which month it is in the office's time zone, and that no zone's change of clocks goes back a month before 2056.
-- That the ranking, the diagram and the list of waits are given at all, and not refused. Also the names in them, the team that someone is ranked under, the order of ties and flows, and telling an author that their note is a repeat. src/model.tests compares the server with a plain list of notes, through drawn histories of notes, floods, moves, new months, clocks that are set back and crashes.
-- The wall and its filters, which months can be stepped to, which a colleague's page lists, the diagram's shapes, and everything else on the page.
-- That visitors learn nothing, and that only managers get email addresses, the names of those who are waiting for a team, and the list of who has gone without thanks. Since everyone reads the wall, a patient colleague could work out much of that list.
+- That the ranking, the diagram and the list of waits are given at all, and not refused. Also the names in them, the team that someone is ranked under, the order of ties and flows, which teams the grid has, and telling an author that their note is a repeat. src/model.tests compares the server with a plain list of notes, through drawn histories of notes, floods, reports, hidings, moves, new months, clocks that are set back and crashes.
+- The order and contents of the lists of reports and hidden notes, the number in the bar, the length of a reason, and that none of this sends mail.
+- The wall and its filters, which months can be stepped to, which a colleague's page lists, the diagram's shapes and grid, and everything else on the page.
+- That visitors learn nothing, and that only managers get reports, the list of hidden notes, email addresses, the names of those who are waiting for a team, and the list of who has gone without thanks. Since everyone reads the wall, a patient colleague could work out much of that list.
 - Which names count as the same, for teams and for namesakes.
 - Which characters count as blank, and that a blank is refused just as an empty text is.
 - Who is offered "Resend invitation", and the reason that's given when a note can't be deleted.
 - That data from an earlier release opens, with its floods and blanks (src/earlier_release.tests).
 - That a colleague's screens keep up with a very large office, and with the longest search (src/scale.tests).
-- That a note is saved, and just once, through lost replies, crashes and people acting at the same time.
+- That a note is saved, and just once, through lost replies, crashes and people acting at the same time. That reports and hidden notes survive a restart, and that just one of two hidings at once succeeds.
 
 ## Reading the code
 
 Start with src/rows.stet and src/state.stet for the data and its rules, src/access.stet for who may see what, and src/scoring.stet for the ranking. src/specs.stet defines what the claims mean by the saved rows. Most other files in src/ export what the screens in site/src/ call.
 
-The page uses Stet's look, tables, sortable board, combobox, dialogs, menus, tabs and toasts. The diagram is drawn by hand, since there's no part for charts. Its figures are in its labels and its table, where a finger can reach them, so it doesn't use the tooltips widget. A note thanks one person, so the form has no MultiSelect.
+The page uses Stet's look, tables, sortable board, combobox, dialogs, menus, tabs and toasts. The diagram is drawn by hand, since there's no part for charts. Its figures are in its labels and its grid, where a finger can reach them, so it doesn't use the tooltips widget. A note thanks one person, so the form has no MultiSelect. The grid is a data table with its own headers and rows, but not that package's `grid`, which is for editing cells. Reports and hidden notes are cards and not a data table, since each is several paragraphs, in a fixed order. The two wordings of a note are short, so both are shown whole, and not with diff_view.
 
 ## Putting it online
 Stet's pages are experimental, and `stet doc KNOWN.pages` lists their known bugs.
