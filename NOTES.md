@@ -1,14 +1,14 @@
 # Notes
 
 ## Open questions
-None.
+- What should "See the notes" show for a note that was hidden after its month ended? It still counts, so it needs an entry, and the ticket asks for each entry's words. But a hidden note's words are only for its author and the managers. For now they get the words, and everyone else gets the entry without them.
 
 ## Rules that always hold
 Who may see and do what:
 
 - A visitor can only join, sign in or reset a password.
 - Someone who has joined sees nothing of the office until a manager puts them on a team.
-- Everyone on a team reads the wall, the rankings and the diagram, and can thank anyone else on a team.
+- Everyone on a team reads the wall, the rankings, the notes behind each place and the diagram, and can thank anyone else on a team.
 - Only a manager sets up teams, sorts people into them, corrects names, sets the office's time zone, sees email addresses, and sees who has gone longest without thanks. A manager needs no team to read, but needs one to thank or be thanked.
 - An admin is a manager who also gives out roles.
 - Sending an invitation again never changes anyone's name, role or team.
@@ -39,6 +39,7 @@ Rankings:
 - Repeated thanks from one colleague count once a month, in the ranking and in the diagram.
 - One colleague never brings someone more than one team. If they change teams and thank the same person again that month, the first note counts.
 - Until its month is finished, a hidden note counts as deleted, and a restored one as if it had never been hidden.
+- The list behind a place has exactly as many entries as its row has people, and exactly as many "New team" marks as its row has other teams.
 
 Teams:
 
@@ -53,6 +54,10 @@ Saved data:
 - A team is "other" if it wasn't the thanked person's team when the note was written. Teammates count as people, but not as a team.
 - People who tie share a place, as in 1, 1, 3. Someone who wasn't thanked that month isn't listed.
 - The ranking shows each person under the team that they were on when they were last thanked that month.
+- "See the notes", in each row of the ranking, lists the notes that count for that person that month, 24 at a time and with no menus. Each entry has its author, their team at the time, its date and its words today. The first entry whose team was "other" when it was written is that team's "New team".
+- That list is in the order that the notes were written, even if a clock that was set back dated them otherwise. Its dates are in the office's present time zone, so after a change of zone, one may fall just outside its month.
+- A note that was hidden after its month ended keeps its entry and its mark, and says "Hidden by a manager", with no reason. One that was hidden when its month ended has no entry, even once it's restored.
+- Someone who isn't in a month's ranking has an empty list, which only names them if they're on a team. A month that hasn't begun is refused, as its ranking is.
 - The wall's summary shows each leader's number of other teams and of people.
 - A long name wraps, so that no page scrolls sideways. A table may still scroll within its own box.
 - A colleague's page lists the last six months in which they were thanked. Someone with no team has no page unless a note to them is on the wall or in a ranking.
@@ -71,7 +76,7 @@ Saved data:
 - The Reports screen lists open reports oldest first, and hidden notes latest hidden first, 24 of each at a time. The bar has the number of open reports. A manager's own notes are left out of all three.
 - "Dismiss" closes one report, and "Hide" closes all of a note's. "Hide" is in each note's menu too, for any month. "Restore" puts a note back in its old place, and reopens no report. Closed reports aren't kept, and no mail is sent.
 - A report or a hiding is refused if the note has been reworded since it was shown, and so is a restoring if the note has been hidden afresh. Pressing again goes ahead.
-- An author finds their hidden note only under "From you", with the manager's reason but not the manager's name.
+- On the wall, an author finds their hidden note only under "From you", with the manager's reason but not the manager's name.
 - Whether a hidden or restored note counts in its month goes by the clock when that was done. So if a clock that's set back reopens the month, whatever was done after its end still changes none of its figures. A note from a month that's still to come is treated as this month's are.
 - If something has been entered in a dialog, Escape or a click outside asks before discarding it. Cancel doesn't.
 - No two open teams have the same name, whatever its case, extra spaces or invisible characters. A team that's renamed shows its new name on old notes too.
