@@ -146,3 +146,59 @@ fn with_places(reaches: [Reach]) -> List<Placing> {
 
   placed
 }
+
+// A note that counts for someone. `at` is its position among the month's notes.
+pub data Contribution { at: Int, is_new_team: Bool }
+
+spec fn counts_for(credits: [Credit], at: Int, person_id: Str) -> Bool {
+  0 <= at < credits.size and credits[at].recipient_id == person_id and not is_repeat(credits, at)
+}
+
+// Whether a note is from another team, and no earlier one that counts has brought that team.
+spec fn brings_team(credits: [Credit], at: Int) -> Bool {
+  require 0 <= at < credits.size
+
+  credit = credits[at]
+  credit.author_team != credit.recipient_team and not any earlier in 0..at {
+    counts_for(credits, earlier, credit.recipient_id)
+      and credits[earlier].author_team == credit.author_team
+      and credits[earlier].recipient_team != credit.author_team
+  }
+}
+
+// The notes behind one person's place, oldest first.
+pub fn contributions(credits: [Credit], person_id: Str) -> List<Contribution> {
+  claim every it in result {
+    counts_for(credits, it.at, person_id) and it.is_new_team == brings_team(credits, it.at)
+  }
+
+  claim every at in 0..credits.size {
+    if counts_for(credits, at, person_id) {
+      any it in result { it.at == at }
+    }
+  }
+
+  claim every j in 0..result.size {
+    every i in 0..j { result[i].at < result[j].at }
+  }
+
+  // Whoever checks a place by counting gets the ranking's own figures.
+  claim every placing in placings(credits) {
+    if placing.reach.person_id == person_id {
+      result.size == placing.reach.people.size
+        and result.count(it => it.is_new_team) == placing.reach.teams.size
+    }
+  }
+
+  claim result.is_empty()
+    == every placing in placings(credits) { placing.reach.person_id != person_id }
+
+  var found = List<Contribution>(), people = Set<Text>(), teams = Set<Text>()
+  for at, credit in credits {
+    if credit.recipient_id != person_id or not people.add(credit.author_id) { continue }
+    is_new_team = credit.author_team != credit.recipient_team and teams.add(credit.author_team)
+    found.push(Contribution { at, is_new_team })
+  }
+
+  found
+}

@@ -48,3 +48,32 @@ test "writing again, from any team, moves nobody" (
   both = firsts + repeats
   expect ranked(both.map(note => note[..])) == ranked(firsts.map(note => note[..]))
 }
+
+// Gives the position of each note that counts for Bo, and whether it brings a new team.
+fn behind_bo(notes: [Str]) -> List<(Int, Bool)> {
+  contributions(credits_of(notes), "bo").map(it => (it.at, it.is_new_team))
+}
+
+expect behind_bo([]).is_empty() and behind_bo(["bo design ann sales"]).is_empty()
+
+test "a note to someone else neither makes a repeat nor uses up a team's mark" {
+  expect behind_bo(["ann sales cy legal", "ann sales bo design", "al sales bo design"])
+    == [(1, true), (2, false)]
+}
+
+test "neither a repeat nor a note from a teammate uses up a team's mark" {
+  expect behind_bo(["ann design bo design", "ann legal bo design", "cy legal bo design"])
+    == [(0, false), (2, true)]
+  expect behind_bo(["di design bo design", "cy design bo sales"]) == [(0, false), (1, true)]
+}
+
+test "the notes behind each place add up to its figures" (drawn: List<(Few, Few, Few, Few)>) {
+  notes = drawn.map(it => "{it.0} {it.1} {it.2} {it.3}")
+  credits = credits_of(notes.map(note => note[..]))
+  for placing in placings(credits) {
+    behind = contributions(credits, placing.reach.person_id)
+    expect behind.size == placing.reach.people.size
+    expect behind.filter(it => it.is_new_team).map(it => credits[it.at].author_team).sorted()
+      == placing.reach.teams.keys().sorted()
+  }
+}
