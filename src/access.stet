@@ -110,12 +110,25 @@ pub fn State.has_notes_before(self, _viewer: Viewer, month: YearMonth) -> Bool {
 pub fn State.credits_in(self, _viewer: Viewer, month: YearMonth) -> List<Credit> {
   claim identical(result, @saved_credits(month))
 
+  @map_month(month, (_, note) => note.credit)
+}
+
+// The ids of those same notes, in the same order.
+pub fn State.note_ids_in(self, _viewer: Viewer, month: YearMonth) -> List<Text> {
+  claim identical(result, @saved_month(month).map(entry => entry.0))
+
+  @map_month(month, (id, _) => copy id)
+}
+
+fn State.map_month<T: Owned>(self, month: YearMonth, part_of: pure fn(Text, Note) -> T) -> List<T> {
+  claim identical(result, @saved_month(month).map(entry => part_of(entry.0, entry.1)))
+
   // Only the proof keeps whole notes, in `found`, since holding their words would slow each call.
   spec indexed = @notes.rows_with(it => it.month, month.first_day())
   spec var found = List<(Text, Note)>()
-  var credits = List<Credit>()
+  var parts = List<T>()
   for row in @notes.all_with_key(it => it.month, month.first_day()) {
-    invariant identical(credits, found.map(entry => entry.1.credit))
+    invariant identical(parts, found.map(entry => part_of(entry.0, entry.1)))
     invariant every entry in found {
       @notes.row(entry.0) == entry.1 and entry.1.month == month and not @is_left_out(entry.0)
     }
@@ -137,7 +150,7 @@ pub fn State.credits_in(self, _viewer: Viewer, month: YearMonth) -> List<Credit>
     }
 
     if @left_out.has(row.key()) { continue }
-    credits.push(row.value().credit)
+    parts.push(part_of(row.key(), row.value()))
     spec found = found + [(row.key(), row.value())]
   }
 
@@ -154,7 +167,19 @@ pub fn State.credits_in(self, _viewer: Viewer, month: YearMonth) -> List<Credit>
 
   proof same_members_sorted(found, wanted, (a, b) => a.0 < b.0)
 
-  credits
+  parts
+}
+
+// `text` is none if the note is hidden from the viewer.
+pub data Excerpt { written_at: Moment, text: NoteText?, is_hidden: Bool }
+
+// A note that's hidden after its month ends still counts, so everyone may learn that it's there.
+// Its words are only for its author and the managers.
+pub fn State.excerpt(self, viewer: Viewer, id: Str) -> Excerpt {
+  note = @notes.get(id) else panic("only a saved note counts")
+  is_hidden = @hidings.has(id)
+  may_read = not is_hidden or viewer.wrote(note) or viewer.is_manager
+  Excerpt { written_at: note.written_at, text: if may_read { note.text } else { none }, is_hidden }
 }
 
 pub fn State.may_thank(self, viewer: Viewer, person_id: Str) -> Bool {

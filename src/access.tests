@@ -1,12 +1,13 @@
 import calls { Edit }
 import server/access_test { Customer }
-import server/scenarios { Reply, TestClient, anonymous }
+import server/scenarios { Reply, TestClient, anonymous, move_clock }
 import server/two_worlds
 import ./account { joined, signed_in }
 import ./main { play }
 import ./hiding { hidden_notes, hiding_of, restoring }
 import ./office { Cast, Office, Worker, add_team, hire }
 import ./people { id_of, invited }
+import ./place_notes { march }
 import ./reports { open_reports, reporting }
 import ./time_zone
 import ./teams
@@ -25,6 +26,7 @@ test "each route keeps users apart" with scenarios {
     :shared("/_calls/teams/list"),
     :shared("/_calls/colleagues/*"),
     :shared("/_calls/ranking/*"),
+    :shared("/_calls/place_notes/*"),
     :shared("/_calls/flows/*"),
     :shared("/_calls/wall/*"),
     :shared("/_calls/notes/write"),
@@ -93,6 +95,7 @@ test "a colleague can't tell who is waiting for a team" with scenarios {
 
     bo.thank(hire("Cy", office.design))
     _ = bo.client.post_call(Server.notes.write(id_of(admin, "new"), "Thanks"))
+    _ = bo.client.post_call(Server.place_notes.page(id_of(admin, "new"), march))
     try_changing_zone(bo.client)
   })
 }
@@ -136,6 +139,26 @@ test "no colleague but its author can tell what a hidden note says" with scenari
   })
 }
 
+test "nor can they if it was hidden after its month ended, and so still counts" with scenarios {
+  set_time_limit(5m)
+  two_worlds.run(play, worlds => {
+    var cast = Cast()
+    cast.ann.thank(cast.bo, "Thanks")
+    move_clock(24h * 31)
+    (cast.ann.client, cast.mo.client) = (signed_in("ann"), signed_in("mo"))
+    (card, outsider) = (cast.ann.wall()[0], signed_in("bo"))
+    _ = worlds.secretly_either(
+      owner: cast.ann.client,
+      outsiders: [copy outsider],
+      () => reword_and_hide(cast.ann, cast.mo, card, "Thanks for nothing"),
+      () => reword_and_hide(cast.ann, cast.mo, card, "No thanks to you"),
+    )
+
+    expect outsider.send(Server.place_notes.page(cast.bo.id, march)).entries.size == 1
+    try_changing_zone(outsider)
+  })
+}
+
 fn reword_and_hide(author: Worker, manager: Worker, card: Card, text: Str) -> Reply {
   _ = author.client.send(Server.notes.reword(card.id, Edit.of(card.text, text)))
   manager.client.post_call(hiding_of(Card { ..card, text }))
@@ -158,6 +181,7 @@ test "neither a colleague nor the manager who wrote a note can tell who reported
 
     for outsider in [copy mo.client, copy ann.client] {
       _ = outsider.post_call(Server.people.withdraw(bo.id))
+      _ = outsider.post_call(Server.place_notes.page(bo.id, march))
       try_changing_zone(outsider)
     }
   })

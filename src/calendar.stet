@@ -1,4 +1,4 @@
-// Which month it is in the office.
+// Which day and month it is in the office.
 import time { YearMonth }
 import tzdata
 
@@ -17,6 +17,11 @@ pub fn Calendar.month_at(self, now: Moment) -> YearMonth {
   zone = tzdata.load(@zone) else panic("only a known zone is saved")
   month = zone.to_local(now).date.year_month()
   if now >= @moved_at and @earliest.months_until(month) < 0 { @earliest } else { month }
+}
+
+pub fn Calendar.date_at(self, at: Moment) -> time.Date {
+  zone = tzdata.load(@zone) else panic("only a known zone is saved")
+  zone.to_local(at).date
 }
 
 // Returns none if there's no such zone.

@@ -7,6 +7,7 @@ import server/saved_state
 import ./colleagues
 import ./flows
 import ./notes { Wording }
+import ./place_notes
 import ./ranking
 import ./reports
 import ./rows { NoteText, Reason }
@@ -21,6 +22,7 @@ pub type Call =
   | profile(id: Text)
   | flows(month: YearMonth?)
   | ranking(month: YearMonth?)
+  | place_notes(person_id: Text, month: YearMonth, after: Text)
   | teams
   | wall(filter: Filter, before: Text)
   | write(recipient_id: Text, text: NoteText)
@@ -38,6 +40,7 @@ fn make(call: Call, user: User, edit db: State, edit tx: Tx, now: Now) {
     :profile(id) => _ = colleagues.profile(user, db, id)
     :flows(month) => _ = flows.for_month(user, db, now, month)
     :ranking(month) => _ = ranking.for_month(user, db, now, month)
+    :place_notes(id, month, after) => _ = place_notes.page(user, db, now, id, month, after)
     :teams => _ = teams.list(user, db)
     :wall(filter, before) => _ = wall.page(user, db, now, filter, before)
     :write(recipient_id, text) => _ = notes.write(user, edit db, edit tx, recipient_id, text)

@@ -9,6 +9,7 @@ import ./hiding
 import ./notes
 import ./overlooked
 import ./people
+import ./place_notes
 import ./ranking
 import ./reports
 import ./reset
@@ -33,6 +34,7 @@ pub fn add(edit router: backend.Router) {
   notes.add_routes(edit router)
   overlooked.add_routes(edit router)
   people.add_routes(edit router)
+  place_notes.add_routes(edit router)
   ranking.add_routes(edit router)
   reports.add_routes(edit router)
   reset.add_routes(edit router)

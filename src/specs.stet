@@ -9,12 +9,15 @@ pub spec fn State.is_left_out(self, note_id: Str) -> Bool { @left_out.row(note_i
 pub spec fn State.saved_seat(self, person_id: Str) -> Seat? { @seats.row(person_id) }
 pub spec fn State.seated_ids(self) -> [Text] { @seats.entries().map(entry => entry.0) }
 
-// Who thanked whom in one month, in the order of the notes' ids, which is oldest first. The notes
-// that it leaves out, for being hidden, aren't among them.
+// One month's notes, in the order of their ids, which is oldest first. The notes that it leaves
+// out, for being hidden, aren't among them.
+pub spec fn State.saved_month(self, month: YearMonth) -> [(Text, Note)] {
+  @notes.entries().filter(entry => entry.1.month == month and not @is_left_out(entry.0))
+}
+
+// Who thanked whom in those notes.
 pub spec fn State.saved_credits(self, month: YearMonth) -> [Credit] {
-  @notes.entries()
-    .filter(entry => entry.1.month == month and not @is_left_out(entry.0))
-    .map(entry => entry.1.credit)
+  @saved_month(month).map(entry => entry.1.credit)
 }
 
 // The notes that someone wrote less than 24 hours before `now`, and not after it.
