@@ -27,7 +27,7 @@ test "every link has an address" {
     office = Office()
     (ann, bo) = (hire("Ann", office.sales), hire("Bo", office.design))
     for _ in 0..25 { ann.thank(bo) }  // enough for a second page
-    for address in addresses + ["/colleagues/{bo.id}"] {
+    for address in addresses + ["/colleagues/{bo.id}", "/ranking/2027-03/{bo.id}"] {
       expect office.admin.open_tab(address).texts(css("a:not([href])")) == []
     }
   })
@@ -73,7 +73,8 @@ test "the longest names make no screen or dialog scroll sideways" {
     tab = ann.client.open_tab("/")
     tab.resize(width, 800)
     var too_wide = List<Text>()
-    for address in addresses + ["/?whose=from_me", "/colleagues/{bo.id}"] {
+    places: List<Text> = ["/ranking/2027-03/{ann.id}", "/ranking/2027-03/{bo.id}"]
+    for address in addresses + places + ["/?whose=from_me", "/colleagues/{bo.id}"] {
       tab.visit(address)
       if tab.overflows_horizontally(css("html, article, .summary")) { too_wide.push(address) }
     }

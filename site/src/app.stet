@@ -8,6 +8,7 @@ import ./colleague_screen
 import ./flows_screen
 import ./overlooked_screen
 import ./people_screen
+import ./place_notes_screen
 import ./ranking_screen
 import ./reports_screen
 import ./reset_screens

@@ -32,7 +32,11 @@
 .ranking :global(.ranked-place) { flex: none; width: auto; min-width: 0 }
 .ranking :global(.ranked-name) { flex: 1 1 80%; max-width: none; margin-inline-start: 0 }
 
-/* Only a wide screen has room to name the teams that gave thanks. */
+/* When a row becomes a card, the link to the notes ends it. */
+.ranking :global(td:last-child) { order: 1; margin-block-start: .5rem }
+
+/* Only a wide screen has room to name the teams that gave thanks. If a column has been hidden, the
+   sixth is the link to the notes, which stays. */
 @media (width < 64rem) {
-  .ranking :global(tr > :nth-child(6)) { display: none }
+  .ranking :global(tr > :nth-child(6):not(:last-child)) { display: none }
 }

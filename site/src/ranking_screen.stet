@@ -27,7 +27,7 @@ view RankingScreen(edit month: YearMonth? = none) at "/ranking" in Shell {
       <div class="podium">
         for row in leaders(@found.rows) key row.person.id { <Leader row={row}/> }
       </div>
-      <RankingTable rows={@found.rows}/>
+      <RankingTable rows={@found.rows} month={@found.period.month}/>
     }
   </main>
 }
@@ -75,7 +75,7 @@ fn lines_of(rows: [Ranked]) -> List<Line> {
   })
 }
 
-view RankingTable(rows: List<Ranked>) {
+view RankingTable(rows: List<Ranked>, month: YearMonth) {
   live columns = [
     data_table.column("place", "Place", width: 88, cell_class: "ranked-place"),
     data_table.column("name", "Name", cell_class: "card-top ranked-name"),
@@ -83,6 +83,7 @@ view RankingTable(rows: List<Ranked>) {
     data_table.column("team_count", "Other teams"),
     data_table.column("people_count", "People"),
     data_table.column("thanked_by", "Thanked by", cell_class: "wrap", has_data: false),
+    data_table.actions_column("Notes", width: 144),
   ]
   live table =
     data_table.table(lines_of(rows), line => "{line.position}", @columns, default_sort: "place")
@@ -97,6 +98,13 @@ view RankingTable(rows: List<Ranked>) {
         "thanked_by" => <span class="badges">
           for team in row.other_teams { <TeamBadge team={team}/> }
         </span>
+        "actions" => <a
+          class="button small"
+          href="/ranking/{month}/{row.person.id}"
+          aria-label="See the notes for {row.person.name}"
+        >
+          "See the notes"
+        </a>
         else => "{@table.cell_text(line, field)}"
       }
     }
