@@ -12,6 +12,7 @@ import ./notes { Wording }
 import ./office { Office, Worker, hire }
 import ./overlooked
 import ./people { invited }
+import ./place_notes
 import ./ranking
 import ./reports { open_reports }
 import ./teams
@@ -78,9 +79,11 @@ data Model {
   day: Int = 0,
 }
 
-fn month_of(day: Int) -> YearMonth {
-  (time.Date { year: 2027, month: 3, day: 1 }.plus_days(day) else panic("too late")).year_month()
+fn date_of(day: Int) -> time.Date {
+  time.Date { year: 2027, month: 3, day: 1 }.plus_days(day) else panic("too late")
 }
+
+fn month_of(day: Int) -> YearMonth { date_of(day).year_month() }
 
 fn Model.in_figures(self) -> List<Thanks> { @notes.filter(note => not note.counts_as_deleted()) }
 fn Model.on_wall(self) -> List<Thanks> { @notes.filter(note => not note.is_hidden()) }
@@ -127,6 +130,20 @@ fn Model.ranking(self, month: YearMonth) -> List<Text> {
   }
 
   rows.sorted()
+}
+
+// The notes behind someone's place, as `reader` gets them. If that's none, it's the admin.
+fn Model.behind(self, month: YearMonth, who: Int, reader: Int?) -> List<Text> {
+  counted = @counted_in(month)
+  own = @notes.filter(note => note.to == who and counted.any(it => it.id == note.id))
+  own.map(note => {
+    first =
+      own.first_where(it => it.author_team == note.author_team and it.author_team != it.to_team)
+    may_read = not note.is_hidden() or reader is none or reader == di or reader == note.author
+    author = "{names[note.author]} {team_names[note.author_team]}"
+    words = if may_read { note.text } else { "none" }
+    "{author} {date_of(note.day)} {words} {note.is_hidden()} {first?.id == note.id}"
+  })
 }
 
 // The last six months in which someone was thanked, with their place in each.
@@ -190,10 +207,37 @@ fn check_month(model: Model, reader: TestClient, month: YearMonth) {
   expect diagram.repeat_count == model.written_in(month).size - counted.size
 }
 
+fn check_lists(
+  model: Model,
+  reader: TestClient,
+  reader_is: Int?,
+  workers: [Worker],
+  month: YearMonth,
+) {
+  rows = reader.send(Server.ranking.for_month(month)).rows
+  for who, worker in workers {
+    entries = reader.send(Server.place_notes.page(worker.id, month)).entries
+    listed = entries.map(it => {
+      author = "{it.author.name} {it.author.team.name}"
+      "{author} {it.written_on} {it.text else "none"} {it.is_hidden} {it.is_new_team}"
+    })
+
+    expect listed == model.behind(month, who, reader_is)
+    row = rows.first_where(it => it.person.id == worker.id)
+    expect entries.size == (row?.people_count else 0)
+    expect entries.count(it => it.is_new_team) == (row?.other_teams.size else 0)
+  }
+}
+
 fn check_screens(model: Model, admin: TestClient, workers: [Worker]) {
   first_day = min(model.day, model.notes.map(it => it.day).min() else 0)
   for month in month_of(min(0, first_day)).through(month_of(model.day)) {
     check_month(model, admin, month)
+    check_lists(model, admin, none, workers, month)
+    if not model.counted_in(month).any(it => it.is_hidden()) { continue }
+    for who, worker in workers {
+      if model.may_read(who) { check_lists(model, worker.client, who, workers, month) }
+    }
   }
 
   for who, worker in workers {
