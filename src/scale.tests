@@ -3,8 +3,9 @@
 import server/backend { fake_user }
 import ./colleagues
 import ./flows
+import ./place_notes
 import ./ranking
-import ./state { large_office }
+import ./state { large_office, thanked_by_all }
 import ./wall { Filter }
 
 const now = Moment.epoch()
@@ -36,4 +37,17 @@ test "a colleague's other screens keep up with that office too" {
   expect flows.for_month(user, db, now).flows.sum(flow => flow.count) == 120_000
   expect wall.page(user, db, now, Filter { recipient_id: "1" }).cards.size == 2
   expect colleagues.profile(user, db, "1").results.map(it => it.people_count) == [2]
+}
+
+test "the notes are listed for someone whom all of that office has thanked" {
+  (user, db) = (fake_user("0"), thanked_by_all(60_000))
+  month = db.calendar.month_at(now)
+  first = place_notes.page(user, db, now, "0", month)
+  expect first.entries.size == 24 and first.entries.all(it => it.is_new_team)
+  last = place_notes.page(user, db, now, "0", month, "000059990")
+  expect last.entries.size == 9 and not last.entries.any(it => it.is_new_team) and last.next is none
+
+  long = "9".repeat(990_000)
+  expect place_notes.page(user, db, now, "0", month, long).entries.is_empty()
+  expect place_notes.page(user, db, now, long, month).entries.is_empty()
 }

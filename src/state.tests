@@ -87,6 +87,23 @@ pub fn large_office(people: Int, notes_each: Int) -> State {
   db
 }
 
+// Everyone else has thanked person 0, and nobody else.
+pub fn thanked_by_all(people: Int) -> State {
+  var db = large_office(people, 0)
+  for author in 1..people {
+    credit = Credit {
+      author_id: "{author}",
+      author_team: "{author % 50}",
+      recipient_id: "0",
+      recipient_team: "0",
+    }
+
+    db.notes.insert(author.zero_pad(9), Note { ..ann_to_bo, credit })
+  }
+
+  db
+}
+
 // Returns whether the rules let `user_id` make this edit to the sample. Only "boss" is a manager.
 fn is_allowed(user_id: Str, make_edit: fn(edit State)) -> Bool {
   role: Role = if user_id == "boss" { :manager } else { :colleague }

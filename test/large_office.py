@@ -113,6 +113,18 @@ def every_item(route, cursor_name, field="items", **arguments):
     return items
 
 
+def check_place_notes():
+    """Each row's list adds up to its figures."""
+    ranking = call("ranking/for_month")
+    month = ranking["period"]["month"]
+    timed("place_notes/page", person_id=ranking["rows"][0]["person"]["id"], month=month)
+    for row in ranking["rows"]:
+        asking = {"person_id": row["person"]["id"], "month": month}
+        entries = every_item("place_notes/page", "after", "entries", **asking)
+        assert len(entries) == row["people_count"]
+        assert sum(entry["is_new_team"] for entry in entries) == len(row["other_teams"])
+
+
 def check_hiding(writers):
     """Every note is reported, and the newest by nearly everyone. All are hidden, then restored."""
     cards, reason = every_item("wall/page", "before", "cards", filter={}), "é" * 200
@@ -147,6 +159,7 @@ try:
     wait_for_server()
     writers = fill_office()
     check_screens()
+    check_place_notes()
     check_hiding(writers)
 finally:
     server.terminate()
