@@ -166,6 +166,41 @@ spec fn brings_team(credits: [Credit], at: Int) -> Bool {
   }
 }
 
+// Whether `reach` has just the people and other teams of the notes that count, up to `end`.
+spec fn is_reach_up_to(reach: Reach, credits: [Credit], end: Int) -> Bool {
+  (every id: Text {
+    reach.people.has(id) == any at in 0..end {
+      counts_for(credits, at, reach.person_id) and credits[at].author_id == id
+    }
+  })
+    and (every id: Text {
+      reach.teams.has(id) == any at in 0..end {
+        counts_for(credits, at, reach.person_id)
+          and credits[at].author_team == id
+          and credits[at].recipient_team != id
+      }
+    })
+}
+
+proof fn same_size(a: Set<Text>, b: Set<Text>) {
+  require every id: Text { a.has(id) == b.has(id) }
+  claim a.size == b.size
+
+  pigeonhole(a.keys(), id => id, b.keys())
+  pigeonhole(b.keys(), id => id, a.keys())
+}
+
+proof fn same_figures(ranked: Reach, listed: Reach, credits: [Credit]) {
+  require is_true_reach(ranked, without_repeats(credits))
+  require is_reach_up_to(listed, credits, credits.size) and listed.person_id == ranked.person_id
+  claim listed.people.size == ranked.people.size and listed.teams.size == ranked.teams.size
+
+  prove is_reach_up_to(ranked, credits, credits.size)
+
+  same_size(listed.people, ranked.people)
+  same_size(listed.teams, ranked.teams)
+}
+
 // The notes behind one person's place, oldest first.
 pub fn contributions(credits: [Credit], person_id: Str) -> List<Contribution> {
   claim every it in result {
@@ -193,12 +228,46 @@ pub fn contributions(credits: [Credit], person_id: Str) -> List<Contribution> {
   claim result.is_empty()
     == every placing in placings(credits) { placing.reach.person_id != person_id }
 
-  var found = List<Contribution>(), people = Set<Text>(), teams = Set<Text>()
+  var found = List<Contribution>(), reach = Reach { person_id, teams: Set(), people: Set() }
   for at, credit in credits {
-    if credit.recipient_id != person_id or not people.add(credit.author_id) { continue }
-    is_new_team = credit.author_team != credit.recipient_team and teams.add(credit.author_team)
+    invariant reach.person_id == person_id and is_reach_up_to(reach, credits, at)
+    invariant every earlier in credits[..at] {
+      if earlier.recipient_id == person_id { reach.people.has(earlier.author_id) }
+    }
+
+    invariant found.size == reach.people.size
+    invariant found.count(it => it.is_new_team) == reach.teams.size
+    invariant every it in found {
+      it.at < at
+        and counts_for(credits, it.at, person_id)
+        and it.is_new_team == brings_team(credits, it.at)
+    }
+
+    invariant every earlier in 0..at {
+      if counts_for(credits, earlier, person_id) {
+        any it in found { it.at == earlier }
+      }
+    }
+
+    prove counts_for(credits, at, person_id)
+      == (credit.recipient_id == person_id and not reach.people.has(credit.author_id))
+    if credit.recipient_id != person_id or not reach.people.add(credit.author_id) { continue }
+    is_new_team =
+      credit.author_team != credit.recipient_team and reach.teams.add(credit.author_team)
+    prove is_new_team == brings_team(credits, at)
     found.push(Contribution { at, is_new_team })
   }
+
+  prove every placing in placings(credits) {
+    if placing.reach.person_id == person_id {
+      reach.people.size == placing.reach.people.size
+        and reach.teams.size == placing.reach.teams.size
+    }
+  } by {
+    if placing.reach.person_id == person_id { same_figures(placing.reach, reach, credits) }
+  }
+
+  prove found.is_empty() == every credit in credits { credit.recipient_id != person_id }
 
   found
 }

@@ -48,6 +48,8 @@ spec fn State.is_note_to(self, id: Str, person_id: Str) -> Bool {
     and @hidings.row(id) is none
 }
 
+pub spec fn Viewer.manages(self) -> Bool { @is_manager }
+
 pub spec fn State.is_insider(self, user: User) -> Bool {
   user.role >= Role.manager.rank() or @seats.row(user.id) is not none
 }
