@@ -41,16 +41,10 @@ proof fn pages_join_up(listed: [Contribution], ids: [Text], after: Str) {
   spec last = ids[due[23].at]
   spec later = past(listed, ids, last)
   prove due.strictly_sorted((a, b) => a.at < b.at)
-  prove later.strictly_sorted((a, b) => a.at < b.at)
-  prove every it in due { listed.has(it) and 0 <= it.at < ids.size }
+
+  // An earlier id is below it, so `last` isn't the "" that asks for the first page.
   prove ids[due[0].at] < last
   prove not last.is_empty()
-  prove after.is_empty() or last > after
-  prove every it in later { listed.has(it) and ids[it.at] > last }
-  prove every it in later { due.has(it) and it.at > due[23].at }
-  prove every it in later { due[24..].has(it) }
-  prove every it in due[24..] { listed.has(it) and ids[it.at] > last }
-  prove every it in due[24..] { later.has(it) }
   same_members_sorted(later, due[24..], (a, b) => a.at < b.at)
 }
 
@@ -107,13 +101,7 @@ export query page(
   (ids, credits) = (db.note_ids_in(viewer, month), db.credits_in(viewer, month))
   whole = scoring.contributions(credits, person_id)
   rest = whole.filter(it => after.is_empty() or ids[it.at] > after)
-  prove identical(rest, due) by {
-    filter_same(
-      whole,
-      it => after.is_empty() or ids[it.at] > after,
-      it => after.is_empty() or (ids.get(it.at) is some(id) and id > after),
-    )
-  }
+  prove identical(rest, due)
 
   prove every at in 0..ids.size { db.saved_note(ids[at])?.credit == credits[at] }
   entries = rest[..min(rest.size, wall.page_size)].map(

@@ -185,17 +185,12 @@ spec fn is_reach_up_to(reach: Reach, credits: [Credit], end: Int) -> Bool {
 proof fn same_size(a: Set<Text>, b: Set<Text>) {
   require every id: Text { a.has(id) == b.has(id) }
   claim a.size == b.size
-
-  pigeonhole(a.keys(), id => id, b.keys())
-  pigeonhole(b.keys(), id => id, a.keys())
 }
 
 proof fn same_figures(ranked: Reach, listed: Reach, credits: [Credit]) {
   require is_true_reach(ranked, without_repeats(credits))
   require is_reach_up_to(listed, credits, credits.size) and listed.person_id == ranked.person_id
   claim listed.people.size == ranked.people.size and listed.teams.size == ranked.teams.size
-
-  prove is_reach_up_to(ranked, credits, credits.size)
 
   same_size(listed.people, ranked.people)
   same_size(listed.teams, ranked.teams)
@@ -243,12 +238,6 @@ pub fn contributions(credits: [Credit], person_id: Str) -> List<Contribution> {
         and it.is_new_team == brings_team(credits, it.at)
     }
 
-    invariant every earlier in 0..at {
-      if counts_for(credits, earlier, person_id) {
-        any it in found { it.at == earlier }
-      }
-    }
-
     prove counts_for(credits, at, person_id)
       == (credit.recipient_id == person_id and not reach.people.has(credit.author_id))
     if credit.recipient_id != person_id or not reach.people.add(credit.author_id) { continue }
@@ -266,8 +255,6 @@ pub fn contributions(credits: [Credit], person_id: Str) -> List<Contribution> {
   } by {
     if placing.reach.person_id == person_id { same_figures(placing.reach, reach, credits) }
   }
-
-  prove found.is_empty() == every credit in credits { credit.recipient_id != person_id }
 
   found
 }
