@@ -1,6 +1,6 @@
 # Thanks Across Teams
 
-A thank-you wall for an office. Colleagues post notes about the favors that they've been done. Each month, people are ranked by how many other teams thanked them, and then by how many different people did, so two friends gain little by trading compliments. A diagram shows which teams help which, and managers also see who has gone longest without thanks. Anyone can report a hurtful note, and a manager can hide it. NOTES.md has the rules.
+A thank-you wall for an office. Colleagues post notes about the favors that they've been done. Each month, people are ranked by how many other teams thanked them, and then by how many different people did, so two friends gain little by trading compliments. Each row of the ranking leads to the notes that earned its place. A diagram shows which teams help which, and managers also see who has gone longest without thanks. Anyone can report a hurtful note, and a manager can hide it. NOTES.md has the rules.
 
 A note, a name or a reason is refused as blank if it has only white space, control characters and invisible characters (Unicode's default ignorable ones, such as U+200B). Other characters that merely look blank, such as the empty Braille pattern U+2800, are allowed.
 
@@ -41,19 +41,22 @@ For the mutations that the page calls (src/notes.stet, reports.stet, hiding.stet
 - A move puts just that person on just that team, and never a disabled account. That a move is accepted, and placing someone by an invitation, are only tested.
 - Disabling someone or withdrawing their invitation takes them off their team, and enabling them doesn't put them back.
 
-For any answer that the server gives, whatever is saved (src/scoring.stet, ranking.stet, flows.stet, colleagues.stet, overlooked.stet):
+For any answer that the server gives, whatever is saved (src/scoring.stet, ranking.stet, place_notes.stet, flows.stet, colleagues.stet, overlooked.stet):
 
 - The ranking and the diagram come from all the notes of the month that was asked for, apart from those that hiding has left out, and from no others. Only the first note from one colleague to another counts.
 - Everyone who was thanked is ranked once, and nobody else is. Each has exactly as many people and other teams as their counted notes do, and never more teams than people.
 - A person's place is one more than the number of people who have more teams, or as many teams and more people. The best places come first. Each month on a colleague's page has the same figures.
+- The list behind a place has just the notes that count for that person that month, in the order that they were written. The first from each other team is marked "New team", and no other is. It has exactly as many entries as their row has people, and as many marks as it has other teams. It's empty just if they aren't ranked.
+- That list comes 24 at a time, and while the notes stay the same, its pages miss none and repeat none. Each entry has its own note's author, and their team at the time.
 - The diagram has one flow for each team that helped another, with exactly the number of counted notes between the two. The flows, the notes within a team and the repeats add up to all of those notes.
 - The list of who has gone without thanks has everyone who is on a team, once, with the longest wait first. A wait runs from the last note to them that isn't deleted or hidden, or from when they were first let in if there's none.
 
-For what's private (src/access.stet, privacy.stet, wall.stet, reports.stet):
+For what's private (src/access.stet, privacy.stet, wall.stet, place_notes.stet, reports.stet):
 
 - The check for reading passes exactly the managers, the admins and the people on teams.
-- Anyone else who has joined gets one and the same refusal, whatever they ask and whatever is saved. This covers the ten calls listed in src/privacy.stet, so a new one has to be added there. The compiler also checks that the queries among them can't read an email address.
-- The wall's query, which also serves its search and colleagues' pages, gives a hidden note only to its author, under "From you", with the manager's reason. That no other request gives its words away is only tested.
+- Anyone else who has joined gets one and the same refusal, whatever they ask and whatever is saved. This covers the eleven calls listed in src/privacy.stet, so a new one has to be added there. The compiler also checks that the queries among them can't read an email address.
+- The wall's query, which also serves its search and colleagues' pages, gives a hidden note only to its author, under "From you", with the manager's reason. The list behind a place has each note's words as they read today, except that it gives a hidden note's only to its author and the managers. That no other request gives those words away is only tested.
+- The list behind a place only names its person if they're in that month's ranking or on a team.
 - A manager's list of reports never has one on a note that they wrote. That no other request tells an author who reported them is only tested.
 
 ### Where the proofs stop
@@ -66,7 +69,7 @@ For what's private (src/access.stet, privacy.stet, wall.stet, reports.stet):
 ## What's only tested
 
 - Which month it is in the office's time zone, and that no zone's change of clocks goes back a month before 2056.
-- That the ranking, the diagram and the list of waits are given at all, and not refused. Also the names in them, the team that someone is ranked under, the order of ties and flows, which teams the grid has, and telling an author that their note is a repeat. src/model.tests compares the server with a plain list of notes, through drawn histories of notes, floods, reports, hidings, moves, new months, clocks that are set back and crashes.
+- That the ranking, the notes behind a place, the diagram and the list of waits are given at all, and not refused. Also the names and dates in them, the team that someone is ranked under, the order of ties and flows, which teams the grid has, and telling an author that their note is a repeat. src/model.tests compares the server with a plain list of notes, through drawn histories of notes, floods, reports, hidings, moves, new months, clocks that are set back and crashes.
 - The order and contents of the lists of reports and hidden notes, the number in the bar, the length of a reason, and that none of this sends mail.
 - The wall and its filters, which months can be stepped to, which a colleague's page lists, the diagram's shapes and grid, and everything else on the page.
 - That visitors learn nothing, and that only managers get reports, the list of hidden notes, email addresses, the names of those who are waiting for a team, and the list of who has gone without thanks. Since everyone reads the wall, a patient colleague could work out much of that list.
@@ -81,7 +84,7 @@ For what's private (src/access.stet, privacy.stet, wall.stet, reports.stet):
 
 Start with src/rows.stet and src/state.stet for the data and its rules, src/access.stet for who may see what, and src/scoring.stet for the ranking. src/specs.stet defines what the claims mean by the saved rows. Most other files in src/ export what the screens in site/src/ call.
 
-The page uses Stet's look, tables, sortable board, combobox, dialogs, menus, tabs and toasts. The diagram is drawn by hand, since there's no part for charts. Its figures are in its labels and its grid, where a finger can reach them, so it doesn't use the tooltips widget. A note thanks one person, so the form has no MultiSelect. The grid is a data table with its own headers and rows, but not that package's `grid`, which is for editing cells. Reports and hidden notes are cards and not a data table, since each is several paragraphs, in a fixed order. The two wordings of a note are short, so both are shown whole, and not with diff_view.
+The page uses Stet's look, tables, sortable board, combobox, dialogs, menus, tabs and toasts. The diagram is drawn by hand, since there's no part for charts. Its figures are in its labels and its grid, where a finger can reach them, so it doesn't use the tooltips widget. A note thanks one person, so the form has no MultiSelect. The grid is a data table with its own headers and rows, but not that package's `grid`, which is for editing cells. Reports, hidden notes and the notes behind a place are cards and not a data table, since each is several paragraphs, in a fixed order. The two wordings of a note are short, so both are shown whole, and not with diff_view.
 
 ## Putting it online
 Stet's pages are experimental, and `stet doc KNOWN.pages` lists their known bugs.
