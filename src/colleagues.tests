@@ -110,7 +110,7 @@ test "a colleague's page has their months and their notes" with test_tabs {
     cy.thank(bo, "In April")
 
     tab = ann.client.open_tab("/ranking")
-    tab.click(css("tbody a"))
+    tab.click(css("tbody a.person"))
     tab.click("Thank Bo")
     tab.type("What did they do?", "Just now")
     tab.click("Post thanks")
