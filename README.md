@@ -14,48 +14,54 @@ An admin gives out the roles, and can demote or disable any other admin. `stet t
 
 ## What's proved
 
-For every mutation, including any that's added later (src/state.stet). These are also checked on every change.
+These rules are about the server. That the page sends it the right things, and shows its answers correctly, is only tested. Here "a manager" includes an admin.
+
+For every change to the saved data, including any kind that's added later (src/state.stet). These are also checked as each change is made.
 
 - Nobody thanks themselves, and only its author writes, edits or deletes a note.
 - A new note has the current time and the teams that both people are on. Its people, teams, time and month never change.
-- No new note leaves its author with more than 50 from the last 24 hours, counting hidden ones.
-- A note is only added to, or deleted from, the current month, and no change of time zone takes that month back.
-- Only a manager or an admin changes the teams, who is on them, the time zone, or the name of someone who has joined.
+- No new note leaves its author with more than 50 from the last 24 hours. Hidden notes count toward that, and deleted ones don't.
+- A note is only added to, or deleted from, the current month. Changing the time zone never reopens a finished month, though it can end the current one early.
+- Only a manager changes the teams, who is on them, the time zone, or the name of someone who has joined.
 - No blank note, name or reason is added, and none is changed to a blank. Those that an earlier release saved stay.
 - No team or name is erased, nobody is on a closed team, and no open team is given the name of another that's open.
 - The time when someone was first let in is saved, and stays if they change teams, or leave and return.
-- A new report has its sender, the time, and the words and people of a note that someone else wrote, and never changes. Nobody gets a second open report on a note.
-- Only a manager or an admin who didn't write a note closes its reports, hides it or restores it. A hiding says who did it and when, and never changes.
+- A report records who sent it and when, and the note's words and people at that time. It never changes. Nobody reports their own note, or has two open reports on one note.
+- Only a manager who didn't write a note closes its reports, hides it or restores it. While it's hidden, the record of who hid it and when never changes.
 - A hidden note isn't reworded, deleted or reported, and hiding leaves it no open report.
-- Until a note's month is finished, hiding leaves it out of that month's figures, and restoring puts it back. Nothing else does either, and nothing does once the month is finished.
+- Until a month is finished, its figures leave out just its hidden notes. After that, what's left out stays fixed. So a note that's hidden later still counts, and one that's restored later still doesn't.
 
-For the mutations that the page calls (src/notes.stet, reports.stet, hiding.stet, people.stet, teams.stet):
+For what people can do today (src/notes.stet, reports.stet, hiding.stet, people.stet, teams.stet). These assume that the note or reason isn't blank or too long. A blank one is proved to be refused, and the length is checked on every call.
 
-- A note is accepted exactly when it isn't blank, it's between two different people who are both on teams, and its author has fewer than 50 from the last 24 hours, counting hidden ones. It's saved with the recipient and the words that were sent.
-- A rewording that isn't blank is accepted exactly when it comes from the note's author, who can still read the wall and has seen the note's latest words, and the note isn't hidden. So is a deletion, if the note is from the current month. Each takes effect, and none of the three touches any other note.
-- A report with a reason that isn't blank is accepted exactly when the note is on the wall, and its sender can read the wall, didn't write the note, has seen its latest words and has no open report on it. It's saved with that reason, and changes nothing else.
-- A manager's hiding with such a reason is accepted exactly when the note is on the wall, isn't theirs, and has the words that they saw. It closes that note's reports and no others. Their dismissal is accepted exactly when the report is open and isn't on their own note, and closes just that one. Their restoring is accepted exactly when the note isn't theirs and is still under the hiding that they saw, and it reopens no report.
+- A note is accepted exactly when it's between two different people who are both on teams, and its author is below the limit of 50. It's saved with the recipient and the words that were sent.
+- A rewording is accepted exactly when it comes from the note's author, who can still read the wall and has seen the note's latest words, and the note isn't hidden. So is a deletion, if the note is from the current month.
+- Writing, rewording or deleting a note takes effect, and touches no other note.
+- A report is accepted exactly when the note is on the wall, and its sender can read the wall, didn't write the note, has seen its latest words and has no open report on it. It's saved with their reason, and changes nothing else.
+- A manager can hide a note exactly when it's on the wall, isn't theirs, and has the words that they saw. That closes its reports and no others.
+- A manager can dismiss a report exactly when it's open and isn't on their own note. That closes just that one.
+- A manager can restore a hidden note exactly when it isn't theirs, and hasn't been hidden afresh since they saw it. That reopens no report.
 - Neither hiding nor restoring changes any note, or the notes from which a finished month's ranking and diagram are worked out.
-- Changing a role, or renaming an admin, takes an admin. That giving a role by an invitation does too is only tested.
+- Changing a role, or renaming an admin, takes an admin. It's only tested that giving a role by an invitation does too, and that a manager can't disable an admin or another manager.
 - Inviting someone, or resending their invitation, never changes the name or team of an account that already has a name, and never sets its role. That Stet finds the same account again by its address, keeps its role and mails a new link is only tested.
 - A move puts just that person on just that team, and never a disabled account. That a move is accepted, and placing someone by an invitation, are only tested.
 - Disabling someone or withdrawing their invitation takes them off their team, and enabling them doesn't put them back.
 
 For any answer that the server gives, whatever is saved (src/scoring.stet, ranking.stet, place_notes.stet, flows.stet, colleagues.stet, overlooked.stet):
 
-- The ranking and the diagram come from all the notes of the month that was asked for, apart from those that hiding has left out, and from no others. Only the first note from one colleague to another counts.
+- The ranking and the diagram come from all the notes of the month that was asked for, apart from those that hiding has left out, and from no others. Only that month's first note from one colleague to another counts.
 - Everyone who was thanked is ranked once, and nobody else is. Each has exactly as many people and other teams as their counted notes do, and never more teams than people.
-- A person's place is one more than the number of people who have more teams, or as many teams and more people. The best places come first. Each month on a colleague's page has the same figures.
-- The list behind a place has just the notes that count for that person that month, in the order that they were written. The first from each other team is marked "New team", and no other is. It has exactly as many entries as their row has people, and as many marks as it has other teams. It's empty just if they aren't ranked.
+- A person's place is one more than the number of people who have more teams, or as many teams and more people. The best places come first. A colleague's page shows the same place and figures as each month's ranking does.
+- The list behind a place has just the notes that count for that person that month, in the order that they were written. The first from each other team is marked "New team", and no other is. It has exactly as many entries as their row has people, and as many marks as it has other teams. It's empty exactly when they aren't ranked.
 - That list comes 24 at a time, and while the notes stay the same, its pages miss none and repeat none. Each entry has its own note's author, and their team at the time.
-- The diagram has one flow for each team that helped another, with exactly the number of counted notes between the two. The flows, the notes within a team and the repeats add up to all of those notes.
+- The diagram has one flow from each team to each other team that it helped, with exactly the number of counted notes that the second wrote to the first. The flows, the notes within a team and the repeats add up to the month's notes.
 - The list of who has gone without thanks has everyone who is on a team, once, with the longest wait first. A wait runs from the last note to them that isn't deleted or hidden, or from when they were first let in if there's none.
 
 For what's private (src/access.stet, privacy.stet, wall.stet, place_notes.stet, reports.stet):
 
-- The check for reading passes exactly the managers, the admins and the people on teams.
-- Anyone else who has joined gets one and the same refusal, whatever they ask and whatever is saved. This covers the eleven calls listed in src/privacy.stet, so a new one has to be added there. The compiler also checks that the queries among them can't read an email address.
-- The wall's query, which also serves its search and colleagues' pages, gives a hidden note only to its author, under "From you", with the manager's reason. The list behind a place has each note's words as they read today, except that it gives a hidden note's only to its author and the managers. That no other request gives those words away is only tested.
+- Managers and people on teams are let in to read, and nobody else is.
+- Anyone else who has joined gets the same refusal whenever they ask for what a colleague can see or do, so it tells them nothing about the office. This covers the eleven calls listed in src/privacy.stet, and a new one has to be added there. The compiler also checks that the queries among them can't read an email address.
+- The wall, its search and colleagues' pages give a hidden note only to its author, under "From you", with the manager's reason.
+- The list behind a place has each note's words as they read today, but gives a hidden note's words only to its author and the managers. That nothing else gives hidden words away is only tested.
 - The list behind a place only names its person if they're in that month's ranking or on a team.
 - A manager's list of reports never has one on a note that they wrote. That no other request tells an author who reported them is only tested.
 
