@@ -2,13 +2,12 @@
 import calls { Edit }
 import time { YearMonth }
 import server/scenarios { move_clock }
-import ./account { signed_in }
 import ./colleagues
 import ./flows
 import ./hiding { hidden_notes, hiding_of, restoring }
 import ./main { play }
 import ./notes
-import ./office { Cast }
+import ./office { Cast, pass_days }
 import ./overlooked
 import ./people
 import ./ranking
@@ -18,13 +17,6 @@ import ./time_zone
 with scenarios
 
 const march = YearMonth { year: 2027, month: 3 }
-
-// Everyone signs in again, since their sessions may have ended.
-fn pass_days(edit cast: Cast, days: Int) {
-  move_clock(24h * days)
-  (cast.ann.client, cast.cy.client) = (signed_in("ann"), signed_in("cy"))
-  (cast.mo.client, cast.office.admin) = (signed_in("mo"), signed_in("admin"))
-}
 
 // Each person's other teams, and their number of people.
 fn ranked(cast: Cast) -> List<Text> {

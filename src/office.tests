@@ -1,5 +1,5 @@
 // The small office that most scenes take place in.
-import server/scenarios { TestClient }
+import server/scenarios { TestClient, move_clock }
 import ./account { signed_in }
 import ./people { invited }
 import ./rows { Color, NoteText }
@@ -43,6 +43,13 @@ pub fn Cast.new() -> Cast {
     mo: Worker { id, client },
     office,
   }
+}
+
+// Everyone signs in again, since their sessions may have ended.
+pub fn pass_days(edit cast: Cast, days: Int) {
+  move_clock(24h * days)
+  (cast.ann.client, cast.cy.client) = (signed_in("ann"), signed_in("cy"))
+  (cast.mo.client, cast.office.admin) = (signed_in("mo"), signed_in("admin"))
 }
 
 pub fn Worker.thank(self, other: Worker, text: NoteText = "Thanks for your help.") {

@@ -1,0 +1,49 @@
+// Opens a data folder that the server saved in a scene at commit 353318e, when it still took any
+// number of reports. Ann of Sales wrote to Bo of Design "In March", which Mo hid on 20 March 2027.
+// On 1 April she wrote him the notes "1" to "25", and Cy reported each.
+import test_tabs { css }
+import server/scenarios { kill, move_clock, start }
+import ./account { signed_in }
+import ./hiding { hidden_notes, restoring }
+import ./left_out { mark, words_and_marks }
+import ./main { play_with_files }
+
+with scenarios
+
+const first_log: [u8] = embed "../test/with_reports/state.0"
+const second_log: [u8] = embed "../test/with_reports/state.1"
+const end: [u8] = embed "../test/with_reports/state.end"
+const repeats: [u8] = embed "../test/with_reports/state.repeats"
+
+fn play_in_april(scene: fn()) {
+  files: [(Str, [u8])] = [
+    ("data/state.0", first_log),
+    ("data/state.1", second_log),
+    ("data/state.end", end),
+    ("data/state.repeats", repeats),
+  ]
+  play_with_files(files, () => {
+    kill()
+    move_clock(24h * 33)
+    start([])
+    scene()
+  })
+}
+
+test "a month that was already saved says what it left out, though nobody is ranked"
+    with test_tabs {
+  play_in_april(() => {
+    (tab, mo) = (signed_in("cy").open_tab("/ranking"), signed_in("mo"))
+    tab.click("Previous month")
+    expect tab.is_visible("March 2027") and tab.count(css("tbody tr")) == 0
+    expect tab.is_visible("1 note was hidden when this month ended, and doesn't count.")
+
+    was = tab.screen()
+    mo.send(restoring(hidden_notes(mo)[0]))
+    tab.reload()
+    expect tab.screen() == was
+    tab.visit("/")
+    tab.click("Older notes")
+    expect words_and_marks(tab) == ["1", mark, "In March"]
+  })
+}
