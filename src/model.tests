@@ -188,7 +188,7 @@ fn cards_of(reader: TestClient, filter: Filter = Filter {}) -> List<Card> {
 
 fn check_month(model: Model, reader: TestClient, month: YearMonth) {
   found = reader.send(Server.ranking.for_month(month))
-  has_earlier = model.in_figures().any(it => month_of(it.day) < month)
+  has_earlier = model.notes.any(it => month_of(it.day) < month)
   expect found.period.previous == if has_earlier { month.plus_months(-1) } else { none }
   expect found.period.next == if month < month_of(model.day) { month.plus_months(1) } else { none }
 
@@ -200,11 +200,18 @@ fn check_month(model: Model, reader: TestClient, month: YearMonth) {
   expect ranked == model.ranking(month)
 
   diagram = reader.send(Server.flows.for_month(month))
+  has_earlier_figures = model.in_figures().any(it => month_of(it.day) < month)
+  expect diagram.period.previous == if has_earlier_figures { month.plus_months(-1) } else { none }
   counted = model.counted_in(month)
   expect diagram.flows.map(it => (it.count, "{it.helper.name} {it.helped.name}"))
     == model.flows(month)
   expect diagram.within_count == counted.count(it => it.author_team == it.to_team)
   expect diagram.repeat_count == model.written_in(month).size - counted.size
+
+  // No note drops out of a finished month without a word.
+  shown = diagram.flows.sum(it => it.count) + diagram.within_count + diagram.repeat_count
+  missing = model.notes.count(it => month_of(it.day) == month) - shown
+  expect found.left_out_count == if month < month_of(model.day) { missing } else { 0 }
 }
 
 fn check_lists(
@@ -257,6 +264,8 @@ fn check_screens(model: Model, admin: TestClient, workers: [Worker]) {
       .map(
         it => "{names[it.author]} {team_names[it.author_team]} {names[it.to]} {team_names[it.to_team]} {it.text}"
       )
+  expect cards_of(admin).filter(it => it.is_uncounted).map(it => it.id)
+    == model.on_wall().reversed().filter(it => it.counts_as_deleted()).map(it => it.id)
   expect admin.send(Server.overlooked.list()).map(it => (it.days, it.person.name)).sorted()
     == model.waits()
   check_reports(model, admin, none)

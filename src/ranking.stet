@@ -11,7 +11,8 @@ import ./wall { Party }
 // `person` has the team that they were on when they were last thanked that month.
 pub data Ranked { place: Int, person: Party, other_teams: List<TeamTag>, people_count: Int }
 
-pub data Ranking { period: Period, rows: List<Ranked> }
+// `left_out_count` is how many notes were hidden when the month ended, and is 0 until it has.
+pub data Ranking { period: Period, rows: List<Ranked>, left_out_count: Int }
 
 // A person's id and place, and how many other teams and people thanked them.
 spec fn figures_shown(row: Ranked) -> (Text, Int, Int, Int) {
@@ -39,6 +40,16 @@ export query for_month(user: User, db: State, now: Now, month: YearMonth? = none
     every at in 1..result.rows.size { result.rows[at - 1].place <= result.rows[at].place }
   }
 
+  // A finished month owns up to every note that it leaves out, and no other month tells of any.
+  claim if succeeds {
+    result.left_out_count
+      == if result.period.month < db.calendar.month_at(now) {
+        db.left_out_of(result.period.month).size()
+      } else {
+        0
+      }
+  }
+
   viewer = db.viewer(user)
   period = months.period(db, viewer, now, month)
   credits = db.credits_in(viewer, period.month)
@@ -52,7 +63,7 @@ export query for_month(user: User, db: State, now: Now, month: YearMonth? = none
   ranked.sort_by(row => (row.place, text_order.sort_key(row.person.name)))
   proof permutation_map(ranked, unsorted, figures_shown)
   prove is_permutation(ranked.map(figures_shown), placings.map(figures_earned))
-  Ranking { period, rows: ranked }
+  Ranking { period, rows: ranked, left_out_count: 0 }
 }
 
 fn describe(db: State, viewer: Viewer, last_teams: Map<Text, Text>, placing: Placing) -> Ranked {

@@ -20,6 +20,11 @@ pub spec fn State.saved_credits(self, month: YearMonth) -> [Credit] {
   @saved_month(month).map(entry => entry.1.credit)
 }
 
+// The notes that one month leaves out.
+pub spec fn State.left_out_of(self, month: YearMonth) -> SpecMap<Text, Note> {
+  @notes.contents().filter((id, note) => note.month == month and @is_left_out(id))
+}
+
 // The notes that someone wrote less than 24 hours before `now`, and not after it.
 pub spec fn State.written_lately(self, author_id: Str, now: Moment) -> SpecMap<Text, Note> {
   @notes.contents().filter((_, note) => {

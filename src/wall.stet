@@ -11,6 +11,7 @@ import ./teams { TeamTag }
 pub data Party { id: Text, name: Text, team: TeamTag }
 
 // Only its author gets the card of a hidden note, which has the manager's reason in `hidden_for`.
+// `is_uncounted` marks a note that's back on the wall, but was hidden when its month ended.
 pub data Card {
   key id: Text,
   text: NoteText,
@@ -19,6 +20,7 @@ pub data Card {
   written_at: Moment,
   is_edited: Bool,
   hidden_for: Reason?,
+  is_uncounted: Bool,
   may_edit: Bool,
   may_delete: Bool,
   may_report: Bool,
@@ -49,6 +51,13 @@ export query page(user: User, db: State, now: Now, filter: Filter, before: Text 
         and card.hidden_for == db.saved_hiding(card.id)?.reason
         and (db.saved_hiding(card.id) is none
           or (filter.is_from_me and note.credit.author_id == user.id))
+    }
+  }
+
+  // A note on the wall is marked exactly when its month's figures leave it out.
+  claim if succeeds {
+    every card in result.cards {
+      card.is_uncounted == (db.saved_hiding(card.id) is none and db.is_left_out(card.id))
     }
   }
 
@@ -92,6 +101,7 @@ fn card_for(db: State, viewer: Viewer, this_month: YearMonth, found: Found) -> C
     written_at: note.written_at,
     is_edited: note.is_edited,
     hidden_for,
+    is_uncounted: false,
     may_edit,
     may_delete: may_edit and note.month == this_month,
     may_report: not viewer.wrote(note),
