@@ -1,7 +1,7 @@
 # Notes
 
 ## Open questions
-- What should "See the notes" show for a note that was hidden after its month ended? It still counts, so it needs an entry, and the ticket asks for each entry's words. But a hidden note's words are only for its author and the managers. For now they get the words, and everyone else gets the entry without them.
+None.
 
 ## Rules that always hold
 Who may see and do what:
@@ -39,6 +39,8 @@ Rankings:
 - Repeated thanks from one colleague count once a month, in the ranking and in the diagram.
 - One colleague never brings someone more than one team. If they change teams and thank the same person again that month, the first note counts.
 - Until its month is finished, a hidden note counts as deleted, and a restored one as if it had never been hidden.
+- A note on the wall is marked as not counting exactly when hiding left it out of its month.
+- A finished month's ranking says how many notes were hidden when it ended, and names nobody. Later hidings and restorings don't change that number.
 - The list behind a place has exactly as many entries as its row has people, and exactly as many "New team" marks as its row has other teams.
 
 Teams:
@@ -56,7 +58,9 @@ Saved data:
 - The ranking shows each person under the team that they were on when they were last thanked that month.
 - "See the notes", in each row of the ranking, lists the notes that count for that person that month, 24 at a time and with no menus. Each entry has its author, their team at the time, its date and its words today. The first entry whose team was "other" when it was written is that team's "New team".
 - That list is in the order that the notes were written, even if a clock that was set back dated them otherwise. Its dates are in the office's present time zone, so after a change of zone, one may fall just outside its month.
-- A note that was hidden after its month ended keeps its entry and its mark, and says "Hidden by a manager", with no reason. One that was hidden when its month ended has no entry, even once it's restored.
+- A note that was hidden after its month ended keeps its entry and its mark, and says "Hidden by a manager", with no reason. Its author and the managers get its words there, and everyone else gets the entry without them. One that was hidden when its month ended has no entry, even once it's restored.
+- The ranking's number of hidden notes includes repeats, and is there even if nobody is ranked. Nothing is said if it's 0, or if the month isn't finished. "Previous month" reaches a month whose notes were all left out, in the ranking but not in the diagram.
+- A note that was hidden when its month ended says "Hidden when its month ended, so it doesn't count." whenever it's back on the wall or a colleague's page. While it's hidden, its author only sees the manager's reason.
 - Someone who isn't in a month's ranking has an empty list, which only names them if they're on a team. A month that hasn't begun is refused, as its ranking is.
 - The wall's summary shows each leader's number of other teams and of people.
 - A long name wraps, so that no page scrolls sideways. A table may still scroll within its own box.

@@ -40,7 +40,7 @@ pub fn State.team_id_of(self, _viewer: Viewer, person_id: Str) -> Text? {
 // Every viewer may read every note that isn't hidden, but only its author may change it.
 
 // `hidden_for` is the manager's reason, if the note is hidden.
-pub data Found { id: Text, note: Note, hidden_for: Reason? }
+pub data Found { id: Text, note: Note, hidden_for: Reason?, is_left_out: Bool }
 
 // Gives the newest first. The only hidden notes that anyone can ask for here are their own.
 pub fn State.page_of_notes(
@@ -54,13 +54,15 @@ pub fn State.page_of_notes(
   claim every it in result.items {
     @saved_note(it.id) == it.note
       and it.hidden_for == @saved_hiding(it.id)?.reason
+      and it.is_left_out == @is_left_out(it.id)
       and (it.hidden_for is none or (with_own_hidden and it.note.credit.author_id == viewer.id))
   }
 
   @notes.all().reversed().page<Found>(before, size, (id, note) => {
     hidden_for = @hidings.get(id)?.reason
     if hidden_for is not none and not (with_own_hidden and viewer.wrote(note)) { return none }
-    if is_wanted(note) { Found { id, note, hidden_for } } else { none }
+    if not is_wanted(note) { return none }
+    Found { id, note, hidden_for, is_left_out: @left_out.has(id) }
   })
 }
 
@@ -102,8 +104,27 @@ pub fn State.last_thanked(self, viewer: Viewer, person_id: Str) -> Moment? {
   none
 }
 
-pub fn State.has_notes_before(self, _viewer: Viewer, month: YearMonth) -> Bool {
-  @notes.all_by(it => it.month).before(month.first_day()).any(row => not @left_out.has(row.key()))
+pub fn State.has_notes_before(self, _viewer: Viewer, month: YearMonth, with_left_out: Bool) -> Bool {
+  @notes.all_by(it => it.month).before(month.first_day()).any(row => with_left_out or not @left_out.has(row.key()))
+}
+
+pub fn State.left_out_count(self, _viewer: Viewer, month: YearMonth) -> Int {
+  spec wanted = @left_out_of(month)
+  claim result == wanted.size()
+
+  spec var uncounted = wanted
+  var count = 0
+  for row in @notes.all_with_key(it => it.month, month.first_day()) {
+    invariant count + uncounted.size() == wanted.size()
+    invariant every id: Text {
+      uncounted.has(id) == (wanted.has(id) and _rest.rows_left().has(id))
+    }
+
+    if @left_out.has(row.key()) { count += 1 }
+    spec uncounted = uncounted.without(row.key())
+  }
+
+  count
 }
 
 // Who thanked whom in one month, oldest first, apart from the notes that it leaves out.

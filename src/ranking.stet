@@ -51,7 +51,9 @@ export query for_month(user: User, db: State, now: Now, month: YearMonth? = none
   }
 
   viewer = db.viewer(user)
-  period = months.period(db, viewer, now, month)
+  period = months.period(db, viewer, now, month, with_left_out: true)
+  is_finished = period.month < db.calendar.month_at(now)
+  left_out_count = if is_finished { db.left_out_count(viewer, period.month) } else { 0 }
   credits = db.credits_in(viewer, period.month)
   placings = scoring.placings(credits)
   var last_teams = Map<Text, Text>()
@@ -63,7 +65,7 @@ export query for_month(user: User, db: State, now: Now, month: YearMonth? = none
   ranked.sort_by(row => (row.place, text_order.sort_key(row.person.name)))
   proof permutation_map(ranked, unsorted, figures_shown)
   prove is_permutation(ranked.map(figures_shown), placings.map(figures_earned))
-  Ranking { period, rows: ranked, left_out_count: 0 }
+  Ranking { period, rows: ranked, left_out_count }
 }
 
 fn describe(db: State, viewer: Viewer, last_teams: Map<Text, Text>, placing: Placing) -> Ranked {

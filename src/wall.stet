@@ -90,7 +90,7 @@ fn searched_text(db: State, note: Note) -> Text {
 }
 
 fn card_for(db: State, viewer: Viewer, this_month: YearMonth, found: Found) -> Card {
-  Found { id, note, hidden_for } = found
+  Found { id, note, hidden_for, is_left_out } = found
   credit = note.credit
   may_edit = viewer.wrote(note) and hidden_for is none
   Card {
@@ -101,7 +101,7 @@ fn card_for(db: State, viewer: Viewer, this_month: YearMonth, found: Found) -> C
     written_at: note.written_at,
     is_edited: note.is_edited,
     hidden_for,
-    is_uncounted: false,
+    is_uncounted: is_left_out and hidden_for is none,
     may_edit,
     may_delete: may_edit and note.month == this_month,
     may_report: not viewer.wrote(note),

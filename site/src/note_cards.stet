@@ -64,6 +64,9 @@ view NoteCard(card: Card) {
     if card.hidden_for is some(reason) {
       <p class="hidden-for"><span class="badge warning">"Hidden by a manager"</span> " {reason}"</p>
     }
+    if card.is_uncounted {
+      <p class="uncounted">"Hidden when its month ended, so it doesn't count."</p>
+    }
     if @is_editing {
       <NoteEditor card={card} on.close={@is_editing = false}/>
     } else {

@@ -21,6 +21,9 @@ view RankingScreen(edit month: YearMonth? = none) at "/ranking" in Shell {
       </hgroup>
       <MonthPicker period={@found.period} on.pick={@month = value}/>
     </header>
+    if @found.left_out_count > 0 {
+      <p class="alert warning">{left_out_notice(@found.left_out_count)}</p>
+    }
     if @found.rows.is_empty() {
       <p class="empty">"There are no notes from {month_title(@found.period.month)}."</p>
     } else {
@@ -30,6 +33,11 @@ view RankingScreen(edit month: YearMonth? = none) at "/ranking" in Shell {
       <RankingTable rows={@found.rows} month={@found.period.month}/>
     }
   </main>
+}
+
+fn left_out_notice(count: Int) -> Text {
+  if count == 1 { return "1 note was hidden when this month ended, and doesn't count." }
+  "{count.with_commas()} notes were hidden when this month ended, and don't count."
 }
 
 // The first three places, as far as they fit in four cards. People who tie are shown together or
