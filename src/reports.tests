@@ -19,7 +19,12 @@ pub fn reporting(card: Card, reason: Reason = "It's sarcastic") -> calls.ExportC
 }
 
 pub fn open_reports(manager: TestClient) -> List<OpenReport> {
-  listed = manager.send(Server.reports.page()).items
+  var page = manager.send(Server.reports.page()), listed = copy page.items
+  while page.next is some(next) {
+    page = manager.send(Server.reports.page(next))
+    listed.extend(page.items)
+  }
+
   expect manager.send(Server.reports.open_count()) == listed.size
   listed
 }

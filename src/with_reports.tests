@@ -7,6 +7,9 @@ import ./account { signed_in }
 import ./hiding { hidden_notes, restoring }
 import ./left_out { mark, words_and_marks }
 import ./main { play_with_files }
+import ./report_limit { refusal }
+import ./reports { open_reports, reporting }
+import ./wall { Filter }
 
 with scenarios
 
@@ -45,5 +48,21 @@ test "a month that was already saved says what it left out, though nobody is ran
     tab.visit("/")
     tab.click("Older notes")
     expect words_and_marks(tab) == ["1", mark, "In March"]
+  })
+}
+
+test "reports that were already saved all stay, and count toward the limit" {
+  play_in_april(() => {
+    (cy, mo) = (signed_in("cy"), signed_in("mo"))
+    saved = open_reports(mo)
+    expect saved.map(it => "{it.reporter} {it.reported_text}")
+      == List.filled_by(25, at => Text("Cy {at + 1}"))
+
+    cards = cy.send(Server.wall.page(Filter {})).cards
+    for report in saved[20..] { mo.send(Server.reports.dismiss(report.id)) }
+    expect cy.send(reporting(cards[0])) fails e and e.message == refusal
+    mo.send(Server.reports.dismiss(saved[0].id))
+    cy.send(reporting(cards[0]))
+    expect cy.send(reporting(cards[1])) fails e and e.message == refusal
   })
 }
