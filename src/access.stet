@@ -104,8 +104,16 @@ pub fn State.last_thanked(self, viewer: Viewer, person_id: Str) -> Moment? {
   none
 }
 
-pub fn State.has_notes_before(self, _viewer: Viewer, month: YearMonth, with_left_out: Bool) -> Bool {
-  @notes.all_by(it => it.month).before(month.first_day()).any(row => with_left_out or not @left_out.has(row.key()))
+pub fn State.has_notes_before(
+  self,
+  _viewer: Viewer,
+  month: YearMonth,
+  with_left_out: Bool,
+) -> Bool {
+  @notes
+    .all_by(it => it.month)
+    .before(month.first_day())
+    .any(row => with_left_out or not @left_out.has(row.key()))
 }
 
 pub fn State.left_out_count(self, _viewer: Viewer, month: YearMonth) -> Int {

@@ -35,6 +35,7 @@ type Step =
   | reword(by: Who, note: Which)
   | delete(by: Who, note: Which)
   | report(by: Who, note: Which)
+  | report_many(by: Who)
   | dismiss(by: Who?, report: Which)
   | hide(by: Who?, note: Which)
   | restore(by: Who?, note: Which)
@@ -390,6 +391,7 @@ fn Scene.report(edit self, by: Who, newer_count: Int) {
     and note.author != by
     and not note.is_hidden()
     and not @model.reports.any(it => it.by == by and it.note.id == note.id)
+    and @model.reports.count(it => it.by == by) < 20
   expect @is_accepted(by, Server.reports.add(note.seen(), "Unkind")) == is_allowed
   if is_allowed { @model.reports.push(Complaint { by, note }) }
 }
@@ -466,6 +468,7 @@ fn play_steps(steps: [Step]) {
         :reword(who, note) => scene.reword(who, note)
         :delete(who, note) => scene.delete(who, note)
         :report(who, note) => scene.report(who, note)
+        :report_many(who) => for note in 0..22 { scene.report(who, note) }
         :dismiss(who, report) => scene.dismiss(who, report)
         :hide(who, note) => scene.hide(who, note)
         :restore(who, note) => scene.restore(who, note)
@@ -526,6 +529,16 @@ test "they agree on reports and hidden notes, before and after a month ends" wit
     :dismiss(3, 0), :hide(3, 1), :thank(2, 1), :crash, :next_month, :restore(none, 1), :hide(3, 0),
     :move(1, none), :clock_back_a_month, :restore(3, 0), :hide(none, 1), :restore(none, 0),
     :next_month,
+  ])
+}
+
+test "they agree on the limit on reports, through a deletion, a hiding and a new month"
+    with scenarios {
+  set_time_limit(2m)
+  play_steps([
+    :flood(0, 1), :report_many(2), :report_many(3), :delete(0, 0), :thank(1, 0), :report(2, 0),
+    :hide(3, 1), :report(2, 0), :restore(3, 0), :report(2, 1), :next_month, :report(2, 1),
+    :dismiss(3, 0), :report(2, 1),
   ])
 }
 

@@ -15,6 +15,16 @@ fn are_reports_truthful(before: State, after: State, user_id: Str, now: Moment) 
   })
 }
 
+fn are_reporters_within_limit(before: State, after: State) -> Bool {
+  after.reports.all_new_values(
+    before.reports,
+    report => report.reporter_id,
+    id => after.reports.count_by(it => it.reporter, id) <= max_open_reports,
+  )
+}
+
+const max_open_reports = 20
+
 fn are_hidings_truthful(before: State, after: State, user_id: Str, now: Moment) -> Bool {
   after.hidings.all_changes(before.hidings, (_, was, new_hiding) => {
     hiding = new_hiding else return true

@@ -16,6 +16,7 @@ export mutation add(user: User, edit db: State, edit tx: Tx, seen: Seen<Wording>
       and was.credit.author_id != old tx.user_id
       and was.text == seen.value.text
       and blanks.is_visible(reason)
+      and (old db).reported_by(old tx.user_id).size() < 20
       and every id: Text {
         if (old db).saved_report(id) is some(open) {
           open.note_id != seen.value.id or open.reporter_id != old tx.user_id

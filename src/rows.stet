@@ -72,6 +72,7 @@ pub data Report {
 pub data ReportIndexes {
   note: store.Index<Text>,
   author: store.Index<Text>,
+  reporter: store.Index<Text>,
   note_and_reporter: store.Index<(Text, Text)>,
 }
 
@@ -79,6 +80,7 @@ pub ReportIndexes is store.Indexes<Text, Report> {
   fn add_keys(edit self, _id: Text, report: Report) {
     @note.add(report.note_id)
     @author.add(report.credit.author_id)
+    @reporter.add(report.reporter_id)
     @note_and_reporter.add((report.note_id, report.reporter_id))
   }
 }

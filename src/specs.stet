@@ -33,6 +33,11 @@ pub spec fn State.written_lately(self, author_id: Str, now: Moment) -> SpecMap<T
   })
 }
 
+// Someone's open reports, on anyone's notes.
+pub spec fn State.reported_by(self, reporter_id: Str) -> SpecMap<Text, Report> {
+  @reports.contents().filter((_, report) => report.reporter_id == reporter_id)
+}
+
 // Whether `at` is the time of the last note to this person, or none if there's no note to them.
 // A hidden note isn't one.
 pub spec fn State.is_last_thanks(self, person_id: Str, at: Moment?) -> Bool {

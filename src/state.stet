@@ -128,6 +128,10 @@ pub State is saved_state.Stored {
     kept_one_each = tx.keeps_rule("a person has one open report on a note", one_each)
     proved require kept_one_each
 
+    few_each = are_reporters_within_limit(before, after)
+    kept_few_each = tx.keeps_rule("no new report takes its sender over the limit", few_each)
+    proved require kept_few_each
+
     closed_by_another = reports.all_old_rows(
       before.reports,
       report => is_manager and report.credit.author_id != tx.user_id,

@@ -322,6 +322,19 @@ test "a person has one open report on a note" {
   expect is_allowed(reporter_id, db => db.reports.put("new", again)) == (reporter_id == "ann")
 }
 
+test "no new report takes its sender over the limit" {
+  added = each(18, 19)  // The sample has two of Bo's.
+  var before = sample_state()
+  for n in 0..added { before.notes.put("{n}", ann_to_bo) }
+  var after = copy before, tx = saved_state.fake_tx("bo", Moment.epoch(), Role.colleague.rank())
+  for n in 0..added {
+    after.reports.put("{n}", Report { ..bo_reports, note_id: "{n}" })
+  }
+
+  saved_state.run_rules(before, after, edit tx)
+  expect (tx.broken_rule is none) == (added == 18)
+}
+
 test "only a manager who didn't write a note closes its report" {
   user = each("bo", "cy", "boss")
   expect is_allowed(user, db => db.close_report("on cy's")) == (user == "boss")
