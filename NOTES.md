@@ -26,6 +26,7 @@ Notes:
 Reports and hidden notes:
 
 - Anyone who reads the wall can report a note that someone else wrote, and has at most one open report on it.
+- No report is accepted from someone who already has 20 open, even when they send several at once. Below that, the limit refuses nothing.
 - A report changes nothing on the wall or in any count. It keeps the words that were reported, and stays open if the note is reworded or deleted.
 - Only managers see reports. A note's author never learns from the app who reported it, even if the author is a manager.
 - Only a manager dismisses a report, or hides or restores a note, and never for a note that they wrote.
@@ -77,6 +78,7 @@ Saved data:
 - Wherever a note, a name or a reason is entered or changed, it needs a character that isn't white space, a control character, or one of the invisible ones that comparing names ignores. Otherwise it's refused as an empty one is. Accepted text is saved as typed.
 - A blank note or name that's already saved stays, and counts as before, until someone corrects it. Such a team can still change its color, or be closed.
 - The limit of 50 notes is the same for every role. A note counts toward it until it's exactly 24 hours old, even if it's a repeat or hidden, but not once it's deleted or while it's dated in the future. No new month, team, time zone or restart resets it, and it never stops a rewording or a deletion. A refused note's words stay in the form.
+- The limit of 20 reports is the same for every role, whoever wrote the notes. A report counts until it's closed, even if its note is deleted. Any that an earlier release saved over the limit stay, and count. A refused report's reason stays in the dialog.
 - The Reports screen lists open reports oldest first, and hidden notes latest hidden first, 24 of each at a time. The bar has the number of open reports. A manager's own notes are left out of all three.
 - "Dismiss" closes one report, and "Hide" closes all of a note's. "Hide" is in each note's menu too, for any month. "Restore" puts a note back in its old place, and reopens no report. Closed reports aren't kept, and no mail is sent.
 - A report or a hiding is refused if the note has been reworded since it was shown, and so is a restoring if the note has been hidden afresh. Pressing again goes ahead.

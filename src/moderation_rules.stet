@@ -25,6 +25,17 @@ fn are_reporters_within_limit(before: State, after: State) -> Bool {
 
 const max_open_reports = 20
 
+fn State.is_at_report_limit(self, reporter_id: Str) -> Bool {
+  claim result == (@reported_by(reporter_id).size() >= max_open_reports)
+
+  count = @reports.count_by(it => it.reporter, reporter_id)
+  spec indexed = @reports.rows_with(it => it.reporter, reporter_id)
+  spec own = @reported_by(reporter_id)
+  prove every id: Text { indexed.has(id) == own.has(id) }
+  prove indexed.size() == own.size()
+  count >= max_open_reports
+}
+
 fn are_hidings_truthful(before: State, after: State, user_id: Str, now: Moment) -> Bool {
   after.hidings.all_changes(before.hidings, (_, was, new_hiding) => {
     hiding = new_hiding else return true

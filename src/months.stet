@@ -8,7 +8,13 @@ pub data Period { month: YearMonth, previous: YearMonth?, next: YearMonth? }
 
 // If no month is `asked` for, this gives the current one. `with_left_out` is for a screen that has
 // something to say of a month whose notes are all left out, and so has to be able to step to it.
-pub fn period(db: State, viewer: Viewer, now: Moment, asked: YearMonth?, with_left_out: Bool = false) -> Period {
+pub fn period(
+  db: State,
+  viewer: Viewer,
+  now: Moment,
+  asked: YearMonth?,
+  with_left_out: Bool = false,
+) -> Period {
   claim succeeds == (asked is not some(wanted) or wanted <= db.calendar.month_at(now))
   claim if succeeds { result.month == (asked else db.calendar.month_at(now)) }
 
@@ -18,7 +24,11 @@ pub fn period(db: State, viewer: Viewer, now: Moment, asked: YearMonth?, with_le
 
   Period {
     month,
-    previous: if db.has_notes_before(viewer, month, with_left_out) { month.plus_months(-1) } else { none },
+    previous: if db.has_notes_before(viewer, month, with_left_out) {
+      month.plus_months(-1)
+    } else {
+      none
+    },
     next: if month != current { month.plus_months(1) } else { none },
   }
 }

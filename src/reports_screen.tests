@@ -91,11 +91,12 @@ test "the screen, the bar and a note's menu offer nothing about a manager's own 
 
 test "each list goes on where its page ends" {
   play(() => {
-    Cast { ann, bo, mo, .. } = Cast()
+    Cast { ann, bo, cy, mo, .. } = Cast()
     for number in 1..=50 {
       ann.thank(bo, "{number}")
       card = ann.wall()[0]
-      if number <= 25 { bo.client.send(reporting(card)) } else { mo.client.send(hiding_of(card)) }
+      reporter = if number <= 20 { copy bo.client } else { copy cy.client }
+      if number <= 25 { reporter.send(reporting(card)) } else { mo.client.send(hiding_of(card)) }
     }
 
     tab = mo.client.open_tab("/reports")

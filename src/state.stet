@@ -339,6 +339,10 @@ pub fn State.report_note(
     fail calls.invalid("You've already reported this note.")
   }
 
+  if @is_at_report_limit(tx.user_id) {
+    fail calls.invalid("You already have {max_open_reports} reports waiting for a manager.")
+  }
+
   @reports.insert(tx.new_id(), Report {
     note_id,
     credit: note.credit,

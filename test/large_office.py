@@ -6,11 +6,13 @@ import os
 import re
 import subprocess
 import time
+import urllib.error
 import urllib.request
 import uuid
 
 TEAMS, PEOPLE, NOTES = 20, 300, 3000
 WRITERS = NOTES // 50  # Each writes as many as the limit allows.
+REPORTS_EACH = 20  # the most that one person can have open
 URL = os.environ["URL"]
 EMAIL, PASSWORD = "admin@example.com", "a-password-for-this-test"
 
@@ -51,17 +53,21 @@ def mailed_codes(count):
     raise SystemExit("The invitations weren't mailed.")
 
 
+def sign_in_all(emails, codes):
+    for code in codes:
+        call("reset/set_password", new_browser(), code=code, password=PASSWORD)
+
+    browsers = [new_browser() for _ in emails]
+    for browser, email in zip(browsers, emails):
+        call("account/sign_in", browser, email=email, password=PASSWORD)
+    return browsers
+
+
 def hire_writers(team):
     emails = [f"w{n}@example.com" for n in range(WRITERS)]
     for n, email in enumerate(emails):
         call("people/invite", name=f"Writer {n}", email=email, role="colleague", team_id=team)
-    for code in mailed_codes(WRITERS):
-        call("reset/set_password", new_browser(), code=code, password=PASSWORD)
-
-    writers = [new_browser() for _ in emails]
-    for writer, email in zip(writers, emails):
-        call("account/sign_in", writer, email=email, password=PASSWORD)
-    return writers
+    return sign_in_all(emails, mailed_codes(WRITERS))
 
 
 def fill_office():
@@ -126,12 +132,19 @@ def check_place_notes():
 
 
 def check_hiding(writers):
-    """Every note is reported, and the newest by nearly everyone. All are hidden, then restored."""
+    """Every note is reported, and the newest by the writers too. All are hidden, then restored."""
     cards, reason = every_item("wall/page", "before", "cards", filter={}), "é" * 200
     seen = [{"id": card["id"], "text": card["text"]} for card in cards]
     ranking = call("ranking/for_month")
-    for wording in seen:
-        call("reports/add", seen=wording, reason=reason)
+    emails = [f"p{n}@example.com" for n in range(NOTES // REPORTS_EACH)]
+    reporters = sign_in_all(emails, mailed_codes(WRITERS + PEOPLE)[WRITERS:])
+    for n, wording in enumerate(seen):
+        call("reports/add", reporters[n // REPORTS_EACH], seen=wording, reason=reason)
+    try:
+        call("reports/add", reporters[0], seen=seen[-1], reason=reason)
+        raise SystemExit("A report over the limit was accepted.")
+    except urllib.error.HTTPError as refusal:
+        assert b"You already have 20 reports" in refusal.read()
     for writer in writers[:-1]:
         call("reports/add", writer, seen=seen[0], reason=reason)
     assert timed("reports/open_count") == NOTES + WRITERS - 1

@@ -36,7 +36,10 @@ view RankingScreen(edit month: YearMonth? = none) at "/ranking" in Shell {
 }
 
 fn left_out_notice(count: Int) -> Text {
-  if count == 1 { return "1 note was hidden when this month ended, and doesn't count." }
+  if count == 1 {
+    return "1 note was hidden when this month ended, and doesn't count."
+  }
+
   "{count.with_commas()} notes were hidden when this month ended, and don't count."
 }
 
