@@ -17,6 +17,7 @@ Notes:
 
 - Nobody thanks themselves.
 - Nobody writes a note in another person's name.
+- A note never goes to anyone but the person whom its author chose.
 - Nobody edits or deletes another person's note. A manager or an admin can hide one, and nothing more.
 - A note is credited to the teams that both people were on when it was written, and stays so.
 - Only a note's words can change. Its people, teams, date and month can't.
@@ -86,7 +87,7 @@ Saved data:
 - Whether a hidden or restored note counts in its month goes by the clock when that was done. So if a clock that's set back reopens the month, whatever was done after its end still changes none of its figures. A note from a month that's still to come is treated as this month's are.
 - If something has been entered in a dialog, Escape or a click outside asks before discarding it. Cancel doesn't.
 - No two open teams have the same name, whatever its case, extra spaces or invisible characters. A team that's renamed shows its new name on old notes too.
-- In the form for thanks, teammates whose names look alike are numbered, with the oldest account first.
+- In the form for thanks, teammates whose names look alike are numbered, with the oldest account first. A name that's typed in full chooses whoever the list gives it to at that moment, as picking them does, and the list stays as it is until more is typed. If they're then moved or renamed, they still get the note. If they're no longer on a team, it's refused and its words stay.
 - Colleagues can't rename themselves, and only an admin can rename an admin.
 - Someone who is invited onto a team can be thanked before they accept.
 - Inviting an address whose invitation is still waiting, or has expired, only sends a new link, which ends the old one. The page says that the name, role and team were left as they were.

@@ -61,6 +61,7 @@ type Event =
   | teams_swap_names
   | reopens_list
   | presses_escape
+  | takes_back_typing
   | filters_wall
 
 type Events = List<Event> where it.size <= 4
@@ -93,9 +94,13 @@ fn play_event(event: Event, cast: Cast, bos: [Text], tab: BrowserTab) {
     :reopens_list => {
       tab.click(who)
       tab.press("down")
-      tab.click("What did they do?")
+      tab.press("tab")
     }
     :presses_escape => tab.press_in(who, "escape")
+    :takes_back_typing => {
+      tab.type(who, "Bo")
+      for _ in 0..2 { tab.press("escape") }
+    }
     :filters_wall => tab.click("From you")
   }
 
@@ -115,7 +120,7 @@ fn check_delivery(chosen: Bo, way: Way, events: [Event]) {
     tab = ann.client.open_tab("/")
     tab.type(who, if way is :types_label { label } else { "Bo" })
     if way is :clicks_option { tab.click(role(:option, label)) }
-    tab.click("What did they do?")
+    tab.press("tab")
     tab.type("What did they do?", words)
     for event in events { play_event(event, cast, bos, tab) }
 
@@ -144,5 +149,6 @@ test "that holds for each way in which a label can pass to someone else" {
     (0, :teams_swap_names),
     (2, :joins_support(0)),
   )
-  check_delivery(chosen, each(Way.types_label, Way.clicks_option), [event, :reopens_list])
+  way = each(Way.types_label, Way.clicks_option)
+  check_delivery(chosen, way, [event, each(Event.reopens_list, Event.takes_back_typing)])
 }

@@ -8,15 +8,17 @@ import ../../src/notes { Posted }
 import ./form_dialog { FormDialog }
 
 pub view ThankForm(choices: List<Choice>) {
-  var typed = ""
-  live options = options_for(choices, @typed)
+  // The field takes a typed label for whoever has it among the options, and a move or a renaming
+  // can pass that label to someone else. So the options stay as they were when it was typed.
+  var matches: List<combobox.Option>? = none
+  live options = @matches else options_for(choices, "")
 
   <form
     on.submit={
       // allow(unchecked-edit): this form only adds a note, and its fields start blank.
       posted = await Server.notes.write(form)
       form.reset()
-      @typed = ""
+      @matches = none
       announce(posted)
     }
   >
@@ -29,7 +31,7 @@ pub view ThankForm(choices: List<Choice>) {
           options={@options}
           mode={:auto_highlight}
           not_an_option="Choose a colleague from the list."
-          on.search={@typed = value}
+          on.search={@matches = if value == "" { none } else { options_for(choices, value) }}
           required
         />
       </label>
