@@ -5,7 +5,7 @@ import server/scenarios { wait }
 import ./main { play }
 import ./office { Cast }
 import ./people
-import ./wall { words_on }
+import ./wall { Filter, words_on }
 
 with scenarios
 
@@ -29,5 +29,50 @@ test "a note is found by the words that its card shows" with test_tabs {
     }
 
     expect ann.wall().map(it => (Text(it.text), it.recipient.name)) == [(Text(sent), "Bo  Lee")]
+  })
+}
+
+table Space   | text: Str {
+  plain       | " "
+  double      | "  "
+  tab         | "\t"
+  line_break  | "\n"
+  paragraph   | " \r\n\r\n"
+  no_break    | "\u{a0}"
+  ideographic | "\u{3000} "
+}
+
+// The white space before, between and after two words.
+data Spacing { before: Space?, between: Space, after: Space? }
+
+fn Spacing.around(self, first: Str, second: Str) -> Text {
+  "{@before?.text else ""}{first}{@between.text}{second}{@after?.text else ""}"
+}
+
+test "two words are found just if they're neighbors in one name or in the note, however spaced" (
+  author: Spacing,
+  recipient: Spacing,
+  note: Spacing,
+  typed: Spacing,
+) {
+  words = ["Cy", "Ray", "Bo", "Lee", "Great", "job"]
+  play(() => {
+    Cast { office, bo, cy, .. } = Cast()
+    _ = office.admin.send(Server.people.rename(cy.id, Edit.of("Cy", author.around("Cy", "Ray"))))
+    _ = office.admin.send(Server.people.rename(bo.id, Edit.of("Bo", recipient.around("Bo", "Lee"))))
+    cy.thank(bo, note.around("Great", "job"))
+
+    var found = List<Text>()
+    for first in words {
+      for second in words {
+        for search in [typed.around(first, second), "{first}{second}"] {
+          cards = bo.client.send(Server.wall.page(Filter { search })).cards
+          if not cards.is_empty() { found.push(search) }
+        }
+      }
+    }
+
+    expect found
+      == [typed.around("Cy", "Ray"), typed.around("Bo", "Lee"), typed.around("Great", "job")]
   })
 }
