@@ -1,6 +1,7 @@
 // Reading the notes.
 import text_search
 import time { YearMonth }
+import unicode
 import server/backend { Now, User }
 import ./account
 import ./rows { Note, NoteText, Reason }
@@ -62,7 +63,7 @@ export query page(user: User, db: State, now: Now, filter: Filter, before: Text 
   }
 
   (viewer, this_month) = (db.viewer(user), db.calendar.month_at(now))
-  folded = Filter { ..filter, search: text_search.fold(filter.search.trim()) }
+  folded = Filter { ..filter, search: folded_words(filter.search) }
   found = db.page_of_notes(
     viewer,
     before,
@@ -80,14 +81,18 @@ fn Filter.accepts(self, db: State, viewer: Viewer, note: Note) -> Bool {
     and (not @is_to_me or viewer.id == credit.recipient_id)
     and (@recipient_id.is_empty() or @recipient_id == credit.recipient_id)
     and (@team_id.is_empty() or @team_id == credit.author_team or @team_id == credit.recipient_team)
-    and (@search.is_empty() or text_search.fold(searched_text(db, note)).contains(@search))
+    and (@search.is_empty() or mentions(db, note, @search))
 }
 
-fn searched_text(db: State, note: Note) -> Text {
-  author = account.name_of(db, note.credit.author_id)
-  recipient = account.name_of(db, note.credit.recipient_id)
-  "{author}\n{recipient}\n{note.text}"
+// Each part is searched by itself, so that no match runs from one into the next.
+fn mentions(db: State, note: Note, search: Str) -> Bool {
+  folded_words(account.name_of(db, note.credit.author_id)).contains(search)
+    or folded_words(account.name_of(db, note.credit.recipient_id)).contains(search)
+    or folded_words(note.text).contains(search)
 }
+
+// A search ignores case and accents, and takes any run of white space for one space.
+fn folded_words(text: Str) -> Text { unicode.words(text_search.fold(text)).join(" ") }
 
 fn card_for(db: State, viewer: Viewer, this_month: YearMonth, found: Found) -> Card {
   Found { id, note, hidden_for, is_left_out } = found
