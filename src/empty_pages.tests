@@ -1,9 +1,11 @@
-// What a page of notes says when it has none.
+// What a list that comes in pages says when a page has nothing on it.
 import test_tabs { BrowserTab, css }
-import server/scenarios { becomes_true }
+import server/scenarios { becomes_true, wait }
+import ./hiding { hiding_of }
 import ./main { play }
 import ./notes { deleting }
 import ./office { Cast }
+import ./reports { reporting }
 import ./wall { words_on }
 
 with scenarios, test_tabs
@@ -38,5 +40,47 @@ test "the wall doesn't say that it's empty while it has 24 notes" {
       tab.click("Newest notes")
       expect words_on(tab).size == 24
     }
+  })
+}
+
+test "a later page of notes that's emptied only says that there are no older ones" {
+  set_time_limit(2m)
+  is_hidden = each(false, true)
+  play(() => {
+    Cast { office, ann, bo, mo, .. } = Cast()
+    ann.thank(bo)
+    oldest = ann.wall()[0]
+    for _ in 0..24 { ann.thank(bo) }
+    var tabs: List<BrowserTab> = [bo.client.open_tab("/?whose=to_me")]
+    for address in ["/", "/?team={office.sales}", "/?search=help", "/colleagues/{bo.id}"] {
+      tabs.push(ann.client.open_tab(address))
+    }
+
+    // Its author still finds a hidden note there.
+    if not is_hidden { tabs.push(ann.client.open_tab("/?whose=from_me")) }
+    for tab in tabs { tab.click("Older notes") }
+    if is_hidden { mo.client.send(hiding_of(oldest)) } else { ann.client.send(deleting(oldest)) }
+    wait(15s)
+    expect tabs.map(tab => if_empty(tab).join(" ")) == tabs.map(_ => Text("No older notes."))
+  })
+}
+
+test "nor does a later page of reports or hidden notes say that there are none at all" {
+  set_time_limit(2m)
+  play(() => {
+    Cast { ann, bo, cy, mo, .. } = Cast()
+    for number in 0..25 {
+      ann.thank(bo)
+      mo.client.send(hiding_of(ann.wall()[0]))
+      ann.thank(bo)
+      [copy bo, copy cy][number % 2].client.send(reporting(ann.wall()[0]))
+    }
+
+    tab = mo.client.open_tab("/reports")
+    tab.click("Later reports")
+    tab.click("Hidden earlier")
+    tab.click("Dismiss Bo's report on Ann's note to Bo")
+    tab.click("Restore Ann's note to Bo")
+    expect if_empty(tab) == ["No later reports.", "None hidden earlier."]
   })
 }
