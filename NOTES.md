@@ -66,6 +66,7 @@ Saved data:
 - Someone who isn't in a month's ranking has an empty list, which only names them if they're on a team. A month that hasn't begun is refused, as its ranking is.
 - The wall's summary shows each leader's number of other teams and of people.
 - The wall's search looks in a note and in both of its names, and a match never runs from one into another. It ignores case, accents and white space at the ends of what's typed. Any other run of white space, line breaks included, counts as one space.
+- On the wall and on a colleague's page, an empty page after the first says "No older notes.", filtered or not.
 - A long name wraps, so that no page scrolls sideways. A table may still scroll within its own box.
 - A colleague's page lists the last six months in which they were thanked. Someone with no team has no page unless a note to them is on the wall or in a ranking.
 - If the note that counted is deleted or hidden before its month is finished, its author's next note to that person that month counts instead.

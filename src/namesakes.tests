@@ -2,7 +2,6 @@
 import calls { Edit }
 import test_tabs { BrowserTab, role }
 import server/scenarios { wait }
-import ./colleagues
 import ./main { play }
 import ./office { Cast }
 import ./people { id_of }

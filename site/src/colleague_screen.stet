@@ -30,7 +30,7 @@ view ColleagueScreen(id: Text, before: Text = "") at "/colleagues/{id}" in Shell
     <div class="results">
       for outcome in @profile.results key "{outcome.month}" { <ResultCard outcome={outcome}/> }
     </div>
-    <NoteCards cards={@page.cards} if_empty="No notes yet."/>
+    <NoteCards cards={@page.cards} is_first_page={before == ""} if_empty="No notes yet."/>
     <nav class="row" aria-label="Pages">
       if before != "" { <a class="button" href="/colleagues/{id}">"Newest notes"</a> }
       if @page.next is some(next) {

@@ -76,6 +76,7 @@ view WallScreen(
         <tabs.Panel id="whose">
           <NoteCards
             cards={@page.cards}
+            is_first_page={@before == ""}
             if_empty={
               if @is_narrowed {
                 "No notes match."
