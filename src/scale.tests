@@ -5,7 +5,7 @@ import ./colleagues
 import ./flows
 import ./place_notes
 import ./ranking
-import ./state { large_office, thanked_by_all }
+import ./state { all_left_out, large_office, thanked_by_all }
 import ./wall { Filter }
 
 const now = Moment.epoch()
@@ -37,6 +37,13 @@ test "a colleague's other screens keep up with that office too" {
   expect flows.for_month(user, db, now).flows.sum(flow => flow.count) == 120_000
   expect wall.page(user, db, now, Filter { recipient_id: "1" }).cards.size == 2
   expect colleagues.profile(user, db, "1").results.map(it => it.people_count) == [2]
+}
+
+test "a month that left out all of that office's notes counts and marks them" {
+  (user, db, later) = (fake_user("0"), all_left_out(60_000, 2), now + 24h * 31)
+  found = ranking.for_month(user, db, later, db.calendar.month_at(now))
+  expect found.rows.is_empty() and found.left_out_count == 120_000
+  expect wall.page(user, db, later, Filter {}).cards.count(it => it.is_uncounted) == 24
 }
 
 test "the notes are listed for someone whom all of that office has thanked" {

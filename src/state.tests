@@ -104,6 +104,13 @@ pub fn thanked_by_all(people: Int) -> State {
   db
 }
 
+// Every note was hidden when its month ended, and has since been restored.
+pub fn all_left_out(people: Int, notes_each: Int) -> State {
+  var db = large_office(people, notes_each)
+  for id in db.notes.all().keys() { db.left_out.insert(id, ()) }
+  db
+}
+
 // Returns whether the rules let `user_id` make this edit to the sample. Only "boss" is a manager.
 fn is_allowed(user_id: Str, make_edit: fn(edit State)) -> Bool {
   role: Role = if user_id == "boss" { :manager } else { :colleague }
