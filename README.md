@@ -1,6 +1,6 @@
 # Thanks Across Teams
 
-A thank-you wall for an office. Colleagues post notes about the favors that they've been done. Each month, people are ranked by how many other teams thanked them, and then by how many different people did, so two friends gain little by trading compliments. Each row of the ranking leads to the notes that earned its place. A diagram shows which teams help which, and managers also see who has gone longest without thanks. Anyone can report a hurtful note, and a manager can hide it. NOTES.md has the rules.
+A thank-you wall for an office. Colleagues post notes about the favors that they've been done. Each month, people are ranked by how many other teams thanked them, and then by how many different people did, so two friends gain little by trading compliments. Each row of the ranking leads to the notes that earned its place. A diagram shows which teams help which, and managers also see who has gone longest without thanks. Anyone can report a hurtful note, and a manager can hide it. A finished month says how many notes were hidden when it ended, since those don't count. NOTES.md has the rules.
 
 A note, a name or a reason is refused as blank if it has only white space, control characters and invisible characters (Unicode's default ignorable ones, such as U+200B). Other characters that merely look blank, such as the empty Braille pattern U+2800, are allowed.
 
@@ -11,6 +11,13 @@ A note, a name or a reason is refused as blank if it has only white space, contr
 Open http://127.0.0.1:8080 and sign in with those. Add your teams under Teams, and invite colleagues under People, where you can also correct your own name. People can join by themselves too, and see nothing until a manager puts them on a team. `stet run` prints the mail that it would send.
 
 An admin gives out the roles, and can demote or disable any other admin. `stet test` runs the tests, which need Node 22.15 or later and Chromium, and `stet prove` checks the proofs.
+
+## Limits
+
+- Reports on an only manager's note wait unseen, until there's another manager.
+- Whoever can invite people can make second accounts, to thank themselves or, as an admin, to read reports on their own notes.
+- Notes to a withdrawn invitation don't follow the person to a new one.
+- An undeliverable invitation shows only in the server's log.
 
 ## What's proved
 
@@ -27,6 +34,7 @@ For every change to the saved data, including any kind that's added later (src/s
 - No team or name is erased, nobody is on a closed team, and no open team is given the name of another that's open.
 - The time when someone was first let in is saved, and stays if they change teams, or leave and return.
 - A report records who sent it and when, and the note's words and people at that time. It never changes. Nobody reports their own note, or has two open reports on one note.
+- No new report leaves its sender with more than 20 open.
 - Only a manager who didn't write a note closes its reports, hides it or restores it. While it's hidden, the record of who hid it and when never changes.
 - A hidden note isn't reworded, deleted or reported, and hiding leaves it no open report.
 - Until a month is finished, its figures leave out just its hidden notes. After that, what's left out stays fixed. So a note that's hidden later still counts, and one that's restored later still doesn't.
@@ -36,7 +44,7 @@ For what people can do today (src/notes.stet, reports.stet, hiding.stet, people.
 - A note is accepted exactly when it's between two different people who are both on teams, and its author is below the limit of 50. It's saved with the recipient and the words that were sent.
 - A rewording is accepted exactly when it comes from the note's author, who can still read the wall and has seen the note's latest words, and the note isn't hidden. So is a deletion, if the note is from the current month.
 - Writing, rewording or deleting a note takes effect, and touches no other note.
-- A report is accepted exactly when the note is on the wall, and its sender can read the wall, didn't write the note, has seen its latest words and has no open report on it. It's saved with their reason, and changes nothing else.
+- A report is accepted exactly when the note is on the wall, and its sender can read the wall, didn't write the note, has seen its latest words, has no open report on it and has fewer than 20 open in all. It's saved with their reason, and changes nothing else.
 - A manager can hide a note exactly when it's on the wall, isn't theirs, and has the words that they saw. That closes its reports and no others.
 - A manager can dismiss a report exactly when it's open and isn't on their own note. That closes just that one.
 - A manager can restore a hidden note exactly when it isn't theirs, and hasn't been hidden afresh since they saw it. That reopens no report.
@@ -46,9 +54,10 @@ For what people can do today (src/notes.stet, reports.stet, hiding.stet, people.
 - A move puts just that person on just that team, and never a disabled account. That a move is accepted, and placing someone by an invitation, are only tested.
 - Disabling someone or withdrawing their invitation takes them off their team, and enabling them doesn't put them back.
 
-For any answer that the server gives, whatever is saved (src/scoring.stet, ranking.stet, place_notes.stet, flows.stet, colleagues.stet, overlooked.stet):
+For any answer that the server gives, whatever is saved (src/scoring.stet, ranking.stet, place_notes.stet, flows.stet, wall.stet, colleagues.stet, overlooked.stet):
 
 - The ranking and the diagram come from all the notes of the month that was asked for, apart from those that hiding has left out, and from no others. Only that month's first note from one colleague to another counts.
+- A finished month's ranking has exactly the number of its notes that hiding left out, and an unfinished month's has 0. A note on the wall or a colleague's page is marked as not counting exactly when hiding left it out.
 - Everyone who was thanked is ranked once, and nobody else is. Each has exactly as many people and other teams as their counted notes do, and never more teams than people.
 - A person's place is one more than the number of people who have more teams, or as many teams and more people. The best places come first. A colleague's page shows the same place and figures as each month's ranking does.
 - The list behind a place has just the notes that count for that person that month, in the order that they were written. The first from each other team is marked "New team", and no other is. It has exactly as many entries as their row has people, and as many marks as it has other teams. It's empty exactly when they aren't ranked.
@@ -77,12 +86,13 @@ For what's private (src/access.stet, privacy.stet, wall.stet, place_notes.stet, 
 - Which month it is in the office's time zone, and that no zone's change of clocks goes back a month before 2056.
 - That the ranking, the notes behind a place, the diagram and the list of waits are given at all, and not refused. Also the names and dates in them, the team that someone is ranked under, the order of ties and flows, which teams the grid has, and telling an author that their note is a repeat. src/model.tests compares the server with a plain list of notes, through drawn histories of notes, floods, reports, hidings, moves, new months, clocks that are set back and crashes.
 - The order and contents of the lists of reports and hidden notes, the number in the bar, the length of a reason, and that none of this sends mail.
-- The wall and its filters, which months can be stepped to, which a colleague's page lists, the diagram's shapes and grid, and everything else on the page.
+- That the form for thanks sends the person whom its author chose, through moves, renamings and namesakes (src/namesakes.tests).
+- The wall, its filters and its search, what an empty page says, which months can be stepped to, which a colleague's page lists, the diagram's shapes and grid, and everything else on the page.
 - That visitors learn nothing, and that only managers get reports, the list of hidden notes, email addresses, the names of those who are waiting for a team, and the list of who has gone without thanks. Since everyone reads the wall, a patient colleague could work out much of that list.
 - Which names count as the same, for teams and for namesakes.
 - Which characters count as blank, and that a blank is refused just as an empty text is.
 - Who is offered "Resend invitation", and the reason that's given when a note can't be deleted.
-- That data from an earlier release opens, with its floods and blanks (src/earlier_release.tests).
+- That data from an earlier release opens, with its floods and blanks (src/earlier_release.tests), and with its hidden notes and its reports over the limit (src/with_reports.tests).
 - That a colleague's screens keep up with a very large office, and with the longest search (src/scale.tests).
 - That a note is saved, and just once, through lost replies, crashes and people acting at the same time. That reports and hidden notes survive a restart, and that just one of two hidings at once succeeds.
 
