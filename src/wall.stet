@@ -81,14 +81,14 @@ fn Filter.accepts(self, db: State, viewer: Viewer, note: Note) -> Bool {
     and (not @is_to_me or viewer.id == credit.recipient_id)
     and (@recipient_id.is_empty() or @recipient_id == credit.recipient_id)
     and (@team_id.is_empty() or @team_id == credit.author_team or @team_id == credit.recipient_team)
-    and (@search.is_empty() or mentions(db, note, @search))
+    and (@search.is_empty() or searched_text(db, note).contains(@search))
 }
 
-// Each part is searched by itself, so that no match runs from one into the next.
-fn mentions(db: State, note: Note, search: Str) -> Bool {
-  folded_words(account.name_of(db, note.credit.author_id)).contains(search)
-    or folded_words(account.name_of(db, note.credit.recipient_id)).contains(search)
-    or folded_words(note.text).contains(search)
+// A folded search has no line break, so no match runs from one of these into the next.
+fn searched_text(db: State, note: Note) -> Text {
+  author = account.name_of(db, note.credit.author_id)
+  recipient = account.name_of(db, note.credit.recipient_id)
+  "{folded_words(author)}\n{folded_words(recipient)}\n{folded_words(note.text)}"
 }
 
 // A search ignores case and accents, and takes any run of white space for one space.
