@@ -1,7 +1,6 @@
 // Reading the notes.
 import text_search
 import time { YearMonth }
-import unicode
 import server/backend { Now, User }
 import ./account
 import ./rows { Note, NoteText, Reason }
@@ -92,7 +91,19 @@ fn searched_text(db: State, note: Note) -> Text {
 }
 
 // A search ignores case and accents, and takes any run of white space for one space.
-fn folded_words(text: Str) -> Text { unicode.words(text_search.fold(text)).join(" ") }
+fn folded_words(text: Str) -> Text {
+  var words = "", is_after_gap = false
+  for c in text_search.fold(text).chars {
+    if not c.is_space() {
+      if is_after_gap and not words.is_empty() { words.push(' ') }
+      words.push_char(c)
+    }
+
+    is_after_gap = c.is_space()
+  }
+
+  words
+}
 
 fn card_for(db: State, viewer: Viewer, this_month: YearMonth, found: Found) -> Card {
   Found { id, note, hidden_for, is_left_out } = found
