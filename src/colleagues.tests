@@ -2,7 +2,7 @@ import test_tabs { BrowserTab, css, role }
 import server/scenarios { wait }
 import ./account { joined }
 import ./main { play }
-import ./office { Office, hire }
+import ./office { Cast, Office, hire }
 import ./people { id_of }
 import ./wall { words_on }
 
@@ -43,6 +43,18 @@ test "the form offers everyone else on a team, and tells namesakes apart" with t
     tab.click("Post thanks")
     expect ann.wall()[0].recipient.id == id_of(office.admin, "bo2")
     expect not office.admin.open_tab("/").is_visible("Post thanks")
+  })
+}
+
+test "a namesake has the same number in everyone's form, even the other namesake's" with test_tabs {
+  play(() => {
+    Cast { office, ann, bo, .. } = Cast()
+    _ = office.admin.send(Server.people.invite("Bo", "bo2@example.com", :colleague, office.design))
+    (anns, bos) = (ann.client.open_tab("/"), bo.client.open_tab("/"))
+    anns.type("Who helped you?", "Bo")
+    expect anns.texts(css("[role=option]")) == ["Bo (Design)", "Bo (Design) #2"]
+    bos.type("Who helped you?", "Bo")
+    expect bos.texts(css("[role=option]")) == ["Bo (Design) #2"]
   })
 }
 

@@ -2,8 +2,9 @@
 import test_tabs { BrowserTab, css }
 import server/scenarios
 import ./main { play }
-import ./office { Office, hire }
+import ./office { Cast, Office, hire }
 import ./people { invited }
+import ./teams
 
 with scenarios, test_tabs
 
@@ -53,5 +54,32 @@ test "every dialog asks before it discards typing, and only if there is some" {
     tab.press("escape")
     tab.click("Discard")
     expect tab.count(css("dialog")) == 0
+  })
+}
+
+test "Cancel closes every dialog without asking, and forgets what was typed" {
+  set_time_limit(2m)
+  (address, clicks, heading, field, at_first): (Str, List<Str>, Str, Str, Str) = each(
+    ("/overlooked", ["Thank Bo"], "Say thanks to Bo", "What did they do?", ""),
+    ("/", ["Options for Cy's note to Bo", "Report"], "Report this note", "Reason", ""),
+    ("/", ["Options for Cy's note to Bo", "Hide"], "Hide this note", "Reason", ""),
+    ("/people", ["Invite someone"], "Invite a colleague", "Their name", ""),
+    ("/people", ["Change bo@example.com", "Rename"], "Correct a name", "Their name", "Bo"),
+    ("/teams", ["New team"], "Add a team", "Team name", ""),
+    ("/teams", ["Edit Sales"], "Edit a team", "Team name", "Sales"),
+  )
+  play(() => {
+    Cast { office, bo, cy, mo, .. } = Cast()
+    cy.thank(bo)
+    office.admin.send(Server.teams.move(mo.id, none, office.sales))
+    tab = mo.client.open_tab(address)
+    for target in clicks { tab.click(target) }
+    expect tab.texts(css("dialog h2")) == [Text(heading)]
+    tab.type(field, "Typed")
+    tab.click("Cancel")
+    expect tab.count(css("dialog")) == 0
+
+    for target in clicks { tab.click(target) }
+    expect tab.value(field) == at_first
   })
 }

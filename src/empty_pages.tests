@@ -4,7 +4,7 @@ import server/scenarios { becomes_true, wait }
 import ./hiding { hiding_of }
 import ./main { play }
 import ./notes { deleting }
-import ./office { Cast }
+import ./office { Cast, hire }
 import ./reports { reporting }
 import ./wall { words_on }
 
@@ -82,5 +82,23 @@ test "nor does a later page of reports or hidden notes say that there are none a
     tab.click("Dismiss Bo's report on Ann's note to Bo")
     tab.click("Restore Ann's note to Bo")
     expect if_empty(tab) == ["No later reports.", "None hidden earlier."]
+  })
+}
+
+test "an emptied later page of the notes behind a place says that there are no later ones" {
+  set_time_limit(2m)
+  play(() => {
+    Cast { office, bo, .. } = Cast()
+    authors = List.filled_by(25, at => hire("P{at}", office.sales))
+    for author in authors { author.thank(bo) }
+    tab = bo.client.open_tab("/ranking")
+    tab.click("See the notes for Bo")
+    tab.click("Later notes")
+    expect tab.texts(css("article .author")) == ["P24"]
+
+    authors[24].client.send(deleting(bo.wall()[0]))
+    expect becomes_true(15s, () => if_empty(tab) == ["No later notes."])
+    tab.click("Oldest notes")
+    expect tab.count(css("article")) == 24 and not tab.is_visible("Later notes")
   })
 }

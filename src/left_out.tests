@@ -80,3 +80,28 @@ test "nothing is said of a note that was only hidden before or after its month's
     check_both_count(cast, ["From Cy", "From Ann"])
   })
 }
+
+test "a month whose notes were all left out says so, and one that's hidden again has no mark" {
+  play(() => {
+    var cast = Cast()
+    for text in ["A", "B"] { cast.ann.thank(cast.bo, text) }
+    cards = cast.mo.wall()
+    for card in cards { cast.mo.client.send(hiding_of(card, "Unkind")) }
+    pass_days(edit cast, 31)
+    Cast { ann, mo, .. } = cast
+    for hidden in hidden_notes(mo.client) { mo.client.send(restoring(hidden)) }
+    mo.client.send(hiding_of(cards[0], "Unkind"))
+
+    tab = ann.client.open_tab("/ranking")
+    tab.click("Previous month")
+    expect tab.texts(css("main > p")) == [
+      "2 notes were hidden when this month ended, and don't count.",
+      "There are no notes from March 2027.",
+    ]
+    tab.visit("/diagram")
+    expect tab.is_visible("April 2027") and tab.is_disabled("Previous month")
+    tab.visit("/")
+    tab.click("From you")
+    expect words_and_marks(tab) == ["Hidden by a manager Unkind", "B", mark, "A"]
+  })
+}

@@ -68,3 +68,14 @@ test "the limit is the same for every role, whoever wrote the notes" {
     expect di.send(reporting(write_notes(cy, bo, 1)[0])) fails e and e.message == refusal
   })
 }
+
+test "at the limit, a second report on one note is refused as a second report" {
+  play(() => {
+    Cast { ann, bo, cy, .. } = Cast()
+    cards = write_notes(ann, bo, 21)
+    for card in cards[..20] { cy.client.send(reporting(card)) }
+    expect cy.client.send(reporting(cards[0])) fails e
+      and e.message == "You've already reported this note."
+    expect cy.client.send(reporting(cards[20])) fails e and e.message == refusal
+  })
+}

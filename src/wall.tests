@@ -71,6 +71,34 @@ test "older notes go on where a page ends, and a new filter starts from the newe
   })
 }
 
+test "paging keeps the tab, the team and a search that has to be escaped" with test_tabs {
+  search = "R&D #1 at 100%"
+  play(() => {
+    Cast { office, ann, bo, cy, .. } = Cast()
+    cy.thank(bo, "{search} 0")
+    ann.thank(bo, "Other")
+    for number in 1..=25 { ann.thank(bo, "{search} {number}") }
+    newest = List.filled_by(24, at => Text("{search} {25 - at}"))
+    chosen: List<Text> = ["To you", office.sales, search]
+
+    tab = bo.client.open_tab("/")
+    tab.click("To you")
+    tab.type("Team", "Sales")
+    tab.type("Search", search)
+    wait(2s)
+    expect words_on(tab) == newest and filters_on(tab) == chosen
+    tab.click("Older notes")
+    expect words_on(tab) == ["{search} 1"] and filters_on(tab) == chosen
+    expect not tab.is_visible("Older notes")
+    tab.click("Newest notes")
+    expect words_on(tab) == newest and filters_on(tab) == chosen
+  })
+}
+
+fn filters_on(tab: BrowserTab) -> List<Text> {
+  tab.texts(css("[role=tab][aria-selected=true]")) + [tab.value("Team"), tab.value("Search")]
+}
+
 test "an author rewords a note, but not to a blank, and then deletes it" with test_tabs {
   play(() => {
     office = Office()
