@@ -66,17 +66,6 @@ pub fn State.page_of_notes(
   })
 }
 
-fn State.notes_to(
-  self,
-  _viewer: Viewer,
-  person_id: Str,
-) -> store.Iter<Text, Note, store.InMemory, store.ByIndex<Text>> {
-  from self
-  claim not result.has_started
-
-  @notes.all_with_key(it => it.recipient, person_id)
-}
-
 // The months whose rankings have this person, latest first.
 pub fn State.months_thanked(self, viewer: Viewer, person_id: Str) -> List<YearMonth> {
   var months = Set<YearMonth>()
@@ -85,23 +74,6 @@ pub fn State.months_thanked(self, viewer: Viewer, person_id: Str) -> List<YearMo
   }
 
   months.keys().sorted().reversed()
-}
-
-pub fn State.last_thanked(self, viewer: Viewer, person_id: Str) -> Moment? {
-  claim @is_last_thanks(person_id, result)
-
-  spec indexed = @notes.rows_with(it => it.recipient, person_id)
-  for row in @notes_to(viewer, person_id).reversed() {
-    if @hidings.has(row.key()) { continue }
-    prove @is_note_to(row.key(), person_id) and @notes.row(row.key()) == row.value()
-    prove every other: Text {
-      if indexed.has(other) and not @hidings.has(other) { other <= row.key() }
-    }
-
-    return row.value().written_at
-  }
-
-  none
 }
 
 pub fn State.has_notes_before(

@@ -2,8 +2,8 @@
 // see and do what.
 part access
 part moderation_rules
-part note_rules
 part specs
+part state/notes
 
 import calls
 import time { YearMonth }
@@ -71,34 +71,7 @@ pub State is saved_state.Stored {
   // has `stet prove` show that no mutation can break that rule.
   fn rules(before: State, after: State, edit tx: saved_state.Tx) {
     State { calendar: _, names, teams, seats, away, notes, reports, hidings, left_out } = after
-
-    nobody_self = notes.all_new_values(
-      before.notes,
-      note => note.credit,
-      credit => credit.author_id != credit.recipient_id,
-    )
-    kept_nobody_self = tx.keeps_rule("nobody thanks themselves", nobody_self)
-    proved require kept_nobody_self
-
-    own_notes = are_own_notes(before, after, tx.user_id)
-    kept_own_notes = tx.keeps_rule("only its author writes, edits or deletes a note", own_notes)
-    proved require kept_own_notes
-
-    truthful = are_new_notes_truthful(before, after, tx.now)
-    kept_truthful = tx.keeps_rule("a new note has the time and both people's teams", truthful)
-    proved require kept_truthful
-
-    only_words = have_only_words_changed(before, after)
-    kept_only_words = tx.keeps_rule("only a note's words can change", only_words)
-    proved require kept_only_words
-
-    this_month = are_other_months_untouched(before, after, tx.now)
-    kept_this_month = tx.keeps_rule("only this month gains or loses a note", this_month)
-    proved require kept_this_month
-
-    within_limit = are_authors_within_limit(before, after, tx.now)
-    kept_within_limit = tx.keeps_rule("no new note takes its author over the limit", within_limit)
-    proved require kept_within_limit
+    keep_note_rules(before, after, edit tx)
 
     untouched =
       notes.all_changes(before.notes, (id, was, _) => was is none or not before.hidings.has(id))
@@ -285,48 +258,6 @@ pub fn State.unseat(edit self, person_id: Str) {
   @away.put(person_id, seat.since)
   @seats.remove(person_id)
 }
-
-// The rules would all hold if every note were refused, so this claims exactly when one is accepted.
-fn State.credit_for(self, author_id: Str, recipient_id: Str) -> Credit {
-  claim succeeds
-    == (author_id != recipient_id and @seats.has(author_id) and @seats.has(recipient_id))
-
-  author =
-    @seats.get(author_id) else fail calls.forbidden("You need to be on a team to thank someone.")
-  if recipient_id == author_id {
-    fail calls.invalid("You can't thank yourself.", field: "recipient_id")
-  }
-
-  recipient = @seats.get(recipient_id) else fail calls.invalid(
-    "They aren't on a team, so they can't be thanked.",
-    field: "recipient_id",
-  )
-  Credit { author_id, author_team: author.team_id, recipient_id, recipient_team: recipient.team_id }
-}
-
-pub fn State.write_note(edit self, edit tx: saved_state.Tx, recipient_id: Str, text: NoteText) {
-  credit = @credit_for(tx.user_id, recipient_id)
-  if @recent_note_count(tx.user_id, tx.now) >= max_recent_notes {
-    fail calls.invalid(
-      "You've written {max_recent_notes} notes in the last 24 hours. Try again later."
-    )
-  }
-
-  note = Note { credit, written_at: tx.now, month: @calendar.month_at(tx.now), text }
-  id = tx.new_id()
-
-  // For the rule about the limit: the author's recent notes gain just this one.
-  spec recent = @written_lately(tx.user_id, tx.now).with_entry(id, note)
-  @notes.insert(id, note)
-  prove @written_lately(tx.user_id, tx.now) == recent
-  prove @written_lately(tx.user_id, tx.now).size() <= max_recent_notes
-}
-
-pub fn State.reword_note(edit self, id: Str, text: NoteText) {
-  if @notes.get(id) is some(note) { @notes.put(id, Note { ..note, text, is_edited: true }) }
-}
-
-pub fn State.remove_note(edit self, id: Str) { @notes.remove(id) }
 
 pub fn State.report_note(
   edit self,
