@@ -19,6 +19,8 @@ pub fn State.viewer(self, user: User) -> Viewer {
 
 pub fn as_manager(manager: Staff) -> Viewer { Viewer { id: manager.id, is_manager: true } }
 
+fn is_by_manager(tx: saved_state.Tx) -> Bool { tx.role >= Role.manager.rank() }
+
 // ## Teams
 
 pub fn State.open_teams(self, _viewer: Viewer) -> List<(Text, Team)> {

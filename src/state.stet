@@ -1,9 +1,10 @@
 // What the server saves, and the rules that every change has to follow. access.stet says who may
 // see and do what.
 part access
-part moderation_rules
 part specs
+part state/hidings
 part state/notes
+part state/reports
 
 import calls
 import time { YearMonth }
@@ -72,11 +73,8 @@ pub State is saved_state.Stored {
   fn rules(before: State, after: State, edit tx: saved_state.Tx) {
     State { calendar: _, names, teams, seats, away, notes, reports, hidings, left_out } = after
     keep_note_rules(before, after, edit tx)
-
-    untouched =
-      notes.all_changes(before.notes, (id, was, _) => was is none or not before.hidings.has(id))
-    kept_untouched = tx.keeps_rule("a hidden note isn't reworded or deleted", untouched)
-    proved require kept_untouched
+    keep_report_rules(before, after, edit tx)
+    keep_hiding_rules(before, after, edit tx)
 
     visible = notes.all_new_values(before.notes, note => note.text, text => blanks.is_visible(text))
       and names.all_new_values(before.names, name => name, name => blanks.is_visible(name))
@@ -86,52 +84,7 @@ pub State is saved_state.Stored {
     kept_visible = tx.keeps_rule("no note, name or reason is made blank", visible)
     proved require kept_visible
 
-    is_manager = tx.role >= Role.manager.rank()
-
-    true_reports = are_reports_truthful(before, after, tx.user_id, tx.now)
-    kept_true_reports =
-      tx.keeps_rule("a report has who, when and another's note, and stays so", true_reports)
-    proved require kept_true_reports
-
-    one_each = reports.all_new_values(
-      before.reports,
-      report => (report.note_id, report.reporter_id),
-      pair => reports.count_by(it => it.note_and_reporter, pair) <= 1,
-    )
-    kept_one_each = tx.keeps_rule("a person has one open report on a note", one_each)
-    proved require kept_one_each
-
-    few_each = are_reporters_within_limit(before, after)
-    kept_few_each = tx.keeps_rule("no new report takes its sender over the limit", few_each)
-    proved require kept_few_each
-
-    closed_by_another = reports.all_old_rows(
-      before.reports,
-      report => is_manager and report.credit.author_id != tx.user_id,
-    )
-    kept_closed_by_another =
-      tx.keeps_rule("only a manager who didn't write a note closes its report", closed_by_another)
-    proved require kept_closed_by_another
-
-    none_open = reports.all_new_values(before.reports, it => it.note_id, id => not hidings.has(id))
-      and hidings.all_changes(before.hidings, (id, _, _) => {
-        not hidings.has(id) or reports.count_by(it => it.note, id) == 0
-      })
-
-    kept_none_open = tx.keeps_rule("a hidden note has no open report", none_open)
-    proved require kept_none_open
-
-    by_another = hidings.all_changes(before.hidings, (id, _, _) => {
-      is_manager and before.notes.get(id) is some(note) and note.credit.author_id != tx.user_id
-    })
-
-    kept_by_another =
-      tx.keeps_rule("only a manager who didn't write a note hides or restores it", by_another)
-    proved require kept_by_another
-
-    true_hidings = are_hidings_truthful(before, after, tx.user_id, tx.now)
-    kept_true_hidings = tx.keeps_rule("a hiding says who and when, and stays so", true_hidings)
-    proved require kept_true_hidings
+    is_manager = is_by_manager(tx)
 
     follows = hidings.all_changes(before.hidings, (id, _, _) => {
       before.is_final(id, tx.now) or left_out.has(id) == hidings.has(id)
@@ -257,73 +210,4 @@ pub fn State.unseat(edit self, person_id: Str) {
   seat = @seats.get(person_id) else return
   @away.put(person_id, seat.since)
   @seats.remove(person_id)
-}
-
-pub fn State.report_note(
-  edit self,
-  edit tx: saved_state.Tx,
-  note_id: Str,
-  note: Note,
-  reason: Reason,
-) {
-  if @reports.count_by(it => it.note_and_reporter, (note_id, tx.user_id)) > 0 {
-    fail calls.invalid("You've already reported this note.")
-  }
-
-  if @is_at_report_limit(tx.user_id) {
-    fail calls.invalid("You already have {max_open_reports} reports waiting for a manager.")
-  }
-
-  @reports.insert(tx.new_id(), Report {
-    note_id,
-    credit: note.credit,
-    text: note.text,
-    reporter_id: tx.user_id,
-    reported_at: tx.now,
-    reason,
-  })
-}
-
-pub fn State.close_report(edit self, id: Str) { @reports.remove(id) }
-
-pub fn State.hide_note(edit self, edit tx: saved_state.Tx, id: Str, reason: Reason) {
-  close_reports_on(edit @reports, id, tx.user_id)
-  @hidings.insert(id, Hiding { id: tx.new_id(), manager_id: tx.user_id, hidden_at: tx.now, reason })
-  if not @is_final(id, tx.now) { @left_out.put(id, ()) }
-}
-
-fn close_reports_on(
-  edit reports: store.Table<Text, Report, store.InMemory, ReportIndexes>,
-  note_id: Str,
-  manager_id: Str,
-) {
-  claim every id: Text {
-    if (old reports).row(id) is some(report) and report.note_id == note_id {
-      reports.row(id) is none and report.credit.author_id != manager_id
-    } else {
-      reports.row(id) == (old reports).row(id)
-    }
-  }
-
-  claim reports.count_by(it => it.note, note_id) == 0
-
-  ids = reports.all_with_key(it => it.note, note_id).keys()
-  if ids.any(id => reports.get(id)?.credit.author_id == manager_id) {
-    panic("a report has its note's author, who can't be the one to hide it")
-  }
-
-  for done, id in ids {
-    invariant every key: Text {
-      reports.row(key) == if ids[..done].has(key) { none } else { (old reports).row(key) }
-    }
-
-    reports.remove(id)
-  }
-
-  prove every id: Text { not reports.rows_with(it => it.note, note_id).has(id) }
-}
-
-pub fn State.restore_note(edit self, id: Str, now: Moment) {
-  @hidings.remove(id)
-  if not @is_final(id, now) { @left_out.remove(id) }
 }

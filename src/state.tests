@@ -215,31 +215,6 @@ test "no note or name is made blank" {
   }
 }
 
-test "only a manager who didn't write a note hides or restores it" {
-  user = each("ann", "bo", "cy", "boss")
-  hiding = Hiding { ..by_boss, manager_id: user }
-  expect is_allowed(user, db => db.hidings.put("old", hiding)) == (user == "boss")
-  expect is_allowed(user, db => db.hidings.remove("cy's hidden")) == (user == "boss")
-  expect not is_allowed(user, db => db.hidings.put(each("boss's", "unknown"), hiding))
-  expect not is_allowed(user, db => db.hidings.remove("boss's hidden"))
-}
-
-test "a hiding says who, when and why, and stays so" {
-  false_hiding = each(
-    Hiding { ..by_boss, manager_id: "bo" },
-    Hiding { ..by_boss, hidden_at: Moment.epoch() + 1h },
-    Hiding { ..by_boss, reason: "\u{200b}" },
-  )
-  expect not is_allowed("boss", db => db.hidings.put("old", false_hiding))
-  expect not is_allowed("boss", db => db.hidings.put("cy's hidden", Hiding { ..by_boss, id: "2" }))
-}
-
-test "a hidden note isn't reworded or deleted" {
-  id = each("boss's", "boss's hidden")
-  expect is_allowed("boss", db => db.reword_note(id, "Sorry")) == (id == "boss's")
-  expect not is_allowed("cy", db => db.remove_note("hidden lately"))
-}
-
 test "an unfinished month leaves out just its hidden notes" {
   (hides, leaves_out) = (each(false, true), each(false, true))
   expect is_allowed("boss", db => {
@@ -263,62 +238,4 @@ test "a finished month keeps the notes that it counted" {
     db.hidings.remove("cy's hidden")
     db.left_out.remove("cy's hidden")
   })
-}
-
-test "a report has who, when, why and another's note, and stays so" {
-  expect is_allowed("bo", db => db.reports.put("new", bo_reports))
-  false_report = each(
-    Report { ..bo_reports, reporter_id: "cy" },
-    Report { ..bo_reports, reported_at: Moment.epoch() + 1h },
-    Report { ..bo_reports, reason: "\u{200b}" },
-    Report { ..bo_reports, note_id: "unknown" },
-    Report { ..bo_reports, text: "Made up" },
-    Report { ..bo_reports, credit: note_by("cy").credit },
-  )
-  expect not is_allowed("bo", db => db.reports.put("new", false_report))
-  expect not is_allowed("ann", db => db.reports.put("new", Report {
-    ..bo_reports,
-    reporter_id: "ann",
-  }))
-
-  expect not is_allowed("boss", db => db.reports.put("on cy's", Report {
-    ..bo_reports,
-    reporter_id: "boss",
-  }))
-}
-
-test "a person has one open report on a note" {
-  reporter_id = each("ann", "bo")
-  again = Report { ..bo_reports, note_id: "reported", credit: note_by("cy").credit, reporter_id }
-  expect is_allowed(reporter_id, db => db.reports.put("new", again)) == (reporter_id == "ann")
-}
-
-test "no new report takes its sender over the limit" {
-  added = each(18, 19)  // The sample has two of Bo's.
-  var before = sample_state()
-  for n in 0..added { before.notes.put("{n}", ann_to_bo) }
-  var after = copy before, tx = saved_state.fake_tx("bo", Moment.epoch(), Role.colleague.rank())
-  for n in 0..added {
-    after.reports.put("{n}", Report { ..bo_reports, note_id: "{n}" })
-  }
-
-  saved_state.run_rules(before, after, edit tx)
-  expect (tx.broken_rule is none) == (added == 18)
-}
-
-test "only a manager who didn't write a note closes its report" {
-  user = each("bo", "cy", "boss")
-  expect is_allowed(user, db => db.close_report("on cy's")) == (user == "boss")
-  expect not is_allowed(user, db => db.close_report("on boss's"))
-}
-
-test "a hidden note has no open report" {
-  on_hidden = Report { ..bo_reports, note_id: "cy's hidden", credit: note_by("cy").credit }
-  expect not is_allowed("bo", db => db.reports.put("new", on_hidden))
-  closes = each(false, true)
-  expect is_allowed("boss", db => {
-    db.hidings.put("reported", by_boss)
-    db.left_out.put("reported", ())
-    if closes { db.close_report("on cy's") }
-  }) == closes
 }
