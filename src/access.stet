@@ -21,23 +21,6 @@ pub fn as_manager(manager: Staff) -> Viewer { Viewer { id: manager.id, is_manage
 
 fn is_by_manager(tx: saved_state.Tx) -> Bool { tx.role >= Role.manager.rank() }
 
-// ## Teams
-
-pub fn State.open_teams(self, _viewer: Viewer) -> List<(Text, Team)> {
-  @teams.all().to_list().filter(((_, team)) => not team.is_closed)
-}
-
-pub fn State.team(self, _viewer: Viewer, id: Str) -> Team {
-  @teams.get(id) else fail calls.not_found("There's no such team.")
-}
-
-// Everyone who is on a team, by id.
-pub fn State.all_seats(self, _viewer: Viewer) -> List<(Text, Seat)> { @seats.all().to_list() }
-
-pub fn State.team_id_of(self, _viewer: Viewer, person_id: Str) -> Text? {
-  @seats.get(person_id)?.team_id
-}
-
 // ## Notes
 // Every viewer may read every note that isn't hidden, but only its author may change it.
 

@@ -3,8 +3,10 @@
 part access
 part specs
 part state/hidings
+part state/names
 part state/notes
 part state/reports
+part state/teams
 
 import calls
 import time { YearMonth }
@@ -71,7 +73,10 @@ pub State is saved_state.Stored {
   // This runs after every change, and nothing is saved if a rule is broken. Each `proved require`
   // has `stet prove` show that no mutation can break that rule.
   fn rules(before: State, after: State, edit tx: saved_state.Tx) {
-    State { calendar: _, names, teams, seats, away, notes, reports, hidings, left_out } = after
+    State { calendar: _, names, teams, seats: _, away: _, notes, reports, hidings, left_out } =
+      after
+    keep_name_rules(before, after, edit tx)
+    keep_team_rules(before, after, edit tx)
     keep_note_rules(before, after, edit tx)
     keep_report_rules(before, after, edit tx)
     keep_hiding_rules(before, after, edit tx)
@@ -101,28 +106,6 @@ pub State is saved_state.Stored {
     kept_final = tx.keeps_rule("a finished month keeps the notes that it counted", stays_final)
     proved require kept_final
 
-    is_joining = names.all_changes(before.names, (id, was, _) => id == tx.user_id and was is none)
-    kept_names =
-      tx.keeps_rule("after someone joins, only a manager sets their name", is_joining or is_manager)
-    proved require kept_names
-
-    names_stay = names.all_changes(before.names, (_, _, name) => name is not none)
-    kept_names_stay = tx.keeps_rule("a name is never erased", names_stay)
-    proved require kept_names_stay
-
-    by_manager = teams.all_changes(before.teams, (_, _, _) => is_manager)
-      and seats.all_changes(before.seats, (_, _, _) => is_manager)
-    kept_by_manager =
-      tx.keeps_rule("only a manager changes the teams or who is on them", by_manager)
-    proved require kept_by_manager
-
-    true_since = seats.all_changes(
-      before.seats,
-      (id, _, _) => after.let_in_at(id) == (before.let_in_at(id) else tx.now),
-    ) and away.all_changes(before.away, (id, _, _) => after.let_in_at(id) == before.let_in_at(id))
-    kept_true_since = tx.keeps_rule("the time when someone was first let in is kept", true_since)
-    proved require kept_true_since
-
     same_calendar = after.calendar == before.calendar
     kept_calendar = tx.keeps_rule("only a manager sets the time zone", same_calendar or is_manager)
     proved require kept_calendar
@@ -133,81 +116,17 @@ pub State is saved_state.Stored {
         and after.calendar.earliest == before.calendar.month_at(tx.now))
     kept_month_stays = tx.keeps_rule("a new calendar starts from the current month", month_stays)
     proved require kept_month_stays
-
-    none_erased = teams.all_changes(before.teams, (_, _, team) => team is not none)
-    kept_none_erased = tx.keeps_rule("a team is never erased", none_erased)
-    proved require kept_none_erased
-
-    own_names = teams.all_changes(before.teams, (id, _, _) => not after.has_namesake(id))
-    kept_own_names = tx.keeps_rule("no two open teams have the same name", own_names)
-    proved require kept_own_names
   }
 
   // These are true of all the rows, so a release also tests them on the ones that it starts with.
   fn invariants(before: State, after: State, edit checks: saved_state.Checks) {
-    State { teams, seats, .. } = after
-    on_open_teams = seats.all_new_values(
-      before.seats,
-      seat => seat.team_id,
-      id => after.is_open(id),
-    ) and teams.all_changes(before.teams, (id, _, _) => after.is_open(id) or after.is_empty(id))
-    kept_on_open_teams = checks.keeps_rule("nobody is on a closed team", on_open_teams)
+    kept_on_open_teams =
+      checks.keeps_rule("nobody is on a closed team", are_seats_on_open_teams(before, after))
     proved require kept_on_open_teams
   }
 }
 
-fn State.is_open(self, team_id: Str) -> Bool { @teams.get(team_id)?.is_closed == false }
-fn State.is_empty(self, team_id: Str) -> Bool { @seats.count_by(it => it.team, team_id) == 0 }
-
 // Whether a note's month is finished.
 fn State.is_final(self, note_id: Str, now: Moment) -> Bool {
   @notes.get(note_id) is some(note) and note.month < @calendar.month_at(now)
-}
-
-fn State.let_in_at(self, person_id: Str) -> Moment? {
-  if @seats.get(person_id) is some(seat) { seat.since } else { @away.get(person_id) }
-}
-
-fn State.has_namesake(self, team_id: Str) -> Bool {
-  team = @teams.get(team_id) else return false
-  not team.is_closed and @teams.all().to_list().any(((id, other)) => {
-    id != team_id
-      and not other.is_closed
-      and lookalikes.key_of(other.name) == lookalikes.key_of(team.name)
-  })
-}
-
-fn State.open_team(self, id: Str) -> Team {
-  team = @teams.get(id) else fail calls.not_found("There's no such team.")
-  if team.is_closed { fail calls.invalid("{team.name} has been closed.") }
-  team
-}
-
-// ## Changing rows
-
-pub fn State.add_team(edit self, id: Str, take team: Team) { @teams.insert(id, team) }
-
-pub fn State.relabel_team(edit self, id: Str, name: TeamName, color: Color) {
-  @teams.put(id, Team { ..@open_team(id), name, color })
-}
-
-pub fn State.close_team(edit self, id: Str) {
-  team = @open_team(id)
-  if not @is_empty(id) {
-    fail calls.invalid("Move everyone out of {team.name} before you close it.")
-  }
-
-  @teams.put(id, Team { ..team, is_closed: true })
-}
-
-pub fn State.seat(edit self, person_id: Str, team_id: Str, now: Moment) {
-  _ = @open_team(team_id)
-  @seats.put(person_id, Seat { team_id, since: @let_in_at(person_id) else now })
-  @away.remove(person_id)
-}
-
-pub fn State.unseat(edit self, person_id: Str) {
-  seat = @seats.get(person_id) else return
-  @away.put(person_id, seat.since)
-  @seats.remove(person_id)
 }
