@@ -1,8 +1,11 @@
-// What the server saves, and the rules that every change has to follow. access.stet says who may
-// see and do what.
+// What the server saves. Each file in state/ has one subject's rules, changes and queries, and
+// access.stet has whatever depends on who is asking.
 part access
 part specs
+part state/blanks
 part state/hidings
+part state/left_out
+part state/months
 part state/names
 part state/notes
 part state/reports
@@ -70,52 +73,31 @@ pub State is saved_state.Stored {
   keeps_jobs = true
   staff_role = Role.manager.rank()  // The lowest rank for an export that takes `Staff`.
 
-  // This runs after every change, and nothing is saved if a rule is broken. Each `proved require`
-  // has `stet prove` show that no mutation can break that rule.
+  // This runs after every change, and nothing is saved if a rule is broken. Each rule is a
+  // `keeps_rule`, which tests it then, and a `proved require`, which has `stet prove` show that no
+  // mutation can break it. That line never runs, so the test can't be written inside it.
   fn rules(before: State, after: State, edit tx: saved_state.Tx) {
-    State { calendar: _, names, teams, seats: _, away: _, notes, reports, hidings, left_out } =
-      after
+    // A new table won't compile until it's listed here, as a reminder to give it rules.
+    State {
+      calendar: _,
+      names: _,
+      teams: _,
+      seats: _,
+      away: _,
+      notes: _,
+      reports: _,
+      hidings: _,
+      left_out: _,
+    } = after
+
     keep_name_rules(before, after, edit tx)
     keep_team_rules(before, after, edit tx)
     keep_note_rules(before, after, edit tx)
     keep_report_rules(before, after, edit tx)
     keep_hiding_rules(before, after, edit tx)
-
-    visible = notes.all_new_values(before.notes, note => note.text, text => blanks.is_visible(text))
-      and names.all_new_values(before.names, name => name, name => blanks.is_visible(name))
-      and teams.all_new_values(before.teams, team => team.name, name => blanks.is_visible(name))
-      and reports.all_new_values(before.reports, it => it.reason, text => blanks.is_visible(text))
-      and hidings.all_new_values(before.hidings, it => it.reason, text => blanks.is_visible(text))
-    kept_visible = tx.keeps_rule("no note, name or reason is made blank", visible)
-    proved require kept_visible
-
-    is_manager = is_by_manager(tx)
-
-    follows = hidings.all_changes(before.hidings, (id, _, _) => {
-      before.is_final(id, tx.now) or left_out.has(id) == hidings.has(id)
-    })
-      and left_out.all_changes(before.left_out, (id, _, _) => {
-        left_out.has(id) == hidings.has(id) and hidings.has(id) != before.hidings.has(id)
-      })
-
-    kept_follows = tx.keeps_rule("an unfinished month leaves out just its hidden notes", follows)
-    proved require kept_follows
-
-    stays_final =
-      left_out.all_changes(before.left_out, (id, _, _) => not before.is_final(id, tx.now))
-    kept_final = tx.keeps_rule("a finished month keeps the notes that it counted", stays_final)
-    proved require kept_final
-
-    same_calendar = after.calendar == before.calendar
-    kept_calendar = tx.keeps_rule("only a manager sets the time zone", same_calendar or is_manager)
-    proved require kept_calendar
-
-    // An earlier month would be reopened, and a later one would cut this month short.
-    month_stays = same_calendar
-      or (after.calendar.moved_at == tx.now
-        and after.calendar.earliest == before.calendar.month_at(tx.now))
-    kept_month_stays = tx.keeps_rule("a new calendar starts from the current month", month_stays)
-    proved require kept_month_stays
+    keep_month_rules(before, after, edit tx)
+    keep_left_out_rules(before, after, edit tx)
+    keep_blank_rules(before, after, edit tx)
   }
 
   // These are true of all the rows, so a release also tests them on the ones that it starts with.
@@ -124,9 +106,4 @@ pub State is saved_state.Stored {
       checks.keeps_rule("nobody is on a closed team", are_seats_on_open_teams(before, after))
     proved require kept_on_open_teams
   }
-}
-
-// Whether a note's month is finished.
-fn State.is_final(self, note_id: Str, now: Moment) -> Bool {
-  @notes.get(note_id) is some(note) and note.month < @calendar.month_at(now)
 }

@@ -1,5 +1,5 @@
-// These tests break each rule in `State.rules` on purpose. The mutations never do, so nothing else
-// would notice if a rule were weakened or removed.
+// A sample office, in which the tests in state/ break each rule on purpose. The mutations never do,
+// so nothing else would notice if a rule were weakened or removed.
 import time { YearMonth }
 
 const sales = Team { name: "Sales", color: :teal }
@@ -119,69 +119,4 @@ fn is_allowed(user_id: Str, make_edit: fn(edit State)) -> Bool {
   make_edit(edit after)
   saved_state.run_rules(before, after, edit tx)
   tx.broken_rule is none
-}
-
-test "only a manager sets the time zone" {
-  expect is_allowed("boss", db => { db.calendar.zone = "Asia/Tokyo" })
-  expect not is_allowed("ann", db => { db.calendar.zone = "Asia/Tokyo" })
-}
-
-test "a new calendar starts from the current month" {
-  other_month = each(last_month, YearMonth { year: 1970, month: 2 })
-  expect is_allowed("boss", db => { db.calendar.zone = "America/Denver" })
-  expect not is_allowed("boss", db => {
-    db.calendar = Calendar { zone: each("UTC", "America/Denver"), earliest: other_month }
-  })
-
-  expect not is_allowed("boss", db => { db.calendar.moved_at = Moment.epoch() + each(-1h, 1h) })
-}
-
-test "the zone can't be changed by itself, once the calendar's first month is over" {
-  var after = State {}
-  var tx = saved_state.fake_tx("boss", Moment.epoch() + 24h * 31, Role.manager.rank())
-  after.calendar = Calendar { zone: "America/Denver", moved_at: tx.now }
-  saved_state.run_rules(State {}, after, edit tx)
-  expect tx.broken_rule is some(rule)
-    and "{rule.text()}" == "a new calendar starts from the current month"
-}
-
-test "no note or name is made blank" {
-  text = each("Words", "\u{200b}")
-  is_right = text == "Words"
-  for id in ["new", "recent"] {
-    expect is_allowed("ann", db => db.notes.put(id, Note { ..ann_to_bo, text })) == is_right
-  }
-
-  for id in ["new", "bo"] {
-    expect is_allowed("boss", db => db.names.put(id, text)) == is_right
-  }
-
-  for id in ["new", "sales"] {
-    expect is_allowed("boss", db => db.teams.put(id, Team { ..sales, name: text })) == is_right
-  }
-}
-
-test "an unfinished month leaves out just its hidden notes" {
-  (hides, leaves_out) = (each(false, true), each(false, true))
-  expect is_allowed("boss", db => {
-    if hides { db.hidings.put("recent", by_boss) }
-    if leaves_out { db.left_out.put("recent", ()) }
-  }) == (hides == leaves_out)
-
-  expect is_allowed("boss", db => {
-    if not hides { db.hidings.remove("hidden lately") }
-    if not leaves_out { db.left_out.remove("hidden lately") }
-  }) == (hides == leaves_out)
-}
-
-test "a finished month keeps the notes that it counted" {
-  expect not is_allowed("boss", db => {
-    db.hidings.put("old", by_boss)
-    db.left_out.put("old", ())
-  })
-
-  expect not is_allowed("boss", db => {
-    db.hidings.remove("cy's hidden")
-    db.left_out.remove("cy's hidden")
-  })
 }
