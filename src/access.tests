@@ -2,17 +2,17 @@ import calls { Edit }
 import server/access_test { Customer }
 import server/scenarios { Reply, TestClient, anonymous, move_clock }
 import server/two_worlds
-import ./account { joined, signed_in }
-import ./main { play }
-import ./hiding { hidden_notes, hiding_of, restoring }
-import ./office { Cast, Office, Worker, add_team, hire }
-import ./people { id_of, invited }
-import ./place_notes { march }
-import ./reports { open_reports, reporting }
-import ./time_zone
-import ./teams
-import ./notes { deleting }
 import ./colleagues
+import ./helpers/accounts { id_of, invited, joined, signed_in }
+import ./helpers/office { Cast, Office, Worker, add_team, hire, march }
+import ./helpers/requests { deleting, hidden_notes, hiding_of, open_reports, reporting, restoring }
+import ./main { play }
+import ./notes
+import ./people
+import ./place_notes
+import ./reports
+import ./teams
+import ./time_zone
 import ./wall { Card, Filter }
 
 // This fails if a user can see or change what's another's, or use what's only for staff. It finds

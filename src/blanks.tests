@@ -2,11 +2,12 @@
 import calls { Edit }
 import json
 import test_tabs { css, open_tab }
-import server/scenarios { Reply, TestClient, anonymous }
+import server/scenarios { TestClient, anonymous }
+import ./helpers/accounts { invited }
+import ./helpers/office { Office, Worker, hire }
+import ./helpers/screens { errors_on }
 import ./main { play }
 import ./notes
-import ./office { Office, Worker, hire }
-import ./people { invited }
 import ./ranking
 
 with scenarios
@@ -123,7 +124,7 @@ test "each form says what's needed in place of a blank" with test_tabs {
     if tab.is_visible("Their email") { tab.type("Their email", "cy@example.com") }
     tab.type(field, "\u{200b}")
     tab.click(button)
-    expect tab.texts(css(".field-error, .form-error")) == [Text(message)]
+    expect errors_on(tab) == [Text(message)]
     expect tab.value(field) == "\u{200b}"
   })
 }

@@ -1,18 +1,12 @@
-import test_tabs { BrowserTab, css, role }
+import test_tabs { css, role }
 import server/scenarios { wait }
-import ./account { joined }
+import ./helpers/accounts { id_of, joined }
+import ./helpers/office { Cast, Office, hire }
+import ./helpers/screens { fill_in_thanks, words_on }
 import ./main { play }
-import ./office { Cast, Office, hire }
-import ./people { id_of }
-import ./wall { words_on }
+import ./people
 
 with scenarios
-
-pub fn fill_in_thanks(tab: BrowserTab, label: Str, text: Str) {
-  tab.type("Who helped you?", label.first_bytes(2))
-  tab.click(role(:option, label))
-  tab.type("What did they do?", text)
-}
 
 test "a colleague posts thanks, and is told when it's a repeat" with test_tabs {
   play(() => {

@@ -1,9 +1,9 @@
 // The dialogs that people type in.
 import test_tabs { BrowserTab, css }
 import server/scenarios
+import ./helpers/accounts { invited }
+import ./helpers/office { Cast, Office, hire }
 import ./main { play }
-import ./office { Cast, Office, hire }
-import ./people { invited }
 import ./teams
 
 with scenarios, test_tabs

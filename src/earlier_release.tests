@@ -4,15 +4,14 @@
 import calls { Edit, Seen }
 import test_tabs { css }
 import server/scenarios { anonymous, checkpoint, kill, move_clock, start }
-import ./account { mailed_code, signed_in }
-import ./hiding { hidden_notes, hiding_of, restoring }
+import ./helpers/accounts { mailed_code, signed_in }
+import ./helpers/requests { hidden_notes, hiding_of, open_reports, reporting, restoring }
+import ./helpers/screens { column, words_on }
 import ./main { play_with_files }
 import ./notes
-import ./ranking { column }
-import ./reports { open_reports, reporting }
 import ./reset
 import ./teams { TeamDetails }
-import ./wall { Filter, words_on }
+import ./wall { Filter }
 
 with scenarios
 

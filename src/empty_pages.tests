@@ -1,12 +1,10 @@
 // What a list that comes in pages says when a page has nothing on it.
 import test_tabs { BrowserTab, css }
 import server/scenarios { becomes_true, wait }
-import ./hiding { hiding_of }
+import ./helpers/office { Cast, hire }
+import ./helpers/requests { deleting, hiding_of, reporting }
+import ./helpers/screens { words_on }
 import ./main { play }
-import ./notes { deleting }
-import ./office { Cast, hire }
-import ./reports { reporting }
-import ./wall { words_on }
 
 with scenarios, test_tabs
 

@@ -1,9 +1,8 @@
 import calls { Seen }
 import test_tabs { BrowserTab, css }
 import server/scenarios { wait }
+import ./helpers/office { Cast, Office, add_team, hire }
 import ./main { play }
-import ./office { Cast, Office, add_team, hire }
-import ./teams
 
 with scenarios
 

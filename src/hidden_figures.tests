@@ -1,13 +1,12 @@
 // What hiding and restoring a note do to the ranking, the diagram and the time without thanks.
 import calls { Edit }
-import time { YearMonth }
 import server/scenarios { move_clock }
 import ./colleagues
 import ./flows
-import ./hiding { hidden_notes, hiding_of, restoring }
+import ./helpers/office { Cast, march, pass_days }
+import ./helpers/requests { hidden_notes, hiding_of, restoring }
 import ./main { play }
 import ./notes
-import ./office { Cast, pass_days }
 import ./overlooked
 import ./people
 import ./ranking
@@ -15,8 +14,6 @@ import ./teams
 import ./time_zone
 
 with scenarios
-
-const march = YearMonth { year: 2027, month: 3 }
 
 // Each person's other teams, and their number of people.
 fn ranked(cast: Cast) -> List<Text> {

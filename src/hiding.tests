@@ -1,26 +1,14 @@
 // These scenes call the server directly, as anyone could.
 import calls { Edit }
 import tasks
-import server/scenarios { TestClient, kill, move_clock, start }
+import server/scenarios { kill, move_clock, start }
+import ./helpers/office { Cast, Worker }
+import ./helpers/requests { deleting, hidden_notes, hiding_of, restoring }
 import ./main { play }
-import ./notes { deleting }
-import ./office { Cast, Worker }
 import ./teams
 import ./wall { Card, Filter }
 
 with scenarios
-
-pub fn hiding_of(card: Card, reason: Reason = "Unkind") -> calls.ExportCall<()> {
-  Server.hiding.hide(Seen.of(Wording { id: card.id, text: card.text }), reason)
-}
-
-pub fn restoring(hidden: HiddenNote) -> calls.ExportCall<()> {
-  Server.hiding.restore(Seen.of(hidden.occasion))
-}
-
-pub fn hidden_notes(manager: TestClient) -> List<HiddenNote> {
-  manager.send(Server.hiding.page()).items
-}
 
 fn words_found(reader: Worker, filter: Filter = Filter {}) -> List<Text> {
   reader.client.send(Server.wall.page(filter)).cards.map(card => Text(card.text))

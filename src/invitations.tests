@@ -2,12 +2,13 @@
 import tasks
 import test_tabs { css }
 import server/scenarios { anonymous, checkpoint, move_clock, wait }
-import ./account { mailed_code, signed_in }
+import ./account
+import ./helpers/accounts { id_of, invited, mailed_code, signed_in }
+import ./helpers/office { Office, hire }
 import ./main { play }
-import ./office { Office, hire }
-import ./people { id_of, invited }
-import ./roles { Role }
+import ./people
 import ./reset
+import ./roles { Role }
 
 with scenarios
 

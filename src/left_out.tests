@@ -2,19 +2,14 @@
 import calls { Edit }
 import test_tabs { BrowserTab, css }
 import server/scenarios { move_clock }
-import ./hiding { hidden_notes, hiding_of, restoring }
+import ./helpers/office { Cast, pass_days }
+import ./helpers/requests { hidden_notes, hiding_of, restoring }
+import ./helpers/screens { column, left_out_mark, words_and_marks }
 import ./main { play }
-import ./office { Cast, pass_days }
-import ./ranking { column }
 import ./teams
 import ./time_zone
 
 with scenarios, test_tabs
-
-pub const mark = "Hidden when its month ended, so it doesn't count."
-
-// Each card's words, followed by its mark if it has one.
-pub fn words_and_marks(tab: BrowserTab) -> List<Text> { tab.texts(css(".note > p")) }
 
 fn ranked(tab: BrowserTab) -> List<List<Text>> {
   [column(tab, 2, "b"), column(tab, 4), column(tab, 5)]
@@ -46,9 +41,9 @@ test "if a manager hides a rival's notes over the month's end, everyone sees tha
     expect tab.is_visible("2 notes were hidden when this month ended, and don't count.")
 
     tab.visit("/")
-    expect words_and_marks(tab) == ["For Mo", mark, "From Cy", mark, "From Ann"]
+    expect words_and_marks(tab) == ["For Mo", left_out_mark, "From Cy", left_out_mark, "From Ann"]
     tab.visit("/colleagues/{bo.id}")
-    expect words_and_marks(tab) == [mark, "From Cy", mark, "From Ann"]
+    expect words_and_marks(tab) == [left_out_mark, "From Cy", left_out_mark, "From Ann"]
   })
 }
 
@@ -102,6 +97,6 @@ test "a month whose notes were all left out says so, and one that's hidden again
     expect tab.is_visible("April 2027") and tab.is_disabled("Previous month")
     tab.visit("/")
     tab.click("From you")
-    expect words_and_marks(tab) == ["Hidden by a manager Unkind", "B", mark, "A"]
+    expect words_and_marks(tab) == ["Hidden by a manager Unkind", "B", left_out_mark, "A"]
   })
 }

@@ -1,13 +1,11 @@
 // The longest note and names. A length counts characters, and "é" takes two bytes.
-import test_tabs { BrowserTab, css }
+import test_tabs { css }
 import server/scenarios
-import ./colleagues { fill_in_thanks }
+import ./helpers/office { Cast }
+import ./helpers/screens { errors_on, fill_in_thanks }
 import ./main { play }
-import ./office { Cast }
 
 with scenarios, test_tabs
-
-fn errors_on(tab: BrowserTab) -> List<Text> { tab.texts(css(".field-error, .form-error")) }
 
 test "a note of 501 characters is refused and stays in its form, whether it's new or reworded" {
   refusal: Text = "Say what they did for you, in up to 500 characters."

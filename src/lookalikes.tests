@@ -1,8 +1,8 @@
 import calls { Edit }
 import server/scenarios
 import ./colleagues
+import ./helpers/office { Office, add_team, hire }
 import ./main { play }
-import ./office { Office, add_team, hire }
 import ./people
 import ./teams { TeamDetails }
 

@@ -1,8 +1,7 @@
 // Scenes run the real main on a simulated network, disk and clock.
 import server/scenarios
-import ./account { joined }                       // so that stet eval has it
-import ./office { Cast, Office, add_team, hire }  // likewise
-import ./people { invited }                       // likewise
+import ./helpers/accounts { invited, joined }             // so that stet eval has them
+import ./helpers/office { Cast, Office, add_team, hire }  // likewise
 
 // Starts the server and runs a scene.
 pub fn play(scene: fn()) { play_with_files([], scene) }

@@ -3,18 +3,18 @@
 import calls { Edit, Seen }
 import time { YearMonth }
 import server/scenarios { TestClient, kill, move_clock, start }
-import ./account { signed_in }
 import ./colleagues
 import ./flows
-import ./hiding { hidden_notes }
+import ./helpers/accounts { invited, signed_in }
+import ./helpers/office { Office, Worker, hire }
+import ./helpers/requests { hidden_notes, open_reports }
+import ./hiding
 import ./main { play }
 import ./notes { Wording }
-import ./office { Office, Worker, hire }
 import ./overlooked
-import ./people { invited }
 import ./place_notes
 import ./ranking
-import ./reports { open_reports }
+import ./reports
 import ./teams
 import ./wall { Card, Filter }
 

@@ -2,9 +2,10 @@
 import calls { Edit }
 import test_tabs { BrowserTab, role }
 import server/scenarios { wait }
+import ./helpers/accounts { id_of }
+import ./helpers/office { Cast }
 import ./main { play }
-import ./office { Cast }
-import ./people { id_of }
+import ./people
 import ./teams { TeamDetails }
 
 with scenarios, test_tabs

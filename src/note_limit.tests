@@ -4,12 +4,13 @@ import tasks
 import test_tabs
 import time
 import server/scenarios { checkpoint, kill, move_clock, start }
-import ./colleagues { fill_in_thanks }
 import ./flows
+import ./helpers/accounts { invited }
+import ./helpers/office { Office, Worker, hire }
+import ./helpers/requests { deleting }
+import ./helpers/screens { fill_in_thanks }
 import ./main { play }
-import ./notes { deleting }
-import ./office { Office, Worker, hire }
-import ./people { invited }
+import ./notes
 import ./ranking
 import ./roles { Role }
 import ./teams

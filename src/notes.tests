@@ -1,19 +1,15 @@
 // These scenes call the server directly, as anyone could.
 import tasks
 import server/scenarios { anonymous, kill, move_clock, start, wait }
-import ./account { joined, signed_in }
+import ./helpers/accounts { id_of, joined, signed_in }
+import ./helpers/office { Office, Worker, hire }
+import ./helpers/requests { deleting }
 import ./main { play }
-import ./office { Office, Worker, hire }
-import ./people { id_of }
-import ./wall
+import ./people
 import ./teams
 import ./time_zone
 
 with scenarios
-
-pub fn deleting(card: wall.Card) -> calls.ExportCall<()> {
-  Server.notes.delete(Seen.of(Wording { id: card.id, text: card.text }))
-}
 
 test "a note needs two different people, who are both on teams" {
   play(() => {

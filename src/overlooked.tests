@@ -1,11 +1,13 @@
 import calls { Edit }
 import test_tabs { css }
 import server/scenarios { move_clock, wait }
+import ./helpers/accounts { invited }
+import ./helpers/office { Office, hire }
+import ./helpers/requests { deleting }
+import ./helpers/screens { column }
 import ./main { play }
-import ./notes { deleting }
-import ./office { Office, hire }
-import ./people { invited }
-import ./ranking { column }
+import ./notes
+import ./people
 import ./teams
 
 with scenarios

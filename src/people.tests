@@ -1,27 +1,11 @@
 import tasks
 import test_tabs { css }
-import server/scenarios { TestClient, anonymous, checkpoint }
-import ./account { mailed_code, signed_in }
+import server/scenarios { anonymous, checkpoint }
+import ./helpers/accounts { id_of, invited, mailed_code, signed_in }
+import ./helpers/office { Office, hire }
 import ./main { play }
-import ./office { Office, hire }
-import ./people
-import ./reset
-import ./roles { Role }
 import ./notes
-
-// Returns someone whom the admin has invited, and their account's id.
-pub fn invited(name: Str, role: Role = :colleague, team_id: Text? = none) -> (TestClient, Text) {
-  (admin, since) = (signed_in("admin"), checkpoint())
-  mailbox = name.lower_ascii().replace(" ", ".")
-  _ = admin.send(Server.people.invite(name, "{mailbox}@example.com", role, team_id))
-  anonymous().send(Server.reset.set_password(mailed_code(mailbox, since), "a-password"))
-  (signed_in(mailbox), id_of(admin, mailbox))
-}
-
-pub fn id_of(staff: TestClient, name: Str) -> Text {
-  everyone = staff.send(Server.people.list())
-  copy (everyone.first_where(it => it.email == "{name}@example.com") else panic("not listed")).id
-}
+import ./reset
 
 test "an admin invites someone as a manager, demotes them, and disables them"
     with scenarios, test_tabs {

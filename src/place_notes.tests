@@ -1,19 +1,18 @@
 // These scenes call the server directly, as anyone could.
 import calls { Edit }
 import server/scenarios { anonymous, move_clock }
-import ./account { joined, signed_in }
-import ./hiding { hidden_notes, hiding_of, restoring }
+import ./helpers/accounts { id_of, joined, signed_in }
+import ./helpers/office { Cast, Worker, hire, march }
+import ./helpers/requests { deleting, hidden_notes, hiding_of, restoring }
 import ./main { play }
-import ./notes { deleting }
-import ./office { Cast, Worker, hire }
-import ./people { id_of }
+import ./notes
+import ./people
 import ./ranking
 import ./teams
 import ./time_zone
 
 with scenarios
 
-pub const march = YearMonth { year: 2027, month: 3 }
 const april = YearMonth { year: 2027, month: 4 }
 
 fn line_for(entry: Entry) -> Text {

@@ -1,11 +1,11 @@
 import test_tabs { BrowserTab, css }
 import server/scenarios { becomes_true, move_clock }
-import ./account { signed_in }
-import ./hiding { hiding_of }
+import ./helpers/accounts { signed_in }
+import ./helpers/office { Cast, hire }
+import ./helpers/requests { deleting, hiding_of }
+import ./helpers/screens { column }
 import ./main { play }
-import ./notes { deleting }
-import ./office { Cast, hire }
-import ./ranking { column }
+import ./notes
 
 with scenarios, test_tabs
 

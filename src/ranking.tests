@@ -1,16 +1,14 @@
-import test_tabs { BrowserTab, css }
+import test_tabs { css }
 import server/scenarios { becomes_true, move_clock, wait }
-import ./account { signed_in }
+import ./helpers/accounts { signed_in }
+import ./helpers/office { Office, hire }
+import ./helpers/requests { deleting }
+import ./helpers/screens { column }
 import ./main { play }
-import ./notes { deleting }
-import ./office { Office, hire }
+import ./notes
 import ./people
 
 with scenarios
-
-pub fn column(tab: BrowserTab, number: Int, inner: Str = "") -> List<Text> {
-  tab.texts(css("tbody tr > :nth-child({number}) {inner}"))
-}
 
 test "the ranking goes by teams, then people, and ignores repeats" with test_tabs {
   play(() => {

@@ -2,18 +2,15 @@
 import tasks
 import test_tabs { css }
 import server/scenarios { kill, start }
-import ./hiding { hiding_of }
+import ./helpers/accounts { invited }
+import ./helpers/office { Cast, Worker }
+import ./helpers/requests { deleting, hiding_of, open_reports, report_limit_refusal, reporting }
 import ./main { play }
-import ./notes { deleting }
-import ./office { Cast, Worker }
-import ./people { invited }
-import ./reports { open_reports, reporting }
+import ./reports
 import ./roles { Role }
 import ./wall { Card }
 
 with scenarios
-
-pub const refusal = "You already have 20 reports waiting for a manager."
 
 // Gives the new notes' cards, oldest first.
 fn write_notes(author: Worker, recipient: Worker, count: Int) -> List<Card> {
@@ -34,15 +31,15 @@ test "one person can't bury the reports, and only closing one makes room" with t
     tab.click("Report")
     tab.type("Reason", "It's sarcastic")
     tab.click("Report note")
-    expect tab.is_visible(refusal) and tab.value("Reason") == "It's sarcastic"
+    expect tab.is_visible(report_limit_refusal) and tab.value("Reason") == "It's sarcastic"
     tab.close()
     bo.client.send(reporting(cards[29]))
 
     ann.client.send(deleting(cards[0]))
-    expect cy.client.send(reporting(cards[20])) fails e and e.message == refusal
+    expect cy.client.send(reporting(cards[20])) fails e and e.message == report_limit_refusal
     kill()
     start([])
-    expect cy.client.send(reporting(cards[20])) fails e and e.message == refusal
+    expect cy.client.send(reporting(cards[20])) fails e and e.message == report_limit_refusal
 
     mo.client.send(Server.reports.dismiss(open_reports(mo.client)[0].id))
     replies = simulate(only: [], () => {
@@ -50,11 +47,11 @@ test "one person can't bury the reports, and only closing one makes room" with t
     })
 
     expect replies.count(reply => reply.status() == 200) == 1
-    expect replies.count(reply => reply.contains(refusal)) == 1
+    expect replies.count(reply => reply.contains(report_limit_refusal)) == 1
 
     mo.client.send(hiding_of(cards[1]))
     cy.client.send(reporting(cards[22]))
-    expect cy.client.send(reporting(cards[23])) fails e and e.message == refusal
+    expect cy.client.send(reporting(cards[23])) fails e and e.message == report_limit_refusal
     expect open_reports(mo.client).count(it => it.reporter == "Cy") == 20
   })
 }
@@ -65,7 +62,8 @@ test "the limit is the same for every role, whoever wrote the notes" {
     Cast { office, ann, bo, cy, .. } = Cast()
     di = invited("Di", role, office.sales).0
     for card in write_notes(ann, bo, 10) + write_notes(bo, ann, 10) { di.send(reporting(card)) }
-    expect di.send(reporting(write_notes(cy, bo, 1)[0])) fails e and e.message == refusal
+    expect di.send(reporting(write_notes(cy, bo, 1)[0])) fails e
+      and e.message == report_limit_refusal
   })
 }
 
@@ -76,6 +74,6 @@ test "at the limit, a second report on one note is refused as a second report" {
     for card in cards[..20] { cy.client.send(reporting(card)) }
     expect cy.client.send(reporting(cards[0])) fails e
       and e.message == "You've already reported this note."
-    expect cy.client.send(reporting(cards[20])) fails e and e.message == refusal
+    expect cy.client.send(reporting(cards[20])) fails e and e.message == report_limit_refusal
   })
 }

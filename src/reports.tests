@@ -1,33 +1,16 @@
 // These scenes call the server directly, as anyone could.
 import calls { Edit }
 import tasks
-import server/scenarios { TestClient, checkpoint, kill, start, wait }
-import ./account { joined }
-import ./hiding { hidden_notes, hiding_of, restoring }
+import server/scenarios { checkpoint, kill, start, wait }
+import ./helpers/accounts { joined }
+import ./helpers/office { Cast }
+import ./helpers/requests { deleting, hidden_notes, hiding_of, open_reports, reporting, restoring }
 import ./main { play }
-import ./notes { deleting }
-import ./office { Cast }
 import ./people
 import ./ranking
 import ./teams
-import ./wall { Card }
 
 with scenarios
-
-pub fn reporting(card: Card, reason: Reason = "It's sarcastic") -> calls.ExportCall<()> {
-  Server.reports.add(Seen.of(Wording { id: card.id, text: card.text }), reason)
-}
-
-pub fn open_reports(manager: TestClient) -> List<OpenReport> {
-  var page = manager.send(Server.reports.page()), listed = copy page.items
-  while page.next is some(next) {
-    page = manager.send(Server.reports.page(next))
-    listed.extend(page.items)
-  }
-
-  expect manager.send(Server.reports.open_count()) == listed.size
-  listed
-}
 
 test "each reader but its author can have one open report on a note, which changes nothing" {
   play(() => {

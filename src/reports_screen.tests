@@ -2,11 +2,10 @@
 import calls { Edit }
 import test_tabs { BrowserTab, css }
 import server/scenarios { becomes_true, wait }
-import ./hiding { hiding_of }
+import ./helpers/office { Cast }
+import ./helpers/requests { deleting, hiding_of, reporting }
 import ./main { play }
-import ./notes { deleting }
-import ./office { Cast }
-import ./reports { reporting }
+import ./notes
 import ./teams
 
 with scenarios, test_tabs

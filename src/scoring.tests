@@ -1,5 +1,5 @@
 // Reads notes such as "ann sales bo design", in which Ann of Sales thanks Bo of Design.
-pub fn credits_of(notes: [Str]) -> List<Credit> {
+fn credits_of(notes: [Str]) -> List<Credit> {
   notes.map(note => {
     [author_id, author_team, recipient_id, recipient_team] =
       note.words().list() else panic("not four words")

@@ -2,11 +2,11 @@
 import calls { Edit }
 import test_tabs { css }
 import server/scenarios
-import ./hiding { hiding_of }
+import ./helpers/accounts { invited }
+import ./helpers/office { Office, Worker, add_team, hire }
+import ./helpers/requests { hiding_of, reporting }
 import ./main { play }
-import ./office { Office, Worker, add_team, hire }
-import ./people { invited }
-import ./reports { reporting }
+import ./people
 
 with scenarios, test_tabs
 

@@ -2,10 +2,11 @@
 import calls { Edit }
 import test_tabs
 import server/scenarios { wait }
+import ./helpers/office { Cast }
+import ./helpers/screens { words_on }
 import ./main { play }
-import ./office { Cast }
 import ./people
-import ./wall { Filter, words_on }
+import ./wall { Filter }
 
 with scenarios
 

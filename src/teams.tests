@@ -1,10 +1,10 @@
 import tasks
 import test_tabs { BrowserTab, css }
 import server/scenarios { becomes_true }
-import ./account { joined, signed_in }
+import ./helpers/accounts { id_of, joined, signed_in }
+import ./helpers/office { Office, add_team, hire }
 import ./main { play }
-import ./office { Office, add_team, hire }
-import ./people { id_of }
+import ./people
 
 with scenarios
 

@@ -1,9 +1,9 @@
 import test_tabs { css }
 import server/scenarios { move_clock, wait }
-import ./account { joined, signed_in }
+import ./helpers/accounts { joined, signed_in }
+import ./helpers/office { Office, hire }
+import ./helpers/requests { deleting }
 import ./main { play }
-import ./notes { deleting }
-import ./office { Office, hire }
 import ./ranking
 
 test "only a manager sets the time zone, and only to a real one" with scenarios, test_tabs {

@@ -1,14 +1,13 @@
 import calls { Edit }
 import test_tabs { BrowserTab, css }
 import server/scenarios { becomes_true, wait }
+import ./helpers/office { Cast, Office, hire }
+import ./helpers/requests { open_reports, reporting }
+import ./helpers/screens { words_on }
 import ./main { play }
-import ./office { Cast, Office, hire }
-import ./reports { open_reports, reporting }
 import ./notes
 
 with scenarios
-
-pub fn words_on(tab: BrowserTab) -> List<Text> { tab.texts(css(".note .words")) }
 
 test "the wall shows who thanked whom, newest first, as notes arrive" with test_tabs {
   play(() => {

@@ -3,12 +3,11 @@
 // On 1 April she wrote him the notes "1" to "25", and Cy reported each.
 import test_tabs { css }
 import server/scenarios { kill, move_clock, start }
-import ./account { signed_in }
-import ./hiding { hidden_notes, restoring }
-import ./left_out { mark, words_and_marks }
+import ./helpers/accounts { signed_in }
+import ./helpers/requests { hidden_notes, open_reports, report_limit_refusal, reporting, restoring }
+import ./helpers/screens { left_out_mark, words_and_marks }
 import ./main { play_with_files }
-import ./report_limit { refusal }
-import ./reports { open_reports, reporting }
+import ./reports
 import ./wall { Filter }
 
 with scenarios
@@ -47,7 +46,7 @@ test "a month that was already saved says what it left out, though nobody is ran
     expect tab.screen() == was
     tab.visit("/")
     tab.click("Older notes")
-    expect words_and_marks(tab) == ["1", mark, "In March"]
+    expect words_and_marks(tab) == ["1", left_out_mark, "In March"]
   })
 }
 
@@ -60,9 +59,9 @@ test "reports that were already saved all stay, and count toward the limit" {
 
     cards = cy.send(Server.wall.page(Filter {})).cards
     for report in saved[20..] { mo.send(Server.reports.dismiss(report.id)) }
-    expect cy.send(reporting(cards[0])) fails e and e.message == refusal
+    expect cy.send(reporting(cards[0])) fails e and e.message == report_limit_refusal
     mo.send(Server.reports.dismiss(saved[0].id))
     cy.send(reporting(cards[0]))
-    expect cy.send(reporting(cards[1])) fails e and e.message == refusal
+    expect cy.send(reporting(cards[1])) fails e and e.message == report_limit_refusal
   })
 }

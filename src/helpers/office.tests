@@ -1,11 +1,14 @@
 // The small office that most scenes take place in.
+import time { YearMonth }
 import server/scenarios { TestClient, move_clock }
-import ./account { signed_in }
-import ./people { invited }
-import ./rows { Color, NoteText }
-import ./teams { TeamDetails }
-import ./wall { Card, Filter }
-import ./notes
+import ../notes
+import ../rows { Color, NoteText }
+import ../teams { TeamDetails }
+import ../wall { Card, Filter }
+import ./accounts { invited, signed_in }
+
+// A scene starts on the first of this month.
+pub const march = YearMonth { year: 2027, month: 3 }
 
 // The admin, and the ids of three teams.
 pub data Office { admin: TestClient, design: Text, sales: Text, support: Text }
