@@ -1,11 +1,13 @@
 import calls { Edit }
 import server/access_test { Customer }
-import server/scenarios { Reply, TestClient, anonymous, move_clock }
+import server/scenarios { Reply, TestClient, anonymous }
 import server/two_worlds
 import ./colleagues
 import ./helpers/accounts { id_of, invited, joined, signed_in }
-import ./helpers/office { Cast, Office, Worker, add_team, hire, march }
-import ./helpers/requests { deleting, hidden_notes, hiding_of, open_reports, reporting, restoring }
+import ./helpers/office { Cast, Office, Worker, add_team, hire, march, pass_days }
+import ./helpers/requests {
+  deleting, hidden_notes, hiding_of, open_reports, reporting, restoring, rewording,
+}
 import ./main { play }
 import ./notes
 import ./people
@@ -130,7 +132,7 @@ test "no colleague but its author can tell what a hidden note says" with scenari
     guess = Card { ..card, text: "Thanks for nothing" }
     for outsider in [copy bo.client, copy cy.client] {
       _ = outsider.post_call(Server.wall.page(Filter { search: guess.text }))
-      _ = outsider.post_call(Server.notes.reword(card.id, Edit.of(guess.text, "Mine")))
+      _ = outsider.post_call(rewording(guess, "Mine"))
       _ = outsider.post_call(deleting(guess))
       _ = outsider.post_call(reporting(guess))
       _ = outsider.post_call(hiding_of(guess))
@@ -144,9 +146,8 @@ test "nor can they if it was hidden after its month ended, and so still counts" 
   two_worlds.run(play, worlds => {
     var cast = Cast()
     cast.ann.thank(cast.bo, "Thanks")
-    move_clock(24h * 31)
-    (cast.ann.client, cast.mo.client) = (signed_in("ann"), signed_in("mo"))
-    (card, outsider) = (cast.ann.wall()[0], signed_in("bo"))
+    pass_days(edit cast, 31)
+    (card, outsider) = (cast.ann.wall()[0], copy cast.bo.client)
     _ = worlds.secretly_either(
       owner: cast.ann.client,
       outsiders: [copy outsider],
@@ -160,7 +161,7 @@ test "nor can they if it was hidden after its month ended, and so still counts" 
 }
 
 fn reword_and_hide(author: Worker, manager: Worker, card: Card, text: Str) -> Reply {
-  _ = author.client.send(Server.notes.reword(card.id, Edit.of(card.text, text)))
+  _ = author.client.send(rewording(card, text))
   manager.client.post_call(hiding_of(Card { ..card, text }))
 }
 

@@ -1,13 +1,11 @@
 // Notes and names that have nothing to see.
-import calls { Edit }
 import json
 import test_tabs { css, open_tab }
 import server/scenarios { TestClient, anonymous }
-import ./helpers/accounts { invited }
 import ./helpers/office { Office, Worker, hire }
+import ./helpers/requests { rewording }
 import ./helpers/screens { errors_on }
 import ./main { play }
-import ./notes
 import ./ranking
 
 with scenarios
@@ -95,7 +93,7 @@ test "a note that has something to see is saved as it was sent" {
     office = Office()
     (ann, bo) = (hire("Ann", office.sales), hire("Bo", office.design))
     ann.thank(bo, "First")
-    _ = ann.client.send(Server.notes.reword(ann.wall()[0].id, Edit.of("First", text)))
+    _ = ann.client.send(rewording(ann.wall()[0], text))
     ann.thank(bo, text)
     expect ann.wall().map(card => Text(card.text)) == [Text(text), Text(text)]
   })
@@ -115,11 +113,10 @@ test "each form says what's needed in place of a blank" with test_tabs {
   )
   play(() => {
     office = Office()
-    (client, id) = invited("Ann", :manager, office.sales)
-    (ann, bo) = (Worker { id, client }, hire("Bo", office.design))
+    (ann, bo) = (hire("Ann", office.sales, :manager), hire("Bo", office.design))
     ann.thank(bo)
     bo.thank(ann)
-    tab = client.open_tab(address)
+    tab = ann.client.open_tab(address)
     for target in clicks { tab.click(target) }
     if tab.is_visible("Their email") { tab.type("Their email", "cy@example.com") }
     tab.type(field, "\u{200b}")

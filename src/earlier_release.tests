@@ -5,9 +5,9 @@ import calls { Edit, Seen }
 import test_tabs { css }
 import server/scenarios { anonymous, checkpoint, kill, move_clock, start }
 import ./helpers/accounts { mailed_code, signed_in }
-import ./helpers/requests { hidden_notes, hiding_of, open_reports, reporting, restoring }
+import ./helpers/requests { all_cards, hidden_notes, hiding_of, open_reports, reporting, restoring }
 import ./helpers/screens { column, words_on }
-import ./main { play_with_files }
+import ./main { play_on_saved_data }
 import ./notes
 import ./reset
 import ./teams { TeamDetails }
@@ -15,19 +15,10 @@ import ./wall { Filter }
 
 with scenarios
 
-const first_log: [u8] = embed "../test/earlier_release/state.0"
-const second_log: [u8] = embed "../test/earlier_release/state.1"
-const end: [u8] = embed "../test/earlier_release/state.end"
-const repeats: [u8] = embed "../test/earlier_release/state.repeats"
+const saved_folder = embed "../test/earlier_release/"
 
 fn play_on_old_data(scene: fn()) {
-  files: [(Str, [u8])] = [
-    ("data/state.0", first_log),
-    ("data/state.1", second_log),
-    ("data/state.end", end),
-    ("data/state.repeats", repeats),
-  ]
-  play_with_files(files, () => {
+  play_on_saved_data(saved_folder, () => {
     // A scene hashes passwords its own way, so the saved ones don't match.
     for name in ["admin", "ann"] {
       since = checkpoint()
@@ -102,9 +93,7 @@ test "a team with a blank name can still change its color, or be closed" {
 test "an old note can be reported, hidden and restored, even a blank one" {
   play_on_old_data(() => {
     admin = signed_in("admin")
-    var page = admin.send(Server.wall.page(Filter {}))
-    while page.next is some(next) { page = admin.send(Server.wall.page(Filter {}, next)) }
-    blank = copy page.cards.last() else panic("it was saved")
+    blank = copy all_cards(admin).last() else panic("it was saved")
     admin.send(reporting(blank))
     expect open_reports(admin).map(it => Text(it.reported_text)) == ["\u{200b}"]
     admin.send(hiding_of(blank))

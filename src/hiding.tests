@@ -1,9 +1,8 @@
 // These scenes call the server directly, as anyone could.
-import calls { Edit }
 import tasks
 import server/scenarios { kill, move_clock, start }
 import ./helpers/office { Cast, Worker }
-import ./helpers/requests { deleting, hidden_notes, hiding_of, restoring }
+import ./helpers/requests { deleting, hidden_notes, hiding_of, restoring, rewording }
 import ./main { play }
 import ./teams
 import ./wall { Card, Filter }
@@ -37,8 +36,7 @@ test "after a restart, only its author finds a hidden note, and can't change it"
     expect ann.client.send(Server.wall.page(from_me)).cards
       == [Card { ..card, hidden_for: "Unkind", may_edit: false, may_delete: false }]
     refusal = "A manager has hidden this note, so it can't be changed."
-    expect ann.client.send(Server.notes.reword(card.id, Edit.of(card.text, "Sorry"))) fails e
-      and e.message == refusal
+    expect ann.client.send(rewording(card, "Sorry")) fails e and e.message == refusal
     expect ann.client.send(deleting(card)) fails e and e.message == refusal
     expect cy.client.send(restoring(hidden_notes(mo.client)[0])) fails e and e.kind is :forbidden
     expect cy.client.send(Server.hiding.page()) fails e and e.kind is :forbidden
@@ -84,7 +82,7 @@ test "a screen that's out of date hides no new words, and undoes no later hiding
     Cast { office, ann, bo, mo, .. } = Cast()
     ann.thank(bo)
     stale = ann.wall()[0]
-    _ = ann.client.send(Server.notes.reword(stale.id, Edit.of(stale.text, "Reworded")))
+    _ = ann.client.send(rewording(stale, "Reworded"))
     expect mo.client.send(hiding_of(stale)) fails e and e.code == "changed_elsewhere"
 
     card = ann.wall()[0]

@@ -5,9 +5,9 @@ import time { YearMonth }
 import server/scenarios { TestClient, kill, move_clock, start }
 import ./colleagues
 import ./flows
-import ./helpers/accounts { invited, signed_in }
+import ./helpers/accounts { signed_in }
 import ./helpers/office { Office, Worker, hire }
-import ./helpers/requests { hidden_notes, open_reports }
+import ./helpers/requests { all_cards, hidden_notes, open_reports }
 import ./hiding
 import ./main { play }
 import ./notes { Wording }
@@ -16,7 +16,7 @@ import ./place_notes
 import ./ranking
 import ./reports
 import ./teams
-import ./wall { Card, Filter }
+import ./wall { Filter }
 
 // With so few people and teams, steps often touch the same ones.
 const names: List<Text> = ["Ann", "Bo", "Cy", "Di"]
@@ -178,15 +178,6 @@ fn Model.waits(self) -> List<(Int, Text)> {
   rows.sorted()
 }
 
-fn cards_of(reader: TestClient, filter: Filter = Filter {}) -> List<Card> {
-  var cards = List<Card>(), before = ""
-  loop {
-    page = reader.send(Server.wall.page(filter, before))
-    cards.extend(page.cards)
-    before = page.next else return cards
-  }
-}
-
 fn check_month(model: Model, reader: TestClient, month: YearMonth) {
   found = reader.send(Server.ranking.for_month(month))
   has_earlier = model.notes.any(it => month_of(it.day) < month)
@@ -257,7 +248,7 @@ fn check_screens(model: Model, admin: TestClient, workers: [Worker]) {
     }
   }
 
-  expect cards_of(admin).map(
+  expect all_cards(admin).map(
     it => "{it.author.name} {it.author.team.name} {it.recipient.name} {it.recipient.team.name} {it.text}"
   )
     == model.on_wall()
@@ -265,7 +256,7 @@ fn check_screens(model: Model, admin: TestClient, workers: [Worker]) {
       .map(
         it => "{names[it.author]} {team_names[it.author_team]} {names[it.to]} {team_names[it.to_team]} {it.text}"
       )
-  expect cards_of(admin).filter(it => it.is_uncounted).map(it => it.id)
+  expect all_cards(admin).filter(it => it.is_uncounted).map(it => it.id)
     == model.on_wall().reversed().filter(it => it.counts_as_deleted()).map(it => it.id)
   expect admin.send(Server.overlooked.list()).map(it => (it.days, it.person.name)).sorted()
     == model.waits()
@@ -273,7 +264,7 @@ fn check_screens(model: Model, admin: TestClient, workers: [Worker]) {
   check_reports(model, workers[di].client, di)
   for who, worker in workers {
     if not model.may_read(who) or model.hiding_order.is_empty() { continue }
-    own = cards_of(worker.client, Filter { is_from_me: true })
+    own = all_cards(worker.client, Filter { is_from_me: true })
     expect own.map(it => (it.id, it.hidden_for is not none))
       == model.notes.reversed().filter(it => it.author == who).map(it => (it.id, it.is_hidden()))
   }
@@ -442,18 +433,18 @@ fn Scene.pass_days(edit self, days: Int) {
   move_clock(24h * days)
   @model.day += days
   @office.admin = signed_in("admin")
-  for who, name in names { @workers[who].client = signed_in(name.lower_ascii()) }
+  for edit worker in @workers { worker.sign_in_again() }
 }
 
 fn play_steps(steps: [Step]) {
   play(() => {
     office = Office()
-    (client, id) = invited("Di", :manager, office.support)
+    manager = hire("Di", office.support, :manager)
     workers = [
       hire("Ann", office.design),
       hire("Bo", office.design),
       hire("Cy", office.sales),
-      Worker { id, client },
+      manager,
     ]
     var scene = Scene { office, workers }
 

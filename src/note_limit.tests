@@ -5,9 +5,8 @@ import test_tabs
 import time
 import server/scenarios { checkpoint, kill, move_clock, start }
 import ./flows
-import ./helpers/accounts { invited }
-import ./helpers/office { Office, Worker, hire }
-import ./helpers/requests { deleting }
+import ./helpers/office { Office, hire }
+import ./helpers/requests { deleting, rewording }
 import ./helpers/screens { fill_in_thanks }
 import ./main { play }
 import ./notes
@@ -75,7 +74,7 @@ test "at the limit, only a deletion makes room, and for just one of two notes se
     (ann, bo) = (hire("Ann", office.sales), hire("Bo", office.design))
     for _ in 0..50 { ann.thank(bo) }
     card = ann.wall()[0]
-    _ = ann.client.send(Server.notes.reword(card.id, Edit.of(card.text, "Reworded")))
+    _ = ann.client.send(rewording(card, "Reworded"))
     office.admin.send(Server.teams.move(ann.id, office.sales, office.design))
     _ = office.admin.send(Server.time_zone.change(Edit.of("UTC", "Pacific/Honolulu")))
     expect ann.thank(bo) fails e and e.message == refusal
@@ -93,8 +92,8 @@ test "the limit is the same for every role, whoever is thanked" {
   role = each(Role.colleague, Role.manager, Role.admin)
   play(() => {
     office = Office()
-    (client, id) = invited("Ann", role, office.sales)
-    (ann, bo, cy) = (Worker { id, client }, hire("Bo", office.design), hire("Cy", office.sales))
+    ann = hire("Ann", office.sales, role)
+    (bo, cy) = (hire("Bo", office.design), hire("Cy", office.sales))
     for _ in 0..49 { ann.thank(bo) }
     ann.thank(cy)
     expect ann.thank(cy) fails e and e.message == refusal
@@ -114,7 +113,7 @@ test "notes from a clock that ran fast don't count until their time comes" {
 
     // She's now over the limit, which doesn't stop her from changing a note.
     card = ann.wall()[0]
-    _ = ann.client.send(Server.notes.reword(card.id, Edit.of(card.text, "Reworded")))
+    _ = ann.client.send(rewording(card, "Reworded"))
     ann.client.send(deleting(ann.wall()[0]))
   })
 }

@@ -1,9 +1,9 @@
 // These scenes call the server directly, as anyone could.
 import tasks
 import server/scenarios { anonymous, kill, move_clock, start, wait }
-import ./helpers/accounts { id_of, joined, signed_in }
-import ./helpers/office { Office, Worker, hire }
-import ./helpers/requests { deleting }
+import ./helpers/accounts { id_of, joined }
+import ./helpers/office { Office, hire }
+import ./helpers/requests { deleting, rewording }
 import ./main { play }
 import ./people
 import ./teams
@@ -40,7 +40,7 @@ test "neither the person who was thanked nor an admin can edit or delete a note"
     ann.thank(bo)
     card = ann.wall()[0]
     for other in [copy bo.client, copy office.admin] {
-      expect other.send(Server.notes.reword(card.id, Edit.of(card.text, "Bo is great"))) fails e
+      expect other.send(rewording(card, "Bo is great")) fails e
         and e.message == "Only the person who wrote a note can change it."
       expect other.send(deleting(card)) fails e and e.kind is :forbidden
     }
@@ -58,7 +58,7 @@ test "a note keeps its teams through moves, an edit, a closure and a restart" {
     office.admin.send(Server.teams.move(ann.id, office.sales, office.support))
     office.admin.send(Server.teams.move(bo.id, office.design, office.support))
     office.admin.send(Server.teams.close(Seen.of(card.recipient.team)))
-    _ = ann.client.send(Server.notes.reword(card.id, Edit.of(card.text, "Reworded")))
+    _ = ann.client.send(rewording(card, "Reworded"))
     kill()
     start([])
     ann.thank(bo)
@@ -80,25 +80,26 @@ test "once the office's month is over, a note can be reworded but not deleted" {
 
     expect card.may_delete and not ann.wall()[0].may_delete
     expect ann.client.send(deleting(card)) fails e and e.message.contains("ranking is final")
-    _ = ann.client.send(Server.notes.reword(card.id, Edit.of(card.text, "Reworded")))
+    _ = ann.client.send(rewording(card, "Reworded"))
   })
 }
 
 test "notes from a later month can be reworded but not deleted yet, and don't stop a new one" {
   play(() => {
     office = Office()
-    (id, bo) = (copy hire("Ann", office.sales).id, hire("Bo", office.design))
+    var ann = hire("Ann", office.sales)
+    bo = hire("Bo", office.design)
     move_clock(24h * 366)
-    var ann = Worker { id, client: signed_in("ann") }
+    ann.sign_in_again()
     for _ in 0..50 { ann.thank(bo) }
     move_clock(-24h * 366)
 
-    ann.client = signed_in("ann")
+    ann.sign_in_again()
     card = ann.wall()[0]
     expect ann.client.send(deleting(card)) fails e
       and e.message
         == "This note is dated in a later month, so it can't be deleted yet. You can still reword it."
-    _ = ann.client.send(Server.notes.reword(card.id, Edit.of(card.text, "Reworded")))
+    _ = ann.client.send(rewording(card, "Reworded"))
     ann.thank(bo, "New")
     expect ann.wall()[..2].map(it => Text(it.text)) == ["New", "Reworded"]
   })
@@ -110,7 +111,7 @@ test "a note isn't deleted from a screen that shows its old words, or deleted tw
     ann = hire("Ann", office.sales)
     ann.thank(hire("Bo", office.design))
     stale = ann.wall()[0]
-    _ = ann.client.send(Server.notes.reword(stale.id, Edit.of(stale.text, "Reworded")))
+    _ = ann.client.send(rewording(stale, "Reworded"))
     expect ann.client.send(deleting(stale)) fails e and e.code == "changed_elsewhere"
     ann.client.send(deleting(ann.wall()[0]))
     expect ann.client.send(deleting(stale)) fails e and e.message == "That note has been deleted."
@@ -136,9 +137,12 @@ test "if a note is reworded just as it's deleted, only one of the two happens" {
     ann = hire("Ann", office.sales)
     ann.thank(hire("Bo", office.design))
     card = ann.wall()[0]
-    rewording = Server.notes.reword(card.id, Edit.of(card.text, "Reworded"))
     replies = simulate(only: [], () => tasks.map_index(2, i => {
-      if i == 0 { ann.client.post_call(rewording) } else { ann.client.post_call(deleting(card)) }
+      if i == 0 {
+        ann.client.post_call(rewording(card, "Reworded"))
+      } else {
+        ann.client.post_call(deleting(card))
+      }
     }))
 
     expect replies.count(reply => reply.status() == 200) == 1

@@ -1,12 +1,10 @@
-import calls { Edit }
 import test_tabs { css }
 import server/scenarios { move_clock, wait }
 import ./helpers/accounts { invited }
 import ./helpers/office { Office, hire }
-import ./helpers/requests { deleting }
+import ./helpers/requests { deleting, rewording }
 import ./helpers/screens { column }
 import ./main { play }
-import ./notes
 import ./people
 import ./teams
 
@@ -94,7 +92,7 @@ test "deleting a note goes back to the one before, and rewording one changes not
 
     wait(25h)
     [newer, older] = ann.wall() else panic("she wrote two")
-    _ = ann.client.send(Server.notes.reword(older.id, Edit.of(older.text, "Reworded")))
+    _ = ann.client.send(rewording(older, "Reworded"))
     expect days_waited(office) == ["Ann 5", "Bo 1"]
     ann.client.send(deleting(newer))
     expect days_waited(office) == ["Ann 5", "Bo 3"]

@@ -1,11 +1,10 @@
 // These scenes call the server directly, as anyone could.
 import calls { Edit }
 import server/scenarios { anonymous, move_clock }
-import ./helpers/accounts { id_of, joined, signed_in }
-import ./helpers/office { Cast, Worker, hire, march }
-import ./helpers/requests { deleting, hidden_notes, hiding_of, restoring }
+import ./helpers/accounts { id_of, joined }
+import ./helpers/office { Cast, Worker, hire, march, pass_days }
+import ./helpers/requests { deleting, hidden_notes, hiding_of, restoring, rewording }
 import ./main { play }
-import ./notes
 import ./people
 import ./ranking
 import ./teams
@@ -34,13 +33,6 @@ fn Worker.row_for(self, person: Worker) -> (Int, Int)? {
   (row.other_teams.size, row.people_count)
 }
 
-// Everyone signs in again, since their sessions may have ended.
-fn pass_days(edit cast: Cast, days: Int) {
-  move_clock(24h * days)
-  (cast.ann.client, cast.bo.client) = (signed_in("ann"), signed_in("bo"))
-  (cast.cy.client, cast.mo.client) = (signed_in("cy"), signed_in("mo"))
-}
-
 test "the list has the notes that count, oldest first, and follows a rewording and a deletion" {
   play(() => {
     Cast { office, ann, bo, cy, mo } = Cast()
@@ -60,9 +52,7 @@ test "the list has the notes that count, oldest first, and follows a rewording a
     ]
     for reader in [copy bo, copy cy, copy mo] { expect reader.list_for(bo) == expected }
 
-    _ = ann.client.send(
-      Server.notes.reword(ann.wall()[3].id, Edit.of("Note 2", "Thanks for the slides"))
-    )
+    _ = ann.client.send(rewording(ann.wall()[3], "Thanks for the slides"))
     expected[1] = "Ann, Sales, 2027-03-02: Thanks for the slides (new team)"
     expect cy.list_for(bo) == expected
 

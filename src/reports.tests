@@ -1,10 +1,11 @@
 // These scenes call the server directly, as anyone could.
-import calls { Edit }
 import tasks
 import server/scenarios { checkpoint, kill, start, wait }
 import ./helpers/accounts { joined }
 import ./helpers/office { Cast }
-import ./helpers/requests { deleting, hidden_notes, hiding_of, open_reports, reporting, restoring }
+import ./helpers/requests {
+  deleting, hidden_notes, hiding_of, open_reports, reporting, restoring, rewording,
+}
 import ./main { play }
 import ./people
 import ./ranking
@@ -37,7 +38,7 @@ test "each reader but its author can have one open report on a note, which chang
       expect other.send(Server.reports.dismiss(listed[0].id)) fails e and e.kind is :forbidden
     }
 
-    _ = ann.client.send(Server.notes.reword(card.id, Edit.of(card.text, "Thanks for the slides")))
+    _ = ann.client.send(rewording(card, "Thanks for the slides"))
     mo.client.send(Server.reports.dismiss(listed[0].id))
     expect open_reports(mo.client).map(it => "{it.reported_text}, {it.today?.text else ""}")
       == ["Thanks for nothing, Thanks for the slides"]

@@ -1,11 +1,9 @@
 // The managers' Reports screen, and its number in the bar.
-import calls { Edit }
 import test_tabs { BrowserTab, css }
 import server/scenarios { becomes_true, wait }
 import ./helpers/office { Cast }
-import ./helpers/requests { deleting, hiding_of, reporting }
+import ./helpers/requests { deleting, hiding_of, reporting, rewording }
 import ./main { play }
-import ./notes
 import ./teams
 
 with scenarios, test_tabs
@@ -34,7 +32,7 @@ test "a manager sees each report with both wordings, and dismisses one" {
       "Reported by Bo, Mar 1, 2027, 10:00 AM", "It's sarcastic", "Dismiss", "Hide",
     ]
 
-    _ = ann.client.send(Server.notes.reword(card.id, Edit.of(card.text, "Thanks for the slides")))
+    _ = ann.client.send(rewording(card, "Thanks for the slides"))
     tab.click("Dismiss Bo's report on Ann's note to Bo")
     expect count_in_bar(tab) == ["1 open"]
     expect lines_in(tab, "open-reports")[1..6] == [

@@ -1,12 +1,12 @@
 // These call the queries directly, at sizes where work that grows with the square of its input runs
 // out of time. Work that's in step with its input takes a second or two.
 import server/backend { fake_user }
-import ./state { all_left_out, large_office, thanked_by_all }
-import ./wall { Filter }
-import ./ranking
 import ./colleagues
 import ./flows
 import ./place_notes
+import ./ranking
+import ./state { all_left_out, large_office, thanked_by_all }
+import ./wall { Filter }
 
 const now = Moment.epoch()
 

@@ -3,7 +3,7 @@ import calls { Edit }
 import test_tabs { css }
 import server/scenarios
 import ./helpers/accounts { invited }
-import ./helpers/office { Office, Worker, add_team, hire }
+import ./helpers/office { Office, add_team, hire }
 import ./helpers/requests { hiding_of, reporting }
 import ./main { play }
 import ./people
@@ -58,8 +58,8 @@ test "the longest names make no screen or dialog scroll sideways" {
   width = each(390, 1280)
   play(() => {
     office = Office()
-    (client, id) = invited("Ann", :manager, office.sales)
-    (ann, bo) = (Worker { id, client }, hire("Bo", add_team(office.admin, "W".repeat(30))))
+    ann = hire("Ann", office.sales, :manager)
+    bo = hire("Bo", add_team(office.admin, "W".repeat(30)))
     _ = office.admin.send(Server.people.rename(bo.id, Edit.of("Bo", "W".repeat(100))))
     ann.thank(bo)
     bo.thank(ann)

@@ -1,11 +1,9 @@
-import calls { Edit }
 import test_tabs { BrowserTab, css }
 import server/scenarios { becomes_true, wait }
 import ./helpers/office { Cast, Office, hire }
-import ./helpers/requests { open_reports, reporting }
+import ./helpers/requests { open_reports, reporting, rewording }
 import ./helpers/screens { words_on }
 import ./main { play }
-import ./notes
 
 with scenarios
 
@@ -168,7 +166,7 @@ test "if a note is reworded while its dialog is open, a second press goes ahead"
     tab.click("Options for Ann's note to Bo")
     tab.click("Hide")
     tab.type("Reason", "Unkind")
-    _ = ann.client.send(Server.notes.reword(ann.wall()[0].id, Edit.of("Before", "After")))
+    _ = ann.client.send(rewording(ann.wall()[0], "After"))
     expect becomes_true(15s, () => tab.texts(css("dialog .quoted")) == ["After"])
     tab.click("Hide note")
     expect ann.wall().size == 1 and tab.value("Reason") == "Unkind"

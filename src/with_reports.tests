@@ -6,25 +6,16 @@ import server/scenarios { kill, move_clock, start }
 import ./helpers/accounts { signed_in }
 import ./helpers/requests { hidden_notes, open_reports, report_limit_refusal, reporting, restoring }
 import ./helpers/screens { left_out_mark, words_and_marks }
-import ./main { play_with_files }
+import ./main { play_on_saved_data }
 import ./reports
 import ./wall { Filter }
 
 with scenarios
 
-const first_log: [u8] = embed "../test/with_reports/state.0"
-const second_log: [u8] = embed "../test/with_reports/state.1"
-const end: [u8] = embed "../test/with_reports/state.end"
-const repeats: [u8] = embed "../test/with_reports/state.repeats"
+const saved_folder = embed "../test/with_reports/"
 
 fn play_in_april(scene: fn()) {
-  files: [(Str, [u8])] = [
-    ("data/state.0", first_log),
-    ("data/state.1", second_log),
-    ("data/state.end", end),
-    ("data/state.repeats", repeats),
-  ]
-  play_with_files(files, () => {
+  play_on_saved_data(saved_folder, () => {
     kill()
     move_clock(24h * 33)
     start([])

@@ -9,24 +9,25 @@ import ../people
 import ../reset
 import ../roles { Role }
 
+fn address_of(name: Str) -> Text { "{name.lower_ascii().replace(" ", ".")}@example.com" }
+
 // The settings in `play` add an admin, who is `signed_in("admin")`.
 pub fn signed_in(name: Str) -> TestClient {
-  signing_in = Server.account.sign_in("{name}@example.com", "a-password")
+  signing_in = Server.account.sign_in(address_of(name), "a-password")
   as_user(name).with_login(anonymous().post_call(signing_in))
 }
 
 // Returns someone whom the admin has invited, and their account's id.
 pub fn invited(name: Str, role: Role = :colleague, team_id: Text? = none) -> (TestClient, Text) {
   (admin, since) = (signed_in("admin"), checkpoint())
-  mailbox = name.lower_ascii().replace(" ", ".")
-  _ = admin.send(Server.people.invite(name, "{mailbox}@example.com", role, team_id))
-  anonymous().send(Server.reset.set_password(mailed_code(mailbox, since), "a-password"))
-  (signed_in(mailbox), id_of(admin, mailbox))
+  _ = admin.send(Server.people.invite(name, address_of(name), role, team_id))
+  anonymous().send(Server.reset.set_password(mailed_code(name, since), "a-password"))
+  (signed_in(name), id_of(admin, name))
 }
 
 pub fn id_of(staff: TestClient, name: Str) -> Text {
   everyone = staff.send(Server.people.list())
-  copy (everyone.first_where(it => it.email == "{name}@example.com") else panic("not listed")).id
+  copy (everyone.first_where(it => it.email == address_of(name)) else panic("not listed")).id
 }
 
 pub fn joined(name: Str) -> TestClient {
@@ -37,13 +38,13 @@ pub fn joined(name: Str) -> TestClient {
 }
 
 pub fn post_join(name: Str, code: Text?) -> Reply {
-  anonymous().post_call(Server.account.join(name, "{name}@example.com", "a-password", code))
+  anonymous().post_call(Server.account.join(name, address_of(name), "a-password", code))
 }
 
 // Returns the code in the newest mail to them, which starts with that or with a link that ends in
 // it.
 pub fn mailed_code(name: Str, since: Checkpoint) -> Text {
-  to_them: Text = "MAIL {name.lower_ascii()}@example.com"
+  to_them: Text = "MAIL {address_of(name)}"
   expect becomes_true(20s, () => not since.outgoing_calls(to_them).is_empty())
   line = copy last_as_reply(since.outgoing_calls(to_them)).body.lines()[0]
   Text(line.cut('#').1 else line)
@@ -56,7 +57,7 @@ pub fn join_by_form(tab: BrowserTab, name: Str) {
   }
 
   tab.click("Create an account")
-  tab.type("Email", "{name}@example.com")
+  tab.type("Email", address_of(name))
   tab.type("Name", name)
   tab.type("Password", "a-password")
   since = checkpoint()
@@ -66,7 +67,7 @@ pub fn join_by_form(tab: BrowserTab, name: Str) {
 }
 
 pub fn sign_in_by_form(tab: BrowserTab, name: Str, password: Str) {
-  tab.type("Email", "{name}@example.com")
+  tab.type("Email", address_of(name))
   tab.type("Password", password)
   tab.click("Sign in")
 }
