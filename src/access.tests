@@ -18,8 +18,7 @@ import ./time_zone
 import ./wall { Card, Filter }
 
 // This fails if a user can see or change what's another's, or use what's only for staff. It finds
-// each export by itself. If the app is meant to share
-// something, list that here.
+// each export by itself. If the app is meant to share something, list that here.
 test "each route keeps users apart" with scenarios {
   set_time_limit(5m)
   access_test.run(play, set_up_users, [
@@ -38,7 +37,7 @@ test "each route keeps users apart" with scenarios {
 
 // The test above lets a `:shared` route send anything. This one plays a scene twice, changing only
 // a secret, and fails if any route then sends an outsider something different. Copy it for each
-// thing that your app hides, such as a private title or a bid.
+// thing that the app hides, as the tests below do for hidden notes and for reports.
 test "only a manager can tell what a colleague's email address is" with scenarios {
   set_time_limit(5m)
   two_worlds.run(play, worlds => {
@@ -59,7 +58,7 @@ fn try_changing_zone(outsider: TestClient) {
   _ = outsider.post_call(Server.time_zone.change(Edit.of("UTC", "Asia/Tokyo")))
 }
 
-// Bo is refused nearly everything above, since he's on no team.
+// In the test above, Bo is on no team, and so is refused nearly everything.
 test "a colleague can't tell the email address of a teammate whom they've thanked" with scenarios {
   set_time_limit(5m)
   two_worlds.run(play, worlds => {
@@ -141,7 +140,8 @@ test "no colleague but its author can tell what a hidden note says" with scenari
   })
 }
 
-test "nor can they if it was hidden after its month ended, and so still counts" with scenarios {
+test "no colleague but its author can tell what a note says that was hidden after its month"
+    with scenarios {
   set_time_limit(5m)
   two_worlds.run(play, worlds => {
     var cast = Cast()

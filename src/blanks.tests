@@ -83,7 +83,7 @@ test "any mix of unseen characters is refused everywhere, just as an empty text 
   check_refused_as_empty(drawn.map(at => unseen[at]).join(""))
 }
 
-test "so are the blanks that people have entered" {
+test "the blanks that people have entered are refused everywhere, just as an empty text is" {
   check_refused_as_empty(each("\u{200b}", "\u{0}", "\u{200e} \u{2060}"))
 }
 
@@ -126,7 +126,7 @@ test "each form says what's needed in place of a blank" with test_tabs {
   })
 }
 
-test "so does the form for joining, before it asks for a code" with test_tabs {
+test "the form for joining refuses a blank name before it asks for a code" with test_tabs {
   play(() => {
     tab = open_tab("/")
     tab.click("Create an account")

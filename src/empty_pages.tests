@@ -63,7 +63,7 @@ test "a later page of notes that's emptied only says that there are no older one
   })
 }
 
-test "nor does a later page of reports or hidden notes say that there are none at all" {
+test "an emptied later page of reports or hidden notes doesn't say that there are none at all" {
   set_time_limit(2m)
   play(() => {
     Cast { ann, bo, cy, mo, .. } = Cast()

@@ -487,7 +487,8 @@ test "the server agrees with a plain list of notes" (steps: Steps) with scenario
   play_steps(steps)
 }
 
-test "they agree through moves, repeats, a deletion, a new month and a return" with scenarios {
+test "the server matches the model through moves, repeats, a deletion, a new month and a return"
+    with scenarios {
   set_time_limit(2m)
   play_steps([
     :move(0, 2), :move(2, 0), :thank(0, 2), :thank(3, 2), :next_day, :thank(1, 3), :delete(0, 2),
@@ -496,14 +497,15 @@ test "they agree through moves, repeats, a deletion, a new month and a return" w
   ])
 }
 
-test "they agree over more months than a colleague's page lists, in any order" with scenarios {
+test "the server matches the model over more months than a colleague's page lists, in any order"
+    with scenarios {
   set_time_limit(2m)
   var steps: List<Step> = [:clock_back_a_month, :thank(0, 1), :next_month]
   for _ in 0..5 { steps.extend([:next_month, :thank(3, 1)]) }
   play_steps(steps)
 }
 
-test "they agree on the limit, through a deletion, a crash and a clock that comes round again"
+test "the server matches the model at 50 notes, through a deletion, a crash and a clock set back"
     with scenarios {
   set_time_limit(2m)
   play_steps([
@@ -512,7 +514,8 @@ test "they agree on the limit, through a deletion, a crash and a clock that come
   ])
 }
 
-test "they agree on reports and hidden notes, before and after a month ends" with scenarios {
+test "the server matches the model on reports and hidden notes, before and after a month ends"
+    with scenarios {
   set_time_limit(2m)
   play_steps([
     :thank(3, 1), :report(1, 0), :report(1, 0), :report(2, 1), :dismiss(3, 1), :hide(3, 0),
@@ -523,7 +526,7 @@ test "they agree on reports and hidden notes, before and after a month ends" wit
   ])
 }
 
-test "they agree on the limit on reports, through a deletion, a hiding and a new month"
+test "the server matches the model at 20 reports, through a deletion, a hiding and a new month"
     with scenarios {
   set_time_limit(2m)
   play_steps([
@@ -533,7 +536,8 @@ test "they agree on the limit on reports, through a deletion, a hiding and a new
   ])
 }
 
-test "they agree when a month's only notes are hidden, even from an earlier month" with scenarios {
+test "the server matches the model when a month's only notes are hidden, even from an earlier month"
+    with scenarios {
   set_time_limit(2m)
   play_steps([
     :hide(3, 0), :clock_back_a_month, :hide(3, 1), :next_month, :hide(3, 2), :move(2, none),

@@ -140,7 +140,7 @@ test "a note goes to whoever was chosen, or else its words stay" (
   check_delivery(chosen, way, events)
 }
 
-test "that holds for each way in which a label can pass to someone else" {
+test "a note goes to whoever was chosen, in each way that their label can pass to someone else" {
   set_time_limit(5m)
   (chosen, event): (Bo, Event) = each(
     (0, :joins_support(0)),

@@ -88,7 +88,7 @@ test "at the limit, only a deletion makes room, and for just one of two notes se
   })
 }
 
-test "the limit is the same for every role, whoever is thanked" {
+test "the limit on notes is the same for every role, whoever is thanked" {
   role = each(Role.colleague, Role.manager, Role.admin)
   play(() => {
     office = Office()

@@ -56,7 +56,7 @@ test "one person can't bury the reports, and only closing one makes room" with t
   })
 }
 
-test "the limit is the same for every role, whoever wrote the notes" {
+test "the limit on reports is the same for every role, whoever wrote the notes" {
   role = each(Role.colleague, Role.manager, Role.admin)
   play(() => {
     Cast { office, ann, bo, cy, .. } = Cast()

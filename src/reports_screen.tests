@@ -86,7 +86,7 @@ test "the screen, the bar and a note's menu offer nothing about a manager's own 
   })
 }
 
-test "each list goes on where its page ends" {
+test "the lists of reports and of hidden notes each go on where their page ends" {
   play(() => {
     Cast { ann, bo, cy, mo, .. } = Cast()
     for number in 1..=50 {

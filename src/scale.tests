@@ -31,7 +31,7 @@ test "a very large office is ranked" {
   expect rows.size == 60_000 and rows.all(row => row.place == 1 and row.other_teams.size == 2)
 }
 
-test "a colleague's other screens keep up with that office too" {
+test "the form for thanks, the diagram and a colleague's page keep up with a very large office" {
   (user, db) = (fake_user("0"), large_office(60_000, 2))
   expect colleagues.thankable(user, db)?.size == 59_999
   expect flows.for_month(user, db, now).flows.sum(flow => flow.count) == 120_000
@@ -39,14 +39,14 @@ test "a colleague's other screens keep up with that office too" {
   expect colleagues.profile(user, db, "1").results.map(it => it.people_count) == [2]
 }
 
-test "a month that left out all of that office's notes counts and marks them" {
+test "a month that left out all of a very large office's notes counts and marks them" {
   (user, db, later) = (fake_user("0"), all_left_out(60_000, 2), now + 24h * 31)
   found = ranking.for_month(user, db, later, db.calendar.month_at(now))
   expect found.rows.is_empty() and found.left_out_count == 120_000
   expect wall.page(user, db, later, Filter {}).cards.count(it => it.is_uncounted) == 24
 }
 
-test "the notes are listed for someone whom all of that office has thanked" {
+test "the notes are listed for someone whom all of a very large office has thanked" {
   (user, db) = (fake_user("0"), thanked_by_all(60_000))
   month = db.calendar.month_at(now)
   first = place_notes.page(user, db, now, "0", month)

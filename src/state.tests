@@ -1,6 +1,9 @@
-// A sample office, in which the tests in state/ break each rule on purpose. The mutations never do,
-// so nothing else would notice if a rule were weakened or removed.
+// States that are built by hand. They can't be in helpers/, since State's tables are private.
 import time { YearMonth }
+
+// ## A sample office
+// The tests in state/ break each rule on purpose here. The mutations never do, so nothing else
+// would notice if a rule were weakened or removed.
 
 const sales = Team { name: "Sales", color: :teal }
 const closed_team = Team { name: "Closed", color: :slate, is_closed: true }
@@ -69,6 +72,18 @@ fn sample_state() -> State {
   sample
 }
 
+// Returns whether the rules let `user_id` make this edit to the sample. Only "boss" is a manager.
+fn is_allowed(user_id: Str, make_edit: fn(edit State)) -> Bool {
+  role: Role = if user_id == "boss" { :manager } else { :colleague }
+  before = sample_state()
+  var after = copy before, tx = saved_state.fake_tx(user_id, Moment.epoch(), role.rank())
+  make_edit(edit after)
+  saved_state.run_rules(before, after, edit tx)
+  tx.broken_rule is none
+}
+
+// ## Very large offices
+
 // Each person has thanked the next `notes_each` people, and neighbors are on different teams.
 pub fn large_office(people: Int, notes_each: Int) -> State {
   var db = State {}
@@ -109,14 +124,4 @@ pub fn all_left_out(people: Int, notes_each: Int) -> State {
   var db = large_office(people, notes_each)
   for id in db.notes.all().keys() { db.left_out.insert(id, ()) }
   db
-}
-
-// Returns whether the rules let `user_id` make this edit to the sample. Only "boss" is a manager.
-fn is_allowed(user_id: Str, make_edit: fn(edit State)) -> Bool {
-  role: Role = if user_id == "boss" { :manager } else { :colleague }
-  before = sample_state()
-  var after = copy before, tx = saved_state.fake_tx(user_id, Moment.epoch(), role.rank())
-  make_edit(edit after)
-  saved_state.run_rules(before, after, edit tx)
-  tx.broken_rule is none
 }
