@@ -26,7 +26,7 @@ fn is_by_manager(tx: saved_state.Tx) -> Bool { tx.role >= Role.manager.rank() }
 // Every viewer may read every note that isn't hidden, but only its author may change it.
 
 // `hidden_for` is the manager's reason, if the note is hidden.
-pub data Found { id: Text, note: Note, hidden_for: Reason?, is_left_out: Bool }
+pub data FoundNote { id: Text, note: Note, hidden_for: Reason?, is_left_out: Bool }
 
 // Gives the newest first. The only hidden notes that anyone can ask for here are their own.
 pub fn State.page_of_notes(
@@ -36,7 +36,7 @@ pub fn State.page_of_notes(
   size: Int,
   with_own_hidden: Bool,
   is_wanted: fn(Note) -> Bool,
-) -> store.Page<Found> {
+) -> store.Page<FoundNote> {
   claim every it in result.items {
     @saved_note(it.id) == it.note
       and it.hidden_for == @saved_hiding(it.id)?.reason
@@ -44,11 +44,11 @@ pub fn State.page_of_notes(
       and (it.hidden_for is none or (with_own_hidden and it.note.credit.author_id == viewer.id))
   }
 
-  @notes.all().reversed().page<Found>(before, size, (id, note) => {
+  @notes.all().reversed().page<FoundNote>(before, size, (id, note) => {
     hidden_for = @hidings.get(id)?.reason
     if hidden_for is not none and not (with_own_hidden and viewer.wrote(note)) { return none }
     if not is_wanted(note) { return none }
-    Found { id, note, hidden_for, is_left_out: @left_out.has(id) }
+    FoundNote { id, note, hidden_for, is_left_out: @left_out.has(id) }
   })
 }
 
@@ -105,16 +105,19 @@ pub fn State.report_count(self, manager: Staff) -> Int {
   @reports.size() - @reports.count_by(it => it.author, manager.id)
 }
 
-// Gives the oldest first, each with its id, and with its note's words today unless that's deleted.
+// `text_today` is its note's words now, or none if that has been deleted.
+pub data FoundReport { id: Text, report: Report, text_today: NoteText? }
+
+// Gives the oldest first.
 pub fn State.page_of_reports(
   self,
   manager: Staff,
   after: Str,
   size: Int,
-) -> store.Page<(Text, Report, NoteText?)> {
-  @reports.all().page(after, size, (id, report) => {
+) -> store.Page<FoundReport> {
+  @reports.all().page<FoundReport>(after, size, (id, report) => {
     if report.credit.author_id == manager.id { return none }
-    some((copy id, copy report, @notes.get(report.note_id)?.text))
+    FoundReport { id, report, text_today: @notes.get(report.note_id)?.text }
   })
 }
 
@@ -144,15 +147,18 @@ pub fn State.hiding_to_undo(self, _manager: Staff, tx: saved_state.Tx, note_id: 
   hiding
 }
 
-// Gives the latest hidden first, each with its note's id.
+pub data FoundHiding { note_id: Text, note: Note, hiding: Hiding }
+
+// Gives the latest hidden first.
 pub fn State.page_of_hidings(
   self,
   manager: Staff,
   before: Str,
   size: Int,
-) -> store.Page<(Text, Note, Hiding)> {
-  @hidings.all_by(it => it.order).reversed().page(before, size, (id, hiding) => {
-    note = @notes.get(id) else panic("a hidden note can't be deleted")
-    if note.credit.author_id != manager.id { some((copy id, note, copy hiding)) } else { none }
+) -> store.Page<FoundHiding> {
+  @hidings.all_by(it => it.order).reversed().page<FoundHiding>(before, size, (note_id, hiding) => {
+    note = @notes.get(note_id) else panic("a hidden note can't be deleted")
+    if note.credit.author_id == manager.id { return none }
+    FoundHiding { note_id, note, hiding }
   })
 }

@@ -7,10 +7,10 @@ import extra/text_order
 import server/backend { User }
 import ./account
 import ./lookalikes { as_shown }
+import ./parties { party }
 import ./scoring
 import ./state { State, Viewer }
 import ./teams { TeamTag }
-import ./wall
 
 pub data Choice { id: Text, label: Text }
 
@@ -22,7 +22,7 @@ export query thankable(user: User, db: State) -> List<Choice>? {
 
   var choices = List<Choice>(), seen = Map<Text, Int>()
   for (id, seat) in db.all_seats(viewer) {
-    person = wall.party(db, viewer, id, seat.team_id)
+    person = party(db, viewer, id, seat.team_id)
     var label = unicode.words("{person.name} ({person.team.name})").join(" ")
     shown = "{as_shown(person.name)} ({as_shown(person.team.name)})"
     edit count = seen.get_or_insert(text_search.fold(shown), 0)

@@ -4,9 +4,10 @@ import server/backend { Staff, Tx }
 import ./account
 import ./blanks
 import ./notes { Wording }
+import ./pages { page_size }
+import ./parties { Party, author_of, recipient_of }
 import ./rows { NoteText, Reason }
-import ./state { State, as_manager, finished_months_stay }
-import ./wall { Party }
+import ./state { FoundHiding, State, Viewer, as_manager, finished_months_stay }
 
 export mutation hide(
   manager: Staff,
@@ -86,16 +87,19 @@ pub data HiddenPage { items: List<HiddenNote>, next: Text? }
 // Gives the latest hidden first.
 export query page(manager: Staff, db: State, before: Text = "") -> HiddenPage {
   viewer = as_manager(manager)
-  found = db.page_of_hidings(manager, before, wall.page_size)
-  items = found.items.map(((note_id, note, hiding)) => HiddenNote {
+  found = db.page_of_hidings(manager, before, page_size)
+  HiddenPage { items: found.items.map(it => describe(db, viewer, it)), next: found.next }
+}
+
+fn describe(db: State, viewer: Viewer, found: FoundHiding) -> HiddenNote {
+  FoundHiding { note_id, note, hiding } = found
+  HiddenNote {
     occasion: Occasion { note_id, hiding_id: hiding.id },
-    author: wall.party(db, viewer, note.credit.author_id, note.credit.author_team),
-    recipient: wall.party(db, viewer, note.credit.recipient_id, note.credit.recipient_team),
+    author: author_of(db, viewer, note.credit),
+    recipient: recipient_of(db, viewer, note.credit),
     text: note.text,
     hidden_by: account.name_of(db, hiding.manager_id),
     hidden_at: hiding.hidden_at,
     reason: hiding.reason,
-  })
-
-  HiddenPage { items, next: found.next }
+  }
 }

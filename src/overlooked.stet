@@ -1,9 +1,9 @@
 // Who has gone longest without thanks, which only a manager sees.
 import fields
 import server/backend { Now, Staff }
+import ./parties { Party, party }
 import ./rows { Seat }
 import ./state { State, Viewer, as_manager }
-import ./wall { Party }
 
 // `since` is when their time without thanks began, and `days` is how many whole days it has lasted.
 pub data DrySpell {
@@ -64,7 +64,7 @@ fn spell_of(db: State, viewer: Viewer, now: Moment, id: Str, seat: Seat) -> DryS
   last_thanked = db.last_thanked(viewer, id)
   since = last_thanked else seat.since
   DrySpell {
-    person: wall.party(db, viewer, id, seat.team_id),
+    person: party(db, viewer, id, seat.team_id),
     last_thanked,
     since,
     days: max(0, (now - since).ms()) / 24h.ms(),  // The clock may have been set back.

@@ -3,11 +3,12 @@ import time { YearMonth }
 import server/backend { Now, User }
 import ./account
 import ./months
+import ./pages { page_size }
+import ./parties { Party, author_of }
 import ./roles { Role }
 import ./rows { Credit, NoteText }
 import ./scoring { Contribution }
 import ./state { State, Viewer }
-import ./wall { Party }
 
 // `written_on` is the office's date, as the month is. `text` is none if the note is hidden, unless
 // the reader wrote it or is a manager.
@@ -104,7 +105,7 @@ export query page(
   prove identical(rest, due)
 
   prove every at in 0..ids.size { db.saved_note(ids[at])?.credit == credits[at] }
-  entries = rest[..min(rest.size, wall.page_size)].map(
+  entries = rest[..min(rest.size, page_size)].map(
     it => entry_for(db, viewer, ids[it.at], credits[it.at], it.is_new_team)
   )
 
@@ -128,7 +129,7 @@ fn entry_for(db: State, viewer: Viewer, id: Str, credit: Credit, is_new_team: Bo
   excerpt = db.excerpt(viewer, id)
   Entry {
     id,
-    author: wall.party(db, viewer, credit.author_id, credit.author_team),
+    author: author_of(db, viewer, credit),
     written_on: db.calendar.date_at(excerpt.written_at),
     text: excerpt.text,
     is_hidden: excerpt.is_hidden,

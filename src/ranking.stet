@@ -3,10 +3,10 @@ import time { YearMonth }
 import extra/text_order
 import server/backend { Now, User }
 import ./months { Period }
+import ./parties { Party, party }
 import ./scoring { Placing }
 import ./state { State, Viewer }
 import ./teams { TeamTag }
-import ./wall { Party }
 
 // `person` has the team that they were on when they were last thanked that month.
 pub data Ranked { place: Int, person: Party, other_teams: List<TeamTag>, people_count: Int }
@@ -80,7 +80,7 @@ fn describe(db: State, viewer: Viewer, last_teams: Map<Text, Text>, placing: Pla
   text_order.sort_by(edit other_teams, team => team.name)
   Ranked {
     place: placing.place,
-    person: wall.party(db, viewer, reach.person_id, team_id),
+    person: party(db, viewer, reach.person_id, team_id),
     other_teams,
     people_count: reach.people.size,
   }

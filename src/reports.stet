@@ -4,9 +4,10 @@ import server/backend { Staff, Tx, User }
 import ./account
 import ./blanks
 import ./notes { Wording }
+import ./pages { page_size }
+import ./parties { Party, author_of, recipient_of }
 import ./rows { NoteText, Reason }
-import ./state { State, as_manager }
-import ./wall { Party }
+import ./state { FoundReport, State, Viewer, as_manager }
 
 export mutation add(user: User, edit db: State, edit tx: Tx, seen: Seen<Wording>, reason: Reason) {
   claim succeeds
@@ -79,17 +80,20 @@ export query page(manager: Staff, db: State, after: Text = "") -> ReportPage {
   }
 
   viewer = as_manager(manager)
-  found = db.page_of_reports(manager, after, wall.page_size)
-  items = found.items.map(((id, report, words_today)) => OpenReport {
+  found = db.page_of_reports(manager, after, page_size)
+  ReportPage { items: found.items.map(it => describe(db, viewer, it)), next: found.next }
+}
+
+fn describe(db: State, viewer: Viewer, found: FoundReport) -> OpenReport {
+  FoundReport { id, report, text_today } = found
+  OpenReport {
     id,
     reporter: account.name_of(db, report.reporter_id),
     reported_at: report.reported_at,
     reason: report.reason,
-    author: wall.party(db, viewer, report.credit.author_id, report.credit.author_team),
-    recipient: wall.party(db, viewer, report.credit.recipient_id, report.credit.recipient_team),
+    author: author_of(db, viewer, report.credit),
+    recipient: recipient_of(db, viewer, report.credit),
     reported_text: report.text,
-    today: words_today.map(text => Wording { id: report.note_id, text }),
-  })
-
-  ReportPage { items, next: found.next }
+    today: text_today.map(text => Wording { id: report.note_id, text }),
+  }
 }

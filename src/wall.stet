@@ -3,12 +3,10 @@ import text_search
 import time { YearMonth }
 import server/backend { Now, User }
 import ./account
+import ./pages { page_size }
+import ./parties { Party, author_of, recipient_of }
 import ./rows { Note, NoteText, Reason }
-import ./state { Found, State, Viewer }
-import ./teams { TeamTag }
-
-// One of a note's two people, with the team that they were on when it was written.
-pub data Party { id: Text, name: Text, team: TeamTag }
+import ./state { FoundNote, State, Viewer }
 
 // Only its author gets the card of a hidden note, which has the manager's reason in `hidden_for`.
 // `is_uncounted` marks a note that's back on the wall, but was hidden when its month ended.
@@ -38,8 +36,6 @@ pub data Filter {
 
 // `next` is what to pass as `before` for the following page, if there is one.
 pub data WallPage { cards: List<Card>, next: Text? }
-
-pub const page_size = 24
 
 // Gives the newest notes first.
 export query page(user: User, db: State, now: Now, filter: Filter, before: Text = "") -> WallPage {
@@ -105,15 +101,14 @@ fn folded_words(text: Str) -> Text {
   words
 }
 
-fn card_for(db: State, viewer: Viewer, this_month: YearMonth, found: Found) -> Card {
-  Found { id, note, hidden_for, is_left_out } = found
-  credit = note.credit
+fn card_for(db: State, viewer: Viewer, this_month: YearMonth, found: FoundNote) -> Card {
+  FoundNote { id, note, hidden_for, is_left_out } = found
   may_edit = viewer.wrote(note) and hidden_for is none
   Card {
     id,
     text: note.text,
-    author: party(db, viewer, credit.author_id, credit.author_team),
-    recipient: party(db, viewer, credit.recipient_id, credit.recipient_team),
+    author: author_of(db, viewer, note.credit),
+    recipient: recipient_of(db, viewer, note.credit),
     written_at: note.written_at,
     is_edited: note.is_edited,
     hidden_for,
@@ -123,8 +118,4 @@ fn card_for(db: State, viewer: Viewer, this_month: YearMonth, found: Found) -> C
     may_report: not viewer.wrote(note),
     may_hide: viewer.may_hide(note),
   }
-}
-
-pub fn party(db: State, viewer: Viewer, id: Str, team_id: Str) -> Party {
-  Party { id, name: account.name_of(db, id), team: teams.tag_of(db, viewer, team_id) }
 }

@@ -2,7 +2,7 @@
 import locale
 import extra/data_table
 import ../../src/overlooked { DrySpell }
-import ../../src/wall { Party }
+import ../../src/parties { Party }
 import ./layout { Shell }
 import ./tags { PersonLink, TeamBadge }
 import ./thank_forms { ThankDialog }

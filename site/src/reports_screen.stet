@@ -3,8 +3,8 @@ import calls
 import locale
 import ../../src/hiding { HiddenNote }
 import ../../src/notes { Wording }
+import ../../src/parties { Party }
 import ../../src/reports { OpenReport }
-import ../../src/wall { Party }
 import ./layout { Shell }
 import ./reason_forms { HideDialog }
 

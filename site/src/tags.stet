@@ -1,7 +1,7 @@
 // The small marks for a person, a team and a place in the ranking.
 import avatar { Avatar }
+import ../../src/parties { Party }
 import ../../src/teams { TeamTag }
-import ../../src/wall { Party }
 
 pub view PersonLink(person: Party) {
   <a class="person named" href="/colleagues/{person.id}">
