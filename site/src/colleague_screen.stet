@@ -5,12 +5,14 @@ import ../../src/wall { Filter }
 import ./layout { Shell }
 import ./month_picker { month_title }
 import ./note_cards { NoteCards }
+import ./paging { EmptyPage, PageLinks, Paging }
 import ./tags { PlaceMark, TeamBadge }
 import ./thank_forms { ThankDialog }
 
 view ColleagueScreen(id: Text, before: Text = "") at "/colleagues/{id}" in Shell {
   live profile = await Server.colleagues.profile(id)
   live page = await Server.wall.page(Filter { recipient_id: id }, before)
+  live paging = Paging { list: :notes, cursor: before, next: @page.next }
   var is_thanking = false
 
   <title>{@profile.name}</title>
@@ -30,13 +32,9 @@ view ColleagueScreen(id: Text, before: Text = "") at "/colleagues/{id}" in Shell
     <div class="results">
       for outcome in @profile.results key "{outcome.month}" { <ResultCard outcome={outcome}/> }
     </div>
-    <NoteCards cards={@page.cards} is_first_page={before == ""} if_empty="No notes yet."/>
-    <nav class="row" aria-label="Pages">
-      if before != "" { <a class="button" href="/colleagues/{id}">"Newest notes"</a> }
-      if @page.next is some(next) {
-        <a class="button end" href="/colleagues/{id}?before={next}">"Older notes"</a>
-      }
-    </nav>
+    if @page.cards.is_empty() { <EmptyPage paging={@paging}>"No notes yet."</EmptyPage> }
+    <NoteCards cards={@page.cards}/>
+    <PageLinks paging={@paging} address="/colleagues/{id}"/>
     if @is_thanking {
       <ThankDialog id={id} name={@profile.name} on.close={@is_thanking = false}/>
     }

@@ -11,13 +11,7 @@ import ../../src/wall { Card }
 import ./reason_forms { HideDialog, ReportDialog }
 import ./tags { TeamBadge }
 
-// `if_empty` is only for the first page, since a later one says nothing about the newer notes.
-pub view NoteCards(cards: List<Card>, is_first_page: Bool, if_empty: Str) {
-  if cards.is_empty() {
-    <p class="empty">
-      if is_first_page { {if_empty} } else { "No older notes." }
-    </p>
-  }
+pub view NoteCards(cards: List<Card>) {
   <div class="notes" tabindex="-1">
     for card in cards { <NoteCard card={card}/> }
   </div>

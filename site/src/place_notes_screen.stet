@@ -4,6 +4,7 @@ import time { YearMonth }
 import ../../src/place_notes { Entry }
 import ./layout { Shell }
 import ./month_picker { month_title }
+import ./paging { EmptyPage, PageLinks, Paging }
 import ./tags { TeamBadge }
 
 view PlaceNotesScreen(
@@ -12,6 +13,7 @@ view PlaceNotesScreen(
   after: Text = "",
 ) at "/ranking/{month}/{id}" in Shell {
   live page = await Server.place_notes.page(id, month, after)
+  live paging = Paging { list: :place_notes, cursor: after, next: @page.next }
   live heading = if @page.name is some(name) {
     "Notes that count for {name}"
   } else {
@@ -28,21 +30,12 @@ view PlaceNotesScreen(
       <a class="button" href="/ranking?month={month}">"Back to the ranking"</a>
     </header>
     if @page.entries.is_empty() {
-      <p class="empty">
-        if after == "" { "No notes count for them that month." } else { "No later notes." }
-      </p>
+      <EmptyPage paging={@paging}>"No notes count for them that month."</EmptyPage>
     }
     <div class="entries">
       for entry in @page.entries { <EntryCard entry={entry}/> }
     </div>
-    <nav class="row" aria-label="Pages">
-      if after != "" {
-        <a class="button" href="/ranking/{month}/{id}">"Oldest notes"</a>
-      }
-      if @page.next is some(next) {
-        <a class="button end" href="/ranking/{month}/{id}?after={next}">"Later notes"</a>
-      }
-    </nav>
+    <PageLinks paging={@paging} address="/ranking/{month}/{id}"/>
   </main>
 }
 

@@ -6,11 +6,15 @@ import ../../src/notes { Wording }
 import ../../src/parties { Party }
 import ../../src/reports { OpenReport }
 import ./layout { Shell }
+import ./paging { EmptyPage, PageLinks, Paging }
 import ./reason_forms { HideDialog }
 
 view ReportsScreen(after: Text = "", before: Text = "") at "/reports" in Shell {
   live open = await Server.reports.page(after)
   live hidden = await Server.hiding.page(before)
+  live open_paging = Paging { list: :reports, cursor: after, next: @open.next }
+  live hidden_paging = Paging { list: :hidden_notes, cursor: before, next: @hidden.next }
+  live address: Href = "/reports?after={after}&before={before}"
 
   <title>"Reports"</title>
   <main class="flow">
@@ -23,40 +27,22 @@ view ReportsScreen(after: Text = "", before: Text = "") at "/reports" in Shell {
     <section class="open-reports">
       <h2>"Open reports"</h2>
       if @open.items.is_empty() {
-        <p class="empty">
-          if after == "" { "No open reports." } else { "No later reports." }
-        </p>
+        <EmptyPage paging={@open_paging}>"No open reports."</EmptyPage>
       }
       <div class="cases" tabindex="-1">
         for report in @open.items { <ReportCard report={report}/> }
       </div>
-      <nav class="row" aria-label="Pages of reports">
-        if after != "" {
-          <a class="button" href="/reports?before={before}">"Oldest reports"</a>
-        }
-        if @open.next is some(next) {
-          <a class="button end" href="/reports?after={next}&before={before}">"Later reports"</a>
-        }
-      </nav>
+      <PageLinks paging={@open_paging} address={@address}/>
     </section>
     <section class="hidden-notes">
       <h2>"Hidden notes"</h2>
       if @hidden.items.is_empty() {
-        <p class="empty">
-          if before == "" { "No hidden notes." } else { "None hidden earlier." }
-        </p>
+        <EmptyPage paging={@hidden_paging}>"No hidden notes."</EmptyPage>
       }
       <div class="cases" tabindex="-1">
         for note in @hidden.items key note.occasion.note_id { <HiddenCard note={note}/> }
       </div>
-      <nav class="row" aria-label="Pages of hidden notes">
-        if before != "" {
-          <a class="button" href="/reports?after={after}">"Latest hidden"</a>
-        }
-        if @hidden.next is some(next) {
-          <a class="button end" href="/reports?after={after}&before={next}">"Hidden earlier"</a>
-        }
-      </nav>
+      <PageLinks paging={@hidden_paging} address={@address}/>
     </section>
   </main>
 }

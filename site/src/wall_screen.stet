@@ -8,6 +8,7 @@ import ../../src/wall { Filter }
 import ./layout { Shell }
 import ./month_summary { MonthSummary }
 import ./note_cards { NoteCards }
+import ./paging { EmptyPage, PageLinks, Paging }
 import ./thank_forms { ThankForm }
 
 table Whose | label: Str {
@@ -31,6 +32,7 @@ view WallScreen(
   live open_teams = await Server.teams.list()
   live thankable = await Server.colleagues.thankable()
   live page = await Server.wall.page(@whose.filter(@team, @search), @before)
+  live paging = Paging { list: :notes, cursor: @before, next: @page.next }
   live is_narrowed = @whose != :everyone or @team != "" or @search != ""
 
   <title>"The wall"</title>
@@ -74,33 +76,18 @@ view WallScreen(
           />
         </div>
         <tabs.Panel id="whose">
-          <NoteCards
-            cards={@page.cards}
-            is_first_page={@before == ""}
-            if_empty={
+          if @page.cards.is_empty() {
+            <EmptyPage paging={@paging}>
               if @is_narrowed {
                 "No notes match."
               } else {
                 "The wall is empty. Who made your week easier?"
               }
-            }
-          />
+            </EmptyPage>
+          }
+          <NoteCards cards={@page.cards}/>
         </tabs.Panel>
-        <nav class="row" aria-label="Pages">
-          if @before != "" {
-            <a class="button" href="/?whose={@whose.name}&team={@team}&search={@search}">
-              "Newest notes"
-            </a>
-          }
-          if @page.next is some(next) {
-            <a
-              class="button end"
-              href="/?whose={@whose.name}&team={@team}&search={@search}&before={next}"
-            >
-              "Older notes"
-            </a>
-          }
-        </nav>
+        <PageLinks paging={@paging} address="/?whose={@whose.name}&team={@team}&search={@search}"/>
       </div>
     </div>
   </main>
