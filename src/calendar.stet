@@ -19,6 +19,13 @@ pub fn Calendar.month_at(self, now: Moment) -> YearMonth {
   if now >= @moved_at and @earliest.months_until(month) < 0 { @earliest } else { month }
 }
 
+pub type Stage = finished | current | to_come
+
+pub fn Calendar.stage_of(self, month: YearMonth, now: Moment) -> Stage {
+  current = @month_at(now)
+  if month < current { :finished } else if month == current { :current } else { :to_come }
+}
+
 pub fn Calendar.date_at(self, at: Moment) -> time.Date {
   zone = tzdata.load(@zone) else panic("only a known zone is saved")
   zone.to_local(at).date

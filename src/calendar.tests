@@ -6,6 +6,12 @@ test "a month ends at the office's own midnight" {
   expect "{tokyo.month_at(moment("2027-12-31T15:00:00Z"))}" == "2028-01"
 }
 
+test "a month is finished once the next has begun in the office" {
+  (tokyo, now) = (Calendar { zone: "Asia/Tokyo" }, moment("2027-03-31T15:00:00Z"))
+  stages = [3, 4, 5].map(month => tokyo.stage_of(YearMonth { year: 2027, month }, now))
+  expect stages == [:finished, :current, :to_come]
+}
+
 test "moving west doesn't reopen a month that has finished" {
   now = moment("2027-04-01T02:00:00Z")
   moved = Calendar {}.moved_to("America/Denver", now) else panic("that's a zone")

@@ -26,13 +26,13 @@ spec fn Flow.carries(self, credit: Credit) -> Bool {
 }
 
 // Each of the notes that cross teams is in just one flow, and the flows hold nothing else.
-spec fn are_true_flows(flows: [Flow], counted: [Credit]) -> Bool {
+spec fn are_true_flows(flows: [Flow], firsts: [Credit]) -> Bool {
   (every flow in flows {
     flow.helper.id != flow.helped.id
       and flow.count > 0
-      and flow.count == counted.count(credit => flow.carries(credit))
+      and flow.count == firsts.count(credit => flow.carries(credit))
   })
-    and (every credit in counted {
+    and (every credit in firsts {
       credit.author_team == credit.recipient_team or any flow in flows { flow.carries(credit) }
     })
     and (every at in 0..flows.size {
@@ -62,17 +62,17 @@ export query for_month(user: User, db: State, now: Now, month: YearMonth? = none
   }
 
   viewer = db.viewer(user)
-  period = months.period(db, viewer, now, month)
+  period = months.period(db, now, month, it => db.has_credits_before(viewer, it))
   credits = db.credits_in(viewer, period.month)
-  counted = scoring.without_repeats(credits)
-  var flows = flows_of(db, viewer, counted)
+  firsts = scoring.without_repeats(credits)
+  var flows = flows_of(db, viewer, firsts)
   flows.sort_by(flow => (-flow.count, text_order.sort_key("{flow.helper.name} {flow.helped.name}")))
   MonthFlows {
     period,
     teams: teams_to_show(db, viewer, flows),
     flows,
-    within_count: counted.count(credit => credit.author_team == credit.recipient_team),
-    repeat_count: credits.size - counted.size,
+    within_count: firsts.count(credit => credit.author_team == credit.recipient_team),
+    repeat_count: credits.size - firsts.size,
   }
 }
 
@@ -89,14 +89,14 @@ fn teams_to_show(db: State, viewer: Viewer, flows: [Flow]) -> List<TeamTag> {
   tags
 }
 
-fn flows_of(db: State, viewer: Viewer, counted: [Credit]) -> List<Flow> {
-  claim if succeeds { are_true_flows(result, counted) }
+fn flows_of(db: State, viewer: Viewer, firsts: [Credit]) -> List<Flow> {
+  claim if succeeds { are_true_flows(result, firsts) }
   claim if succeeds {
-    result.sum(flow => flow.count) + counted.count(it => it.author_team == it.recipient_team)
-      == counted.size
+    result.sum(flow => flow.count) + firsts.count(it => it.author_team == it.recipient_team)
+      == firsts.size
   }
 
-  counts_by_teams(counted).map((pair, count) => Flow {
+  counts_by_teams(firsts).map((pair, count) => Flow {
     helper: teams.tag_of(db, viewer, pair.0),
     helped: teams.tag_of(db, viewer, pair.1),
     count,
@@ -104,22 +104,22 @@ fn flows_of(db: State, viewer: Viewer, counted: [Credit]) -> List<Flow> {
 }
 
 // A key is the team that helped, and then the one that it helped.
-fn counts_by_teams(counted: [Credit]) -> Map<(Text, Text), Int> {
+fn counts_by_teams(firsts: [Credit]) -> Map<(Text, Text), Int> {
   claim every pair, count in result {
     pair.0 != pair.1
       and count > 0
-      and count == counted.count(it => pair.0 == it.recipient_team and pair.1 == it.author_team)
+      and count == firsts.count(it => pair.0 == it.recipient_team and pair.1 == it.author_team)
   }
 
-  claim every it in counted {
+  claim every it in firsts {
     it.author_team == it.recipient_team or result.has((it.recipient_team, it.author_team))
   }
 
-  claim result.values().sum() + counted.count(it => it.author_team == it.recipient_team)
-    == counted.size
+  claim result.values().sum() + firsts.count(it => it.author_team == it.recipient_team)
+    == firsts.size
 
   var counts = Map<(Text, Text), Int>()
-  for credit in counted {
+  for credit in firsts {
     if credit.author_team == credit.recipient_team { continue }
     counts.get_or_insert((credit.recipient_team, credit.author_team), 0) += 1
   }

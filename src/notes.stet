@@ -87,15 +87,14 @@ export mutation delete(user: User, edit db: State, edit tx: Tx, seen: Seen<Wordi
 
   id = seen.value.id
   saved = db.own_note(db.viewer(user), tx, id)
-  this_month = db.calendar.month_at(tx.now)
-  if saved.month > this_month {
-    fail calls.invalid(
+  match db.calendar.stage_of(saved.month, tx.now) {
+    :current => {}
+    :finished => fail calls.invalid(
+      "That month's ranking is final, so the note stays. You can still reword it."
+    )
+    :to_come => fail calls.invalid(
       "This note is dated in a later month, so it can't be deleted yet. You can still reword it."
     )
-  }
-
-  if saved.month != this_month {
-    fail calls.invalid("That month's ranking is final, so the note stays. You can still reword it.")
   }
 
   seen.check_unchanged(Wording { id, text: saved.text })

@@ -98,7 +98,7 @@ export query page(
   }
 
   viewer = db.viewer(user)
-  _ = months.period(db, viewer, now, month)  // A month that hasn't begun has no ranking.
+  months.check_has_begun(db, month, now)
   (ids, credits) = (db.note_ids_in(viewer, month), db.credits_in(viewer, month))
   whole = scoring.contributions(credits, person_id)
   rest = whole.filter(it => after.is_empty() or ids[it.at] > after)

@@ -51,8 +51,10 @@ export query for_month(user: User, db: State, now: Now, month: YearMonth? = none
   }
 
   viewer = db.viewer(user)
-  period = months.period(db, viewer, now, month, with_left_out: true)
-  is_finished = period.month < db.calendar.month_at(now)
+
+  // A month whose notes are all left out still has their number to show.
+  period = months.period(db, now, month, it => db.has_notes_before(viewer, it))
+  is_finished = db.calendar.stage_of(period.month, now) is :finished
   left_out_count = if is_finished { db.left_out_count(viewer, period.month) } else { 0 }
   credits = db.credits_in(viewer, period.month)
   placings = scoring.placings(credits)

@@ -1,4 +1,5 @@
-// How one month's notes become a ranking. `credits` is always those notes, oldest first.
+// How one month's notes become a ranking. `credits` is always those notes, oldest first, and
+// `firsts` is those of them that aren't repeats.
 import ./rows { Credit }
 
 // The other teams and the different people that thanked someone.
@@ -40,14 +41,14 @@ spec fn has_no_repeats(credits: [Credit]) -> Bool {
   every at in 0..credits.size { not is_repeat(credits, at) }
 }
 
-spec fn is_true_reach(reach: Reach, counted: [Credit]) -> Bool {
+spec fn is_true_reach(reach: Reach, firsts: [Credit]) -> Bool {
   (every id: Text {
-    reach.people.has(id) == any credit in counted {
+    reach.people.has(id) == any credit in firsts {
       credit.recipient_id == reach.person_id and credit.author_id == id
     }
   })
     and (every id: Text {
-      reach.teams.has(id) == any credit in counted {
+      reach.teams.has(id) == any credit in firsts {
         credit.recipient_id == reach.person_id
           and credit.author_team == id
           and credit.recipient_team != id
@@ -56,22 +57,22 @@ spec fn is_true_reach(reach: Reach, counted: [Credit]) -> Bool {
 }
 
 // By the id of each person who was thanked.
-fn reaches_in(counted: [Credit]) -> Map<Text, Reach> {
-  proved require has_no_repeats(counted)
+fn reaches_in(firsts: [Credit]) -> Map<Text, Reach> {
+  proved require has_no_repeats(firsts)
   claim every id: Text {
-    result.has(id) == any credit in counted { credit.recipient_id == id }
+    result.has(id) == any credit in firsts { credit.recipient_id == id }
   }
 
-  claim every id, reach in result { reach.person_id == id and is_true_reach(reach, counted) }
+  claim every id, reach in result { reach.person_id == id and is_true_reach(reach, firsts) }
   claim every _, reach in result { reach.teams.size <= reach.people.size }
 
   var reaches = Map<Text, Reach>()
-  for at, credit in counted {
+  for at, credit in firsts {
     invariant every id: Text {
-      reaches.has(id) == any it in counted[..at] { it.recipient_id == id }
+      reaches.has(id) == any it in firsts[..at] { it.recipient_id == id }
     }
 
-    invariant every id, it in reaches { it.person_id == id and is_true_reach(it, counted[..at]) }
+    invariant every id, it in reaches { it.person_id == id and is_true_reach(it, firsts[..at]) }
     invariant every _, it in reaches { it.teams.size <= it.people.size }
 
     person_id = credit.recipient_id

@@ -48,8 +48,8 @@ pub type State {
   // By note id. A hidden note stays in `notes`, which only its author can change.
   hidings: store.Table<Text, Hiding, store.InMemory, HidingIndexes> = store.Table(),
 
-  // The ids of the notes that their month's figures treat as deleted. These are the hidden ones
-  // until that month is finished, and from then on, those that were hidden when it ended.
+  // The ids of the notes that their month's figures treat as deleted. state/left_out.stet says
+  // which.
   left_out: store.Table<Text, ()> = store.Table(),
 }
 

@@ -9,7 +9,8 @@ import ./rows { Note, NoteText, Reason }
 import ./state { FoundNote, State, Viewer }
 
 // Only its author gets the card of a hidden note, which has the manager's reason in `hidden_for`.
-// `is_uncounted` marks a note that's back on the wall, but was hidden when its month ended.
+// `is_uncounted` marks a note that's on the wall though its month leaves it out. It has nothing to
+// do with repeats, and only keeps that name since it's a field of the call.
 pub data Card {
   key id: Text,
   text: NoteText,

@@ -17,7 +17,7 @@
 }
 
 .note:has(.hidden-for) { border: 1px dashed var(--input); background: none }
-.uncounted { color: var(--team-ink); font-size: .8125rem; font-weight: 600 }
+.left-out { color: var(--team-ink); font-size: .8125rem; font-weight: 600 }
 
 .to { display: flex; align-items: center; gap: .625rem }
 

@@ -64,7 +64,7 @@ view NoteCard(card: Card) {
       <p class="hidden-for"><span class="badge warning">"Hidden by a manager"</span> " {reason}"</p>
     }
     if card.is_uncounted {
-      <p class="uncounted">"Hidden when its month ended, so it doesn't count."</p>
+      <p class="left-out">"Hidden when its month ended, so it doesn't count."</p>
     }
     if @is_editing {
       <NoteEditor card={card} on.close={@is_editing = false}/>

@@ -57,10 +57,10 @@ fn are_hidden_notes_unreported(before: State, after: State) -> Bool {
 pub fn State.hide_note(edit self, edit tx: saved_state.Tx, id: Str, reason: Reason) {
   close_reports_on(edit @reports, id, tx.user_id)
   @hidings.insert(id, Hiding { id: tx.new_id(), manager_id: tx.user_id, hidden_at: tx.now, reason })
-  if not @is_final(id, tx.now) { @left_out.put(id, ()) }
+  @update_left_out(id, tx.now)
 }
 
 pub fn State.restore_note(edit self, id: Str, now: Moment) {
   @hidings.remove(id)
-  if not @is_final(id, now) { @left_out.remove(id) }
+  @update_left_out(id, now)
 }

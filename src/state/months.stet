@@ -35,16 +35,14 @@ pub fn State.months_thanked(self, viewer: Viewer, person_id: Str) -> List<YearMo
   months.keys().sorted().reversed()
 }
 
-pub fn State.has_notes_before(
-  self,
-  _viewer: Viewer,
-  month: YearMonth,
-  with_left_out: Bool,
-) -> Bool {
-  @notes
-    .all_by(it => it.month)
-    .before(month.first_day())
-    .any(row => with_left_out or not @left_out.has(row.key()))
+// Whether an earlier month has a note, even one that it leaves out.
+pub fn State.has_notes_before(self, _viewer: Viewer, month: YearMonth) -> Bool {
+  @notes.all_by(it => it.month).before(month.first_day()).any(_ => true)
+}
+
+// Whether an earlier month has a note that it doesn't leave out.
+pub fn State.has_credits_before(self, _viewer: Viewer, month: YearMonth) -> Bool {
+  @notes.all_by(it => it.month).before(month.first_day()).any(row => not @left_out.has(row.key()))
 }
 
 // Who thanked whom in one month, oldest first, apart from the notes that it leaves out.
