@@ -8,7 +8,7 @@ import widgets/menus
 import widgets/relative_time { RelativeTime }
 import ../../src/notes { Wording }
 import ../../src/wall { Card }
-import ./reason_forms { HideDialog, ReportDialog }
+import ./reason_dialog { Purpose, ReasonDialog }
 import ./tags { TeamBadge }
 
 pub view NoteCards(cards: List<Card>) {
@@ -20,8 +20,7 @@ pub view NoteCards(cards: List<Card>) {
 view NoteCard(card: Card) {
   live decision = calls.deciding_on(Wording { id: card.id, text: card.text })
   var is_editing = false
-  var is_reporting = false
-  var is_hiding = false
+  var asking_why: Purpose? = none
 
   action delete() {
     skip if running
@@ -53,9 +52,9 @@ view NoteCard(card: Card) {
           aria-label="Options for {card.author.name}'s note to {card.recipient.name}"
         >
           view label() { <Icon name={icons.ellipsis}/> }
-          <menus.MenuItem on.click={@is_reporting = true}>"Report"</menus.MenuItem>
+          <menus.MenuItem on.click={@asking_why = :report}>"Report"</menus.MenuItem>
           if card.may_hide {
-            <menus.MenuItem on.click={@is_hiding = true}>"Hide"</menus.MenuItem>
+            <menus.MenuItem on.click={@asking_why = :hide}>"Hide"</menus.MenuItem>
           }
         </menus.Menu>
       }
@@ -79,11 +78,8 @@ view NoteCard(card: Card) {
       </span>
     </div>
   </article>
-  if @is_reporting {
-    <ReportDialog seen={@decision.seen} on.close={@is_reporting = false}/>
-  }
-  if @is_hiding {
-    <HideDialog seen={@decision.seen} on.close={@is_hiding = false}/>
+  if @asking_why is some(purpose) {
+    <ReasonDialog purpose={purpose} seen={@decision.seen} on.close={@asking_why = none}/>
   }
 }
 

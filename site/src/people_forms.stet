@@ -21,62 +21,53 @@ pub fn announce_new_link() {
 }
 
 pub view InviteDialog(open_teams: List<TeamTag>, is_admin: Bool, on.close) {
-  <FormDialog label="Invitation" form_id="invitation" on.close={on.close()}>
-    <form
-      id="invitation"
-      on.submit={
-        if await Server.people.invite(form) == :resent { announce_new_link() }
-        await on.close()
-      }
-    >
-      <h2>"Invite a colleague"</h2>
-      <Field label="Their name" name="name" required autocomplete="off"/>
-      <Field label="Their email" name="email" type="email" required autocomplete="off"/>
-      <label>
-        "Their team"
-        <select name="team_id">
-          <option value="">"Decide later"</option>
-          for team in open_teams { <option value={team.id}>{team.name}</option> }
-        </select>
-      </label>
-      <label>
-        "Their role"
-        <select name="role">
-          for role in Role.all.filter(it => is_admin or it is :colleague) key role {
-            <option value={role}>{role_title(role)}</option>
-          }
-        </select>
-      </label>
-      if is_admin {
-        <p class="muted">"An admin can demote or disable any other admin, including you."</p>
-      }
-      <footer>
-        <button type="button" on.click={on.close()}>"Cancel"</button>
-        <button class="primary">"Invite"</button>
-      </footer>
-    </form>
+  <FormDialog
+    heading="Invite a colleague"
+    label="Invitation"
+    on.submit={
+      if await Server.people.invite(form) == :resent { announce_new_link() }
+      await on.close()
+    }
+    on.close={on.close()}
+  >
+    <Field label="Their name" name="name" required autocomplete="off"/>
+    <Field label="Their email" name="email" type="email" required autocomplete="off"/>
+    <label>
+      "Their team"
+      <select name="team_id">
+        <option value="">"Decide later"</option>
+        for team in open_teams { <option value={team.id}>{team.name}</option> }
+      </select>
+    </label>
+    <label>
+      "Their role"
+      <select name="role">
+        for role in Role.all.filter(it => is_admin or it is :colleague) key role {
+          <option value={role}>{role_title(role)}</option>
+        }
+      </select>
+    </label>
+    if is_admin {
+      <p class="muted">"An admin can demote or disable any other admin, including you."</p>
+    }
+    view submit_label() { "Invite" }
   </FormDialog>
 }
 
 pub view RenameDialog(person: Person, on.close) {
   var draft = Draft.of(person.name)
 
-  <FormDialog label="Correct a name" form_id="rename" on.close={on.close()}>
-    <form
-      id="rename"
-      edits={edit @draft}
-      key={person.id}
-      on.submit={
-        await Server.people.rename(person.id, form)
-        await on.close()
-      }
-    >
-      <h2>"Correct a name"</h2>
-      <Field label="Their name" value={edit @draft} required autofocus/>
-      <footer>
-        <button type="button" on.click={on.close()}>"Cancel"</button>
-        <button class="primary">"Save"</button>
-      </footer>
-    </form>
+  <FormDialog
+    heading="Correct a name"
+    edits={edit @draft}
+    key={person.id}
+    on.submit={
+      await Server.people.rename(person.id, form)
+      await on.close()
+    }
+    on.close={on.close()}
+  >
+    <Field label="Their name" value={edit @draft} required autofocus/>
+    view submit_label() { "Save" }
   </FormDialog>
 }

@@ -7,7 +7,7 @@ import ../../src/parties { Party }
 import ../../src/reports { OpenReport }
 import ./layout { Shell }
 import ./paging { EmptyPage, PageLinks, Paging }
-import ./reason_forms { HideDialog }
+import ./reason_dialog { ReasonDialog }
 
 view ReportsScreen(after: Text = "", before: Text = "") at "/reports" in Shell {
   live open = await Server.reports.page(after)
@@ -80,7 +80,7 @@ view HideButton(wording: Wording, name: Str) {
 
   <button class="small" aria-label="Hide {name}" on.click={@is_hiding = true}>"Hide"</button>
   if @is_hiding {
-    <HideDialog seen={@decision.seen} on.close={@is_hiding = false}/>
+    <ReasonDialog purpose={:hide} seen={@decision.seen} on.close={@is_hiding = false}/>
   }
 }
 

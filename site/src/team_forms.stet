@@ -12,23 +12,18 @@ pub view NewTeamDialog(taken: List<Color>, on.close) {
   live rarest = Color.all.min_by(color => taken.count(it => it == color)) else Color.coral
   var draft = Draft<TeamDetails>.blank().preset((edit new) => new.color.set(@rarest))
 
-  <FormDialog label="Add a team" form_id="new-team" on.close={on.close()}>
-    <form
-      id="new-team"
-      edits={edit @draft}
-      key={1}
-      on.submit={
-        _ = await Server.teams.add(form)
-        await on.close()
-      }
-    >
-      <h2>"Add a team"</h2>
-      <TeamFields details={edit @draft}/>
-      <footer>
-        <button type="button" on.click={on.close()}>"Cancel"</button>
-        <button class="primary">"Add team"</button>
-      </footer>
-    </form>
+  <FormDialog
+    heading="Add a team"
+    edits={edit @draft}
+    key={1}
+    on.submit={
+      _ = await Server.teams.add(form)
+      await on.close()
+    }
+    on.close={on.close()}
+  >
+    <TeamFields details={edit @draft}/>
+    view submit_label() { "Add team" }
   </FormDialog>
 }
 
@@ -50,26 +45,23 @@ pub view TeamEditor(team: TeamTag, is_empty: Bool, on.close) {
     }
   }
 
-  <FormDialog label="Edit a team" form_id="edit-team" on.close={on.close()}>
-    <form
-      id="edit-team"
-      edits={edit @draft}
-      key={team.id}
-      on.submit={
-        await Server.teams.change(team.id, form)
-        await on.close()
+  <FormDialog
+    heading="Edit a team"
+    edits={edit @draft}
+    key={team.id}
+    on.submit={
+      await Server.teams.change(team.id, form)
+      await on.close()
+    }
+    on.close={on.close()}
+  >
+    <TeamFields details={edit @draft}/>
+    view other_button() {
+      if is_empty {
+        <button type="button" class="ghost danger" on.click={close_team()}>"Close team"</button>
       }
-    >
-      <h2>"Edit a team"</h2>
-      <TeamFields details={edit @draft}/>
-      <footer>
-        if is_empty {
-          <button type="button" class="ghost danger" on.click={close_team()}>"Close team"</button>
-        }
-        <button type="button" on.click={on.close()}>"Cancel"</button>
-        <button class="primary">"Save"</button>
-      </footer>
-    </form>
+    }
+    view submit_label() { "Save" }
   </FormDialog>
 }
 

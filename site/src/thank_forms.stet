@@ -50,22 +50,19 @@ fn options_for(choices: [Choice], typed: Str) -> List<combobox.Option> {
 }
 
 pub view ThankDialog(id: Text, name: Str, on.close) {
-  <FormDialog label="Say thanks" form_id="thanks" on.close={on.close()}>
-    <form
-      id="thanks"
-      key={id}
-      on.submit={
-        announce(await Server.notes.write(id, form))
-        await on.close()
-      }
-    >
-      <h2>"Say thanks to {name}"</h2>
-      <FavorField autofocus/>
-      <footer>
-        <button type="button" on.click={on.close()}>"Cancel"</button>
-        <button class="primary"><Icon name={icons.send}/>"Post thanks"</button>
-      </footer>
-    </form>
+  <FormDialog
+    heading="Say thanks to {name}"
+    label="Say thanks"
+    key={id}
+    on.submit={
+      // allow(unchecked-edit): this form only adds a note, and its field starts blank.
+      announce(await Server.notes.write(id, form))
+      await on.close()
+    }
+    on.close={on.close()}
+  >
+    <FavorField autofocus/>
+    view submit_label() { <Icon name={icons.send}/>"Post thanks" }
   </FormDialog>
 }
 
