@@ -11,6 +11,9 @@ pub fn is_visible(text: Str) -> Bool {
 
 // Each of these refuses a blank as its type refuses an empty text. `field` is where the text is in
 // the call, which is where a form shows the message.
+//
+// The messages are repeated from rows.stet, since Stet won't take a constant after a `where`. The
+// tests fail if the two differ.
 
 pub fn check_note(text: Str, field: Str) {
   check_visible(text, field, "Say what they did for you, in up to 500 characters.")

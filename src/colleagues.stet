@@ -7,7 +7,7 @@ import extra/text_order
 import server/backend { User }
 import ./account
 import ./lookalikes { as_shown }
-import ./parties { party }
+import ./parties { Party, party }
 import ./scoring
 import ./state { State, Viewer }
 import ./teams { TeamTag }
@@ -23,16 +23,30 @@ export query thankable(user: User, db: State) -> List<Choice>? {
   var choices = List<Choice>(), seen = Map<Text, Int>()
   for (id, seat) in db.all_seats(viewer) {
     person = party(db, viewer, id, seat.team_id)
-    var label = unicode.words("{person.name} ({person.team.name})").join(" ")
-    shown = "{as_shown(person.name)} ({as_shown(person.team.name)})"
-    edit count = seen.get_or_insert(text_search.fold(shown), 0)
-    count += 1
-    if count > 1 { label.add(" #{count}") }
-    if id != viewer.id { choices.push(Choice { id, label }) }
+    edit number = seen.get_or_insert(namesake_key(person), 0)
+    number += 1
+
+    // The viewer takes up a number too, so that a namesake has the same one in everyone's form.
+    if id != viewer.id {
+      choices.push(Choice { id, label: label_for(person, number) })
+    }
   }
 
   text_order.sort_by(edit choices, choice => choice.label)
   choices
+}
+
+// This only tidies the spaces. Invisible characters stay, since some join letters or emoji.
+fn label_for(person: Party, number: Int) -> Text {
+  var label = unicode.words("{person.name} ({person.team.name})").join(" ")
+  if number > 1 { label.add(" #{number}") }
+  label
+}
+
+// People whose labels a reader or the form's search can't tell apart have the same key. So unlike a
+// label, it has no invisible characters, capitals or accents.
+fn namesake_key(person: Party) -> Text {
+  text_search.fold("{as_shown(person.name)} ({as_shown(person.team.name)})")
 }
 
 pub data MonthResult { month: YearMonth, place: Int, team_count: Int, people_count: Int }

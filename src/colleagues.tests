@@ -63,6 +63,19 @@ test "namesakes are told apart, even if a phone put a space after one's name" wi
   })
 }
 
+test "a label keeps its invisible characters, though they don't set a namesake apart" {
+  play(() => {
+    Cast { office, ann, .. } = Cast()
+    _ = office.admin.send(
+      Server.people.invite("B\u{200d}ó", "bo2@example.com", :colleague, office.design)
+    )
+    expect (ann.client.send(Server.colleagues.thankable()) else [])
+        .map(choice => choice.label)
+        .sorted()
+      == ["Bo (Design)", "B\u{200d}ó (Design) #2", "Cy (Support)"]
+  })
+}
+
 test "Enter picks the colleague whose name begins with what was typed" with test_tabs {
   play(() => {
     office = Office()

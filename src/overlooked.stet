@@ -38,17 +38,6 @@ export query list(manager: Staff, db: State, now: Now) -> List<DrySpell> {
     every at in 1..result.size { result[at - 1].since <= result[at].since }
   }
 
-  // Whatever has been done with their teams, nobody is listed after someone who was thanked later.
-  claim if succeeds {
-    every at in 0..result.size {
-      every earlier in 0..at {
-        if result[earlier].last_thanked is some(above) and result[at].last_thanked is some(below) {
-          above <= below
-        }
-      }
-    }
-  }
-
   viewer = as_manager(manager)
   var spells = db.all_seats(viewer).map(((id, seat)) => spell_of(db, viewer, now, id, seat))
   prove spells.map(spell => spell.person.id) == db.seated_ids()

@@ -9,7 +9,7 @@ import ./teams
 with scenarios, test_tabs
 
 fn count_in_bar(tab: BrowserTab) -> List<Text> {
-  tab.texts(css(`header a[href="/reports"] .waiting-count`))
+  tab.texts(css(`header a[href="/reports"] .nav-count`))
 }
 
 fn lines_in(tab: BrowserTab, section: Str) -> List<Text> {

@@ -1,4 +1,5 @@
-// The rows that the server saves. A form shows the message that follows each `where`.
+// The rows that the server saves. A form shows the message that follows each `where`, and
+// blanks.stet has to repeat it.
 import time { YearMonth }
 import unicode
 import server/store

@@ -36,9 +36,9 @@ test "a manager drags a newcomer onto a team, and the wall opens for them" with 
 
     board = office.admin.open_tab("/teams")
     expect members_of(board, "Not on a team") == ["Admin", "ann"]
-    expect board.texts(css(".waiting-count")) == ["1 waiting"]
+    expect board.texts(css(".nav-count")) == ["1 waiting"]
     board.drag(css("b", text: "ann"), css("b", text: "Bo"))
-    expect members_of(board, "Sales") == ["ann", "Bo"] and board.count(css(".waiting-count")) == 0
+    expect members_of(board, "Sales") == ["ann", "Bo"] and board.count(css(".nav-count")) == 0
     expect board.texts(css(".heading small")) == ["0 people", "2 people", "0 people"]
     expect becomes_true(15s, () => newcomer.is_visible("The wall"))
   })

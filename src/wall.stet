@@ -88,6 +88,10 @@ fn searched_text(db: State, note: Note) -> Text {
 }
 
 // A search ignores case and accents, and takes any run of white space for one space.
+//
+// `lookalikes.as_shown` won't do, since it also drops invisible characters, which would change what
+// a search finds. Nor will `unicode.words`, which takes U+FEFF for a space though a card shows no
+// gap there. One pass is also up to twice as fast, and this runs for every note.
 fn folded_words(text: Str) -> Text {
   var words = "", is_after_gap = false
   for c in text_search.fold(text).chars {

@@ -2,7 +2,7 @@
 .own-name { max-width: 10rem; overflow: hidden; text-overflow: ellipsis }
 nav a { position: relative }
 
-.waiting-count {
+.nav-count {
   position: absolute;
   inset: -.125rem -.25rem auto auto;
   min-width: 1rem;
@@ -24,5 +24,5 @@ nav a { position: relative }
 }
 
 @media (width < 48rem) {
-  .waiting-count { inset: .125rem auto auto 58% }
+  .nav-count { inset: .125rem auto auto 58% }
 }

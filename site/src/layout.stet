@@ -80,7 +80,7 @@ view ReportCount() {
 
 view Count(count: Int?, meaning: Str) {
   if count is some(known) and known > 0 {
-    <span class="waiting-count">"{known}"<span class="sr-only">" {meaning}"</span></span>
+    <span class="nav-count">"{known}"<span class="sr-only">" {meaning}"</span></span>
   }
 }
 
