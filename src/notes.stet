@@ -37,6 +37,9 @@ export mutation write(
     }
   }
 
+  // The rule about the limit is proved from this.
+  claim if succeeds { db.written_lately(old tx.user_id, old tx.now).size() <= 50 }
+
   so_far = db.credits_in(db.viewer(user), db.calendar.month_at(tx.now))
   blanks.check_note(text, "text")
   db.write_note(edit tx, recipient_id, text)

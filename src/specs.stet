@@ -9,6 +9,15 @@ pub spec fn State.is_left_out(self, note_id: Str) -> Bool { @left_out.row(note_i
 pub spec fn State.saved_seat(self, person_id: Str) -> Seat? { @seats.row(person_id) }
 pub spec fn State.seated_ids(self) -> [Text] { @seats.entries().map(entry => entry.0) }
 
+// Whether no open team but this one has a name that looks like `name`.
+pub spec fn State.is_name_free(self, team_id: Str, name: Str) -> Bool {
+  every id: Text {
+    if id != team_id and @teams.row(id) is some(team) and not team.is_closed {
+      lookalikes.key_of(team.name) != lookalikes.key_of(name)
+    }
+  }
+}
+
 // One month's notes, in the order of their ids, which is oldest first. The notes that it leaves
 // out, for being hidden, aren't among them.
 pub spec fn State.saved_month(self, month: YearMonth) -> [(Text, Note)] {

@@ -97,7 +97,12 @@ pub State is saved_state.Stored {
     keep_hiding_rules(before, after, edit tx)
     keep_month_rules(before, after, edit tx)
     keep_left_out_rules(before, after, edit tx)
-    keep_blank_rules(before, after, edit tx)
+
+    // One rule has to be written here. Stet only passes the others' `proved require` lines on to
+    // the mutations if this function has such a line too. The same goes for `invariants`.
+    kept_visible =
+      tx.keeps_rule("no note, name or reason is made blank", is_nothing_made_blank(before, after))
+    proved require kept_visible
   }
 
   // These are true of all the rows, so a release also tests them on the ones that it starts with.

@@ -97,6 +97,8 @@ fn check_name_is_free(db: State, viewer: Viewer, team_id: Str, name: Str) {
     }
   }
 
+  claim if succeeds { db.is_name_free(team_id, name) }
+
   for (id, team) in db.open_teams(viewer) {
     if id != team_id and lookalikes.key_of(team.name) == lookalikes.key_of(name) {
       fail calls.invalid("There's already a team called {team.name}.", field: "name")

@@ -1,11 +1,5 @@
-// The rule against saving a text that has nothing to see, in any table.
+// The test for the rule against saving a text that has nothing to see, in any table.
 part of state
-
-fn keep_blank_rules(before: State, after: State, edit tx: saved_state.Tx) {
-  kept_visible =
-    tx.keeps_rule("no note, name or reason is made blank", is_nothing_made_blank(before, after))
-  proved require kept_visible
-}
 
 fn is_nothing_made_blank(before: State, after: State) -> Bool {
   State { names, teams, notes, reports, hidings, .. } = after

@@ -111,8 +111,16 @@ fn State.let_in_at(self, person_id: Str) -> Moment? {
 }
 
 fn State.has_namesake(self, team_id: Str) -> Bool {
+  claim result
+    == (@teams.row(team_id) is some(own)
+      and not own.is_closed
+      and not @is_name_free(team_id, own.name))
+
   team = @teams.get(team_id) else return false
-  not team.is_closed and @teams.all().to_list().any(((id, other)) => {
+  if team.is_closed { return false }
+  all_teams = @teams.all().to_list()
+  prove every entry in all_teams { @teams.row(entry.0) == entry.1 }
+  all_teams.any(((id, other)) => {
     id != team_id
       and not other.is_closed
       and lookalikes.key_of(other.name) == lookalikes.key_of(team.name)
