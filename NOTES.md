@@ -30,7 +30,7 @@ Reports and hidden notes:
 
 Rankings:
 
-- People are ranked by how many other teams thanked them that month, and then by how many different people did.
+- People are ranked by how many other teams thanked them that month, and then by how many different people did. Someone who wasn't thanked isn't listed.
 - Only a month's first note from one colleague to another counts, in the ranking and in the diagram, even if its author has since changed teams. If it's deleted or left out, their next one counts instead.
 - The list behind a place has exactly as many entries as its row has people, and exactly as many "New team" marks as its row has other teams.
 - A finished month's ranking and diagram are final. No note is added to that month or deleted from it, though one can still be reworded, hidden or restored.
@@ -57,10 +57,9 @@ The ranking and the diagram:
 Months and the clock:
 
 - Months follow the office's time zone, which is UTC until a manager sets it. Changing it moves no note to another month, and reopens no finished month. A move east ends the month at once, if it's already over there.
-- The app follows the server's clock, so setting that back into a finished month reopens it, though what was hidden or restored after its end still changes none of its figures.
 - A note that's written under a wrong clock keeps that date and month. It can't be deleted while it's another month, and the refusal says whether its month is final or still to come. Hiding treats a month that's still to come as it does the current one.
 - The number of notes that a month left out includes repeats, and is shown even if nobody is ranked, but not if it's 0. "Previous month" reaches a month whose notes were all left out in the ranking, but not in the diagram.
-- A note that's left out has no entry under "See the notes". One that was hidden after its month ended keeps its entry and its mark, and says "Hidden by a manager", with no reason.
+- A note that's left out has no entry under "See the notes", and once it's restored, its card says "Hidden when its month ended, so it doesn't count." One that was hidden after its month ended keeps its entry and its mark, and says "Hidden by a manager", with no reason.
 
 Time without thanks:
 
@@ -90,6 +89,5 @@ People and teams:
 
 - No two open teams have the same name, whatever its case, extra spaces or invisible characters. A team that's renamed shows its new name on old notes too.
 - Colleagues can't rename themselves, and only an admin can rename an admin.
-- Someone who is invited onto a team can be thanked before they accept.
 - Inviting an address whose invitation is still waiting or has expired sends a new link, which ends the old one, and the page says that nothing else changed. "Resend invitation" does the same, and is only offered where it would work: a manager can't use it for another manager or an admin, and nobody can for an account that's disabled or has joined.
 - Disabling someone takes them off their team, so they can't be thanked. Their notes and past places stay. If they're enabled again, they wait for a team.
